@@ -1,0 +1,54 @@
+// What differs from one season to the next: which plants are bitter, and when it rains.
+import random
+
+import ./calendar { days, flight_day }
+import ./plants { Plant, Side }
+
+pub const bitter_plant_count = 2
+
+pub type Seed = Int where 1 <= it <= 9999
+
+// A puddle covers the trail on one side of the nest, from the start of `from_day` to the start of
+// `until_day`.
+pub data Puddle { side: Side, from_day: Int, until_day: Int }
+
+pub data Forest { seed: Seed, bitter: List<Plant> = [], puddles: List<Puddle> = [] }
+
+// Which trails are under water.
+pub data Floods { west: Bool = false, east: Bool = false }
+
+pub fn Floods.covers(self, side: Side) -> Bool {
+  if side == :west { @west } else { @east }
+}
+
+pub fn Forest.grow(seed: Seed) -> Forest {
+  var rng = random.new(seed)
+  bitter = rng.sample(Plant.all.filter(plant => not plant.is_familiar()), bitter_plant_count)
+  Forest { seed, bitter, puddles: plan_puddles(edit rng) }
+}
+
+// Storms flood each side in turn, and every third one floods both.
+fn plan_puddles(edit rng: random.Rng) -> List<Puddle> {
+  var puddles = List<Puddle>()
+  var side = if rng.chance(0.5) { Side.west } else { Side.east }
+  var from_day = 18 + rng.below(8), storms = 0
+  while from_day < flight_day - 30 {
+    storms += 1
+    until_day = from_day + 12 + rng.below(6)
+    puddles.push(Puddle { side, from_day, until_day })
+    side = if side == :west { :east } else { :west }
+    if storms % 3 == 0 { puddles.push(Puddle { side, from_day, until_day }) }
+    from_day = until_day + 8 + rng.below(8)
+  }
+
+  puddles
+}
+
+pub fn Puddle.is_there(self, hour: Int) -> Bool { days(@from_day) <= hour < days(@until_day) }
+
+pub fn Forest.floods(self, hour: Int) -> Floods {
+  Floods {
+    west: @puddles.any(puddle => puddle.side == :west and puddle.is_there(hour)),
+    east: @puddles.any(puddle => puddle.side == :east and puddle.is_there(hour)),
+  }
+}
