@@ -1,0 +1,73 @@
+// The fungus garden, with its accounts: what it has grown, paid out and lost.
+import ./calendar { Hour, hours_per_day }
+import ./plants { Plant }
+
+pub const poison_days = 6
+const poison_hours = poison_days * hours_per_day
+
+// This many loads of waste can lie in the garden before mold starts.
+pub const safe_waste = 12
+
+// A bitter leaf that has gone into the garden, and has yet to do its harm.
+data Dose { plant: Plant, fed_at: Hour }
+
+// The harm that one bitter leaf did.
+pub data Blight { plant: Plant, fed_at: Hour, struck_at: Hour, loss: Int }
+
+pub type Garden {
+  pub readonly fungus: Int,
+  pub readonly grown: Int,
+  pub readonly wages: Int = 0,
+  pub readonly lost_to_mold: Int = 0,
+  pub readonly blights: List<Blight> = [],
+  doses: List<Dose> = [],
+}
+  claim @fungus >= 0
+  // All that has grown is still there, or was paid for brood, or was lost to mold or blight.
+  claim @grown == @fungus + @wages + @lost_to_mold + @blights.sum(blight => blight.loss)
+  // A blight is a real loss, and comes days after its leaf did.
+  claim every blight in @blights {
+    blight.loss > 0 and blight.struck_at >= blight.fed_at + poison_hours
+  }
+
+pub fn Garden.new(fungus: Size) -> Garden { Garden { fungus, grown: fungus } }
+
+pub fn Garden.pay(edit self, cost: Int) {
+  require 0 <= cost <= @fungus
+
+  @fungus -= cost
+  @wages += cost
+}
+
+// A bitter leaf grows fungus like any other, so nothing gives it away at first.
+pub fn Garden.feed(edit self, plant: Plant, is_bitter: Bool, now: Hour) {
+  @fungus += plant.worth
+  @grown += plant.worth
+  if is_bitter { @doses.push(Dose { plant, fed_at: now }) }
+}
+
+// Each dose that has come due kills twice what its leaf grew, or all that there is.
+pub fn Garden.suffer_poison(edit self, now: Hour) {
+  while @doses.first() is some(first) and first.fed_at + poison_hours <= now {
+    Dose { plant, fed_at } = @doses.remove(0)
+    loss = min(2 * plant.worth, @fungus)
+    if loss > 0 {
+      @fungus -= loss
+      @blights.push(Blight { plant, fed_at, struck_at: now, loss })
+    }
+  }
+}
+
+pub fn mold_per_day(waste: Size) -> Int { max(waste - safe_waste, 0) }
+
+pub fn Garden.suffer_mold(edit self, waste: Size) {
+  loss = min(mold_per_day(waste), @fungus)
+  @fungus -= loss
+  @lost_to_mold += loss
+}
+
+pub fn Garden.lost_to(self, plant: Plant) -> Int {
+  @blights.sum(blight => if blight.plant == plant { blight.loss } else { 0 })
+}
+
+pub fn Garden.lost_to_blight(self) -> Int { @blights.sum(blight => blight.loss) }

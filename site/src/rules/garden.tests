@@ -1,0 +1,35 @@
+test "a bitter leaf grows fungus, and kills twice as much six days later" {
+  var garden = Garden(100)
+  garden.feed(:fig, true, 10)
+  garden.suffer_poison(153)
+  expect garden.fungus == 112 and garden.lost_to(:fig) == 0
+  garden.suffer_poison(154)
+  expect garden.fungus == 88 and garden.lost_to(:fig) == 24 and garden.lost_to(:lemon) == 0
+  garden.suffer_poison(900)
+  expect garden.fungus == 88
+}
+
+test "a wholesome leaf never does harm" {
+  var garden = Garden(0)
+  garden.feed(:guava, false, 0)
+  garden.suffer_poison(3000)
+  expect garden.fungus == 9 and garden.blights.is_empty()
+}
+
+test "poison that finds the garden bare does no harm" {
+  var garden = Garden(0)
+  garden.feed(:lemon, true, 0)
+  garden.pay(8)
+  garden.suffer_poison(144)
+  expect garden.fungus == 0 and garden.blights.is_empty()
+}
+
+test "each load of waste beyond twelve costs one fungus a day, while there is any" {
+  var garden = Garden(10)
+  garden.suffer_mold(12)
+  expect garden.fungus == 10
+  garden.suffer_mold(15)
+  expect garden.fungus == 7
+  garden.suffer_mold(99)
+  expect garden.fungus == 0 and garden.lost_to_mold == 10
+}
