@@ -1,0 +1,153 @@
+// The production line: the loads that wait at each stage, from leaves on the plants to waste.
+import ./calendar { Hour }
+import ./castes { Backlogs, Job }
+import ./plants { Plant }
+import ./trails { Place }
+
+// Each day, one in this many of the cut leaves in a pile wilts.
+pub const wilt_ratio = 12
+
+pub type Trail = unexplored | open | rejected
+
+// One plant, with the leaves that are ripe on it and those that lie cut beneath it.
+pub data Patch { trail: Trail, ripe: Size, cut: Size = 0 }
+
+// One load's passage through one job.
+pub type Chore = cut(Plant) | carry(Plant) | tend(Plant) | haul
+
+pub fn Chore.job(self) -> Job {
+  match self {
+    :cut(_) => :cut
+    :carry(_) => :carry
+    :tend(_) => :tend
+    :haul => :haul
+  }
+}
+
+pub fn Chore.source(self) -> Place {
+  match self {
+    :cut(plant) | :carry(plant) => :plant(plant)
+    :tend(_) => :store
+    :haul => :garden
+  }
+}
+
+pub fn Chore.destination(self) -> Place {
+  match self {
+    :cut(plant) => :plant(plant)
+    :carry(_) => :store
+    :tend(_) => :garden
+    :haul => :dump
+  }
+}
+
+// The patches are in the order of Plant's cases, and the store has its oldest leaf first.
+pub type Line {
+  patches: [Patch; 6],
+  pub readonly store: List<Plant> = [],
+  pub readonly waste: Size = 0,
+  pub readonly wilted: Size = 0,
+}
+
+pub fn Line.new() -> Line {
+  var patches = [Patch { trail: :unexplored, ripe: 0 }; 6]
+  for plant in Plant.all {
+    trail = if plant.is_familiar() { Trail.open } else { Trail.unexplored }
+    patches[Int(plant)] = Patch { trail, ripe: plant.most_ripe }
+  }
+
+  Line { patches }
+}
+
+pub fn Line.patch(self, plant: Plant) -> Patch { @patches[Int(plant)] }
+
+pub fn Line.set_trail(edit self, plant: Plant, trail: Trail) { @patches[Int(plant)].trail = trail }
+
+// Foragers see only the leaves at the end of an open trail.
+fn Line.to_cut(self, plant: Plant) -> Size {
+  if @patch(plant).trail == :open { @patch(plant).ripe } else { 0 }
+}
+
+fn Line.to_carry(self, plant: Plant) -> Size {
+  if @patch(plant).trail == :open { @patch(plant).cut } else { 0 }
+}
+
+pub fn Line.backlogs(self) -> Backlogs {
+  Backlogs {
+    cut: Plant.all.sum(plant => @to_cut(plant)),
+    carry: Plant.all.sum(plant => @to_carry(plant)),
+    tend: @store.size,
+    haul: @waste,
+  }
+}
+
+// Takes one load out of a job's backlog, for an ant that's at `place`.
+pub fn Line.take_load(edit self, job: Job, place: Place) -> Chore {
+  require @backlogs().of(job) > 0
+  claim result.job() == job
+
+  match job {
+    :cut => {
+      plant = @plant_to_cut(place)
+      @patches[Int(plant)].ripe -= 1
+      :cut(plant)
+    }
+    :carry => {
+      plant = Plant.all.max_by(plant => @to_carry(plant)) else panic("there are plants")
+      @patches[Int(plant)].cut -= 1
+      :carry(plant)
+    }
+    :tend => :tend(@store.remove(0))
+    :haul => {
+      @waste -= 1
+      :haul
+    }
+  }
+}
+
+// A cutter stays on its plant while that has ripe leaves, and then goes to the one that has most.
+fn Line.plant_to_cut(self, place: Place) -> Plant {
+  if place is :plant(plant) and @to_cut(plant) > 0 { return plant }
+  Plant.all.max_by(plant => @to_cut(plant)) else panic("there are plants")
+}
+
+// Hands a finished load on to the next job.
+pub fn Line.pass_on(edit self, chore: Chore) {
+  match chore {
+    :cut(plant) => @patches[Int(plant)].cut += 1
+    :carry(plant) => @store.push(plant)
+    :tend(_) => @waste += 1
+    :haul => {}
+  }
+}
+
+// Returns an unfinished load to the backlog that it came from.
+pub fn Line.put_back(edit self, chore: Chore) {
+  match chore {
+    :cut(plant) => @patches[Int(plant)].ripe += 1
+    :carry(plant) => @patches[Int(plant)].cut += 1
+    :tend(plant) => @store.insert(0, plant)
+    :haul => @waste += 1
+  }
+}
+
+pub fn Line.ripen(edit self, now: Hour) {
+  for plant in Plant.all {
+    edit patch = @patches[Int(plant)]
+    if now % plant.ripen_hours == 0 and patch.ripe < plant.most_ripe { patch.ripe += 1 }
+  }
+}
+
+// Leaves that wilt outside just rot there, but those in the store have to be hauled away.
+pub fn Line.wilt(edit self) {
+  for edit patch in @patches {
+    rotted = if patch.trail == :rejected { min(patch.cut, 1) } else { patch.cut / wilt_ratio }
+    patch.cut -= rotted
+    @wilted += rotted
+  }
+
+  spoiled = @store.size / wilt_ratio
+  @store.remove_range(0, spoiled)
+  @waste += spoiled
+  @wilted += spoiled
+}
