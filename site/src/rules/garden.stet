@@ -48,6 +48,8 @@ pub fn Garden.feed(edit self, plant: Plant, is_bitter: Bool, now: Hour) {
 
 // Each dose that has come due kills twice what its leaf grew, or all that there is.
 pub fn Garden.suffer_poison(edit self, now: Hour) {
+  claim every plant: Plant { @lost_to(plant) >= old @lost_to(plant) }
+
   while @doses.first() is some(first) and first.fed_at + poison_hours <= now {
     Dose { plant, fed_at } = @doses.remove(0)
     loss = min(2 * plant.worth, @fungus)

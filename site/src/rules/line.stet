@@ -10,7 +10,7 @@ pub const wilt_ratio = 12
 pub type Trail = unexplored | open | rejected
 
 // One plant, with the leaves that are ripe on it and those that lie cut beneath it.
-pub data Patch { trail: Trail, ripe: Size, cut: Size = 0 }
+pub data Patch { ripe: Size = 0, cut: Size = 0 }
 
 // One load's passage through one job.
 pub type Chore = cut(Plant) | carry(Plant) | tend(Plant) | haul
@@ -41,8 +41,9 @@ pub fn Chore.destination(self) -> Place {
   }
 }
 
-// The patches are in the order of Plant's cases, and the store has its oldest leaf first.
+// The trails and patches are in the order of Plant's cases. The store has its oldest leaf first.
 pub type Line {
+  trails: [Trail; 6],
   patches: [Patch; 6],
   pub readonly store: List<Plant> = [],
   pub readonly waste: Size = 0,
@@ -50,26 +51,28 @@ pub type Line {
 }
 
 pub fn Line.new() -> Line {
-  var patches = [Patch { trail: :unexplored, ripe: 0 }; 6]
+  var line = Line { trails: [Trail.unexplored; 6], patches: [Patch {}; 6] }
   for plant in Plant.all {
-    trail = if plant.is_familiar() { Trail.open } else { Trail.unexplored }
-    patches[Int(plant)] = Patch { trail, ripe: plant.most_ripe }
+    line.patches[Int(plant)].ripe = plant.most_ripe
+    if plant.is_familiar() { line.set_trail(plant, :open) }
   }
 
-  Line { patches }
+  line
 }
+
+pub fn Line.trail(self, plant: Plant) -> Trail { @trails[Int(plant)] }
 
 pub fn Line.patch(self, plant: Plant) -> Patch { @patches[Int(plant)] }
 
-pub fn Line.set_trail(edit self, plant: Plant, trail: Trail) { @patches[Int(plant)].trail = trail }
+pub fn Line.set_trail(edit self, plant: Plant, trail: Trail) { @trails[Int(plant)] = trail }
 
 // Foragers see only the leaves at the end of an open trail.
 fn Line.to_cut(self, plant: Plant) -> Size {
-  if @patch(plant).trail == :open { @patch(plant).ripe } else { 0 }
+  if @trail(plant) == :open { @patch(plant).ripe } else { 0 }
 }
 
 fn Line.to_carry(self, plant: Plant) -> Size {
-  if @patch(plant).trail == :open { @patch(plant).cut } else { 0 }
+  if @trail(plant) == :open { @patch(plant).cut } else { 0 }
 }
 
 pub fn Line.backlogs(self) -> Backlogs {
@@ -85,6 +88,9 @@ pub fn Line.backlogs(self) -> Backlogs {
 pub fn Line.take_load(edit self, job: Job, place: Place) -> Chore {
   require @backlogs().of(job) > 0
   claim result.job() == job
+  claim every other: Job {
+    @backlogs().of(other) == old @backlogs().of(other) - (if other == job { 1 } else { 0 })
+  }
 
   match job {
     :cut => {
@@ -140,8 +146,10 @@ pub fn Line.ripen(edit self, now: Hour) {
 
 // Leaves that wilt outside just rot there, but those in the store have to be hauled away.
 pub fn Line.wilt(edit self) {
-  for edit patch in @patches {
-    rotted = if patch.trail == :rejected { min(patch.cut, 1) } else { patch.cut / wilt_ratio }
+  for plant in Plant.all {
+    is_abandoned = @trail(plant) == :rejected
+    edit patch = @patches[Int(plant)]
+    rotted = if is_abandoned { min(patch.cut, 1) } else { patch.cut / wilt_ratio }
     patch.cut -= rotted
     @wilted += rotted
   }

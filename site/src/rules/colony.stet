@@ -1,0 +1,170 @@
+// The whole colony: the two things that a player can do to it, and the passing of an hour.
+import ./ant { Ant }
+import ./calendar { Hour, days, flight_hour, hours_per_day }
+import ./castes { Caste, Job, is_right_choice }
+import ./forest { Forest }
+import ./garden { Garden }
+import ./line { Line }
+import ./plants { Plant }
+import ./trails { Place }
+
+const starting_fungus = 120
+
+// Foragers give up on a plant once it has cost the garden this much fungus.
+pub const rejection_loss = 40
+
+// This is the last hour at which a queen can be ordered and still hatch for the flight.
+pub const last_call_hour = flight_hour - days(Caste.queen.brood_days)
+
+pub type Refusal = too_poor | too_late
+
+// `ants` has every ant that there has ever been, whether it's brood, adult or dead.
+pub type Colony {
+  pub readonly forest: Forest,
+  pub readonly garden: Garden,
+  pub readonly line: Line,
+  pub readonly ants: List<Ant> = [],
+  pub readonly now: Hour = 0,
+}
+  // The garden has paid for each ant exactly once, and has paid for nothing else.
+  claim @garden.wages == @ants.sum(ant => ant.caste.cost)
+  claim only_adults_work(@ants, @now)
+  // Nobody pays for an ant that can't hatch in time.
+  claim every ant in @ants { ant.hatches_at() <= flight_hour }
+  // Foragers reject a plant only after the garden has suffered from it.
+  claim every plant: Plant {
+    if @line.trail(plant) == :rejected { @garden.lost_to(plant) > 0 }
+  }
+
+spec fn only_adults_work(ants: [Ant], now: Int) -> Bool {
+  every ant in ants { ant.task is none or ant.stage(now) == :adult }
+}
+
+// No ant has been added or lost, and none has had the hour that it hatches changed.
+spec fn is_same_roster(ants: [Ant], before: [Ant]) -> Bool {
+  ants.size == before.size and every i, ant in before {
+    ants[i].caste == ant.caste and ants[i].ordered_at == ant.ordered_at
+  }
+}
+
+spec fn is_no_work_shirked(ants: [Ant], line: Line, now: Int) -> Bool {
+  every ant in ants {
+    if ant.is_idle(now) { is_right_choice(none, ant.caste, line.backlogs()) }
+  }
+}
+
+// The first workers were raised before the season began, and are in the accounts like any others.
+pub fn Colony.found(take forest: Forest) -> Colony {
+  ants = founders(:cutter, 3, :store)
+    + founders(:carrier, 5, :store)
+    + founders(:gardener, 4, :garden)
+    + founders(:hauler, 3, :dump)
+  cost = ants.sum(ant => ant.caste.cost)
+  var garden = Garden(cost + starting_fungus)
+  garden.pay(cost)
+  Colony { forest, garden, line: Line(), ants }
+}
+
+// Their ages differ, so that they don't all die on one day.
+fn founders(caste: Caste, count: u8, place: Place) -> List<Ant> {
+  List.filled_by(count, i => Ant(caste, -days(caste.brood_days + 3 * i), place: place))
+}
+
+pub fn Colony.refusal(self, caste: Caste, count: Size = 1) -> Refusal? {
+  if @now > last_call_hour { return :too_late }
+  if @garden.fungus < caste.cost * count { return :too_poor }
+  none
+}
+
+pub fn Colony.order(edit self, caste: Caste) {
+  claim succeeds == (old @garden.fungus >= caste.cost and @now <= 24 * 112)
+  claim if fails {
+    identical(self, old self)
+  } else {
+    @garden.fungus == old @garden.fungus - caste.cost and @ants == old @ants + [Ant(caste, @now)]
+  }
+
+  if @refusal(caste) is some(refusal) { fail refusal }
+  @garden.pay(caste.cost)
+  @ants.push(Ant(caste, @now))
+}
+
+// A trail can be opened once. Only the foragers can close it.
+pub fn Colony.open_trail(edit self, plant: Plant) -> Bool {
+  claim result == (old @line.trail(plant) == :unexplored)
+  claim if result { @line.trail(plant) == :open } else { identical(self, old self) }
+
+  if @line.trail(plant) != :unexplored { return false }
+  @line.set_trail(plant, :open)
+  true
+}
+
+pub fn Colony.pass_hour(edit self) {
+  require @now < flight_hour
+  claim @now == old @now + 1
+
+  claim @garden.wages == old @garden.wages and is_same_roster(@ants, old @ants)
+
+  // No ant is left idle beside work that it could do, even one that hatched this very hour.
+  claim is_no_work_shirked(@ants, @line, @now)
+
+  // A trail changes only by being rejected.
+  claim every plant: Plant {
+    @line.trail(plant) == old @line.trail(plant) or @line.trail(plant) == :rejected
+  }
+
+  @now += 1
+  finish_tasks(edit @ants, edit @line, edit @garden, @forest, @now)
+  @line.ripen(@now)
+  @garden.suffer_poison(@now)
+  if @now % hours_per_day == 0 {
+    @line.wilt()
+    @garden.suffer_mold(@line.waste)
+  }
+
+  reject_harmful_plants(edit @line, @garden)
+  start_tasks(edit @ants, edit @line, @forest, @now)
+}
+
+fn finish_tasks(edit ants: [Ant], edit line: Line, edit garden: Garden, forest: Forest, now: Hour) {
+  claim is_same_roster(ants, old ants)
+  claim if only_adults_work(old ants, now - 1) { only_adults_work(ants, now) }
+
+  for edit ant in ants {
+    if ant.work(edit line, now) is some(:tend(plant)) {
+      garden.feed(plant, forest.bitter.has(plant), now)
+    }
+  }
+}
+
+// Foragers go by the garden's losses alone. They can't tell which plants are bitter.
+fn reject_harmful_plants(edit line: Line, garden: Garden) {
+  claim every plant: Plant {
+    line.trail(plant) == if garden.lost_to(plant) >= 40 { :rejected } else { old line.trail(plant) }
+  }
+
+  for plant in Plant.all {
+    if garden.lost_to(plant) >= rejection_loss { line.set_trail(plant, :rejected) }
+  }
+}
+
+// The ants choose one at a time, oldest order first, and each sees what the others have left.
+fn start_tasks(edit ants: [Ant], edit line: Line, forest: Forest, now: Hour) {
+  claim is_same_roster(ants, old ants) and is_no_work_shirked(ants, line, now)
+  claim if only_adults_work(old ants, now) { only_adults_work(ants, now) }
+
+  floods = forest.floods(now)
+  for i, edit ant in ants {
+    invariant is_no_work_shirked(ants[..i], line, now)
+
+    ant.look_for_work(edit line, floods, now)
+  }
+}
+
+pub fn Colony.adults(self, caste: Caste, hour: Int) -> Int {
+  @ants.count(ant => ant.caste == caste and ant.stage(hour) == :adult)
+}
+
+pub fn Colony.brood(self, caste: Caste) -> Int {
+  @ants.count(ant => ant.caste == caste and ant.stage(@now) == :brood)
+}

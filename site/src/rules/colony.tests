@@ -1,0 +1,79 @@
+import ./castes { Backlogs }
+
+fn calm_colony(bitter: List<Plant> = []) -> Colony { Colony.found(Forest { seed: 1, bitter }) }
+
+fn pass_hours(edit colony: Colony, hours: Int) {
+  for _ in 0..hours { colony.pass_hour() }
+}
+
+test "a colony starts with fifteen workers and 120 fungus" {
+  colony = calm_colony()
+  expect Caste.all.map(caste => colony.adults(caste, 0)) == [3, 5, 4, 3, 0]
+  expect colony.garden.fungus == 120 and colony.garden.wages == 168
+}
+
+test "an ant is paid for when it's ordered, and hatches on the hour" {
+  var colony = calm_colony()
+  pass_hours(edit colony, 5)
+  colony.order(:cutter)
+  expect colony.garden.fungus == 100
+  pass_hours(edit colony, 21 * 24 - 1)
+  expect colony.brood(:cutter) == 1 and colony.adults(:cutter, colony.now) == 3
+  colony.pass_hour()
+  expect colony.brood(:cutter) == 0 and colony.adults(:cutter, colony.now) == 4
+  expect colony.garden.wages == 188
+}
+
+test "an order is refused without the fungus, or after the last call" {
+  var colony = calm_colony()
+  expect colony.order(:queen) fails Refusal.too_poor
+  for _ in 0..10 { colony.garden.feed(:fig, false, 0) }
+  colony.now = 112 * 24
+  colony.order(:queen)
+  colony.pass_hour()
+  expect colony.order(:gardener) fails Refusal.too_late
+  expect colony.adults(:queen, flight_hour) == 1
+}
+
+test "foragers bring a bitter plant home for days, and reject it after its third blight" {
+  var colony = calm_colony(bitter: [:lemon, :fig])
+  expect colony.open_trail(:lemon) and not colony.open_trail(:lemon)
+  while colony.line.trail(:lemon) == :open { colony.pass_hour() }
+
+  blights = colony.garden.blights
+  expect blights.map(blight => blight.loss) == [16, 16, 16]
+  expect blights.all(blight => blight.plant == :lemon and blight.struck_at == blight.fed_at + 144)
+  expect colony.now == blights[2].struck_at
+  expect not colony.open_trail(:lemon)
+
+  // No forager sets out for it again, and the bitter fig that was never tried isn't rejected.
+  rejected_at = colony.now
+  for _ in 0..days(20) {
+    colony.pass_hour()
+    for ant in colony.ants {
+      if ant.task is some(task) and task.chore.source() == :plant(:lemon) {
+        expect task.started_at < rejected_at
+      }
+    }
+  }
+
+  expect colony.line.trail(:fig) == :unexplored
+}
+
+test "a wholesome plant is never rejected" {
+  var colony = calm_colony(bitter: [:lemon, :fig])
+  _ = colony.open_trail(:guava)
+  pass_hours(edit colony, days(60))
+  expect colony.line.trail(:guava) == :open and colony.garden.blights.is_empty()
+}
+
+test "too many cutters move the backlog on to carrying" {
+  var colony = calm_colony()
+  _ = colony.open_trail(:guava)
+  for _ in 0..6 { colony.order(:cutter) }
+  pass_hours(edit colony, days(20))
+  Backlogs { cut, carry, .. } = colony.line.backlogs()
+  expect cut > 20 and carry < 5
+  pass_hours(edit colony, days(14))
+  expect colony.line.backlogs().carry > 12
+}
