@@ -5,7 +5,7 @@ import ./forest { Floods }
 import ./line { Chore, Line }
 import ./trails { Place, paces_between, paces_per_hour }
 
-const mulch_hours = 24
+const mulch_hours = 42
 const pick_up_hours = 2
 
 // An ant that fills in at another caste's job takes this many times as long over its load.
@@ -66,7 +66,7 @@ pub fn Ant.look_for_work(edit self, edit line: Line, floods: Floods, now: Hour) 
   @task = @plan(line.take_load(job, @place), floods, now)
 }
 
-fn Ant.plan(self, chore: Chore, floods: Floods, now: Hour) -> Task {
+pub fn Ant.plan(self, chore: Chore, floods: Floods, now: Hour) -> Task {
   slowness = if chore.job().specialist == @caste { 1 } else { fill_in_slowness }
   (hours_at_source, hours_at_destination) = match chore {
     :cut(plant) => (plant.cut_hours, 0)

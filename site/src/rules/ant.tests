@@ -35,7 +35,7 @@ test "a carrier's round trip is a day longer across a puddle" {
 }
 
 test "a hauler that fills in as a gardener takes twice as long" {
-  for (caste, hours) in [(Caste.gardener, 54), (Caste.hauler, 108)] {
+  for (caste, hours) in [(Caste.gardener, 72), (Caste.hauler, 144)] {
     var ant = Ant(caste, -500, place: :garden), line = line_with([:carry(:fig)])
     ant.look_for_work(edit line, Floods {}, 0)
     expect ant.task?.done_at == hours

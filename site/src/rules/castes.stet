@@ -2,9 +2,9 @@
 
 // A head's width is in tenths of a millimeter, and a cost is in fungus.
 pub table Caste | title: Str | head: Int | cost: Int | brood_days: Int | life_days: Int {
-  cutter        | "Cutter"   | 24        | 20        | 21              | 63
-  carrier       | "Carrier"  | 18        | 12        | 18              | 56
-  gardener      | "Gardener" | 10        | 6         | 14              | 42
+  cutter        | "Cutter"   | 24        | 28        | 21              | 63
+  carrier       | "Carrier"  | 18        | 11        | 18              | 56
+  gardener      | "Gardener" | 10        | 5         | 14              | 42
   hauler        | "Hauler"   | 14        | 8         | 14              | 49
   queen         | "Queen"    | 45        | 200       | 28              | 3650
 }

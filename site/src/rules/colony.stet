@@ -10,6 +10,9 @@ import ./trails { Place }
 
 const starting_fungus = 120
 
+// It takes this many queens for a flight to succeed.
+pub const queens_needed = 8
+
 // Foragers give up on a plant once it has cost the garden this much fungus.
 pub const rejection_loss = 40
 
@@ -55,9 +58,9 @@ spec fn is_no_work_shirked(ants: [Ant], line: Line, now: Int) -> Bool {
 
 // The first workers were raised before the season began, and are in the accounts like any others.
 pub fn Colony.found(take forest: Forest) -> Colony {
-  ants = founders(:cutter, 3, :store)
+  ants = founders(:cutter, 2, :store)
     + founders(:carrier, 5, :store)
-    + founders(:gardener, 4, :garden)
+    + founders(:gardener, 6, :garden)
     + founders(:hauler, 3, :dump)
   cost = ants.sum(ant => ant.caste.cost)
   var garden = Garden(cost + starting_fungus)

@@ -6,22 +6,22 @@ fn pass_hours(edit colony: Colony, hours: Int) {
   for _ in 0..hours { colony.pass_hour() }
 }
 
-test "a colony starts with fifteen workers and 120 fungus" {
+test "a colony starts with sixteen workers and 120 fungus" {
   colony = calm_colony()
-  expect Caste.all.map(caste => colony.adults(caste, 0)) == [3, 5, 4, 3, 0]
-  expect colony.garden.fungus == 120 and colony.garden.wages == 168
+  expect Caste.all.map(caste => colony.adults(caste, 0)) == [2, 5, 6, 3, 0]
+  expect colony.garden.fungus == 120 and colony.garden.wages == 165
 }
 
 test "an ant is paid for when it's ordered, and hatches on the hour" {
   var colony = calm_colony()
   pass_hours(edit colony, 5)
   colony.order(:cutter)
-  expect colony.garden.fungus == 100
+  expect colony.garden.fungus == 92
   pass_hours(edit colony, 21 * 24 - 1)
-  expect colony.brood(:cutter) == 1 and colony.adults(:cutter, colony.now) == 3
+  expect colony.brood(:cutter) == 1 and colony.adults(:cutter, colony.now) == 2
   colony.pass_hour()
-  expect colony.brood(:cutter) == 0 and colony.adults(:cutter, colony.now) == 4
-  expect colony.garden.wages == 188
+  expect colony.brood(:cutter) == 0 and colony.adults(:cutter, colony.now) == 3
+  expect colony.garden.wages == 193
 }
 
 test "an order is refused without the fungus, or after the last call" {
@@ -35,15 +35,15 @@ test "an order is refused without the fungus, or after the last call" {
   expect colony.adults(:queen, flight_hour) == 1
 }
 
-test "foragers bring a bitter plant home for days, and reject it after its third blight" {
+test "foragers bring a bitter plant home for days, and reject it after its fourth blight" {
   var colony = calm_colony(bitter: [:lemon, :fig])
   expect colony.open_trail(:lemon) and not colony.open_trail(:lemon)
   while colony.line.trail(:lemon) == :open { colony.pass_hour() }
 
   blights = colony.garden.blights
-  expect blights.map(blight => blight.loss) == [16, 16, 16]
+  expect blights.map(blight => blight.loss) == [12, 12, 12, 12]
   expect blights.all(blight => blight.plant == :lemon and blight.struck_at == blight.fed_at + 144)
-  expect colony.now == blights[2].struck_at
+  expect colony.now == blights[3].struck_at
   expect not colony.open_trail(:lemon)
 
   // No forager sets out for it again, and the bitter fig that was never tried isn't rejected.
@@ -70,7 +70,7 @@ test "a wholesome plant is never rejected" {
 test "too many cutters move the backlog on to carrying" {
   var colony = calm_colony()
   _ = colony.open_trail(:guava)
-  for _ in 0..6 { colony.order(:cutter) }
+  for _ in 0..4 { colony.order(:cutter) }
   pass_hours(edit colony, days(20))
   Backlogs { cut, carry, .. } = colony.line.backlogs()
   expect cut > 20 and carry < 5

@@ -46,13 +46,13 @@ pub fn Garden.feed(edit self, plant: Plant, is_bitter: Bool, now: Hour) {
   if is_bitter { @doses.push(Dose { plant, fed_at: now }) }
 }
 
-// Each dose that has come due kills twice what its leaf grew, or all that there is.
+// Each dose that has come due kills half as much again as its leaf grew, or all that there is.
 pub fn Garden.suffer_poison(edit self, now: Hour) {
   claim every plant: Plant { @lost_to(plant) >= old @lost_to(plant) }
 
   while @doses.first() is some(first) and first.fed_at + poison_hours <= now {
     Dose { plant, fed_at } = @doses.remove(0)
-    loss = min(2 * plant.worth, @fungus)
+    loss = min(plant.worth * 3 / 2, @fungus)
     if loss > 0 {
       @fungus -= loss
       @blights.push(Blight { plant, fed_at, struck_at: now, loss })

@@ -1,12 +1,12 @@
-test "a bitter leaf grows fungus, and kills twice as much six days later" {
+test "a bitter leaf grows fungus, and kills half as much again six days later" {
   var garden = Garden(100)
   garden.feed(:fig, true, 10)
   garden.suffer_poison(153)
   expect garden.fungus == 112 and garden.lost_to(:fig) == 0
   garden.suffer_poison(154)
-  expect garden.fungus == 88 and garden.lost_to(:fig) == 24 and garden.lost_to(:lemon) == 0
+  expect garden.fungus == 94 and garden.lost_to(:fig) == 18 and garden.lost_to(:lemon) == 0
   garden.suffer_poison(900)
-  expect garden.fungus == 88
+  expect garden.fungus == 94
 }
 
 test "a wholesome leaf never does harm" {

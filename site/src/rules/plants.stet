@@ -4,12 +4,12 @@
 // ripens a leaf every `ripen_hours` until it has `most_ripe`, and each leaf grows `worth` fungus.
 pub table Plant | title: Str | paces: Int | ripen_hours: Int | most_ripe: Int | cut_hours: Int
     | worth: Int {
-  cecropia | "Cecropia" | -520 | 5  | 14 | 28 | 10
-  guava    | "Guava"    | -370 | 6  | 12 | 44 | 9
-  hibiscus | "Hibiscus" | -220 | 14 | 7  | 32 | 8
-  cassava  | "Cassava"  | 220  | 14 | 7  | 32 | 8
-  lemon    | "Lemon"    | 370  | 6  | 12 | 34 | 8
-  fig      | "Fig"      | 520  | 5  | 14 | 52 | 12
+  cecropia | "Cecropia" | -520 | 5  | 14 | 18 | 10
+  guava    | "Guava"    | -370 | 6  | 12 | 30 | 9
+  hibiscus | "Hibiscus" | -220 | 14 | 7  | 24 | 8
+  cassava  | "Cassava"  | 220  | 14 | 7  | 24 | 8
+  lemon    | "Lemon"    | 370  | 6  | 12 | 22 | 8
+  fig      | "Fig"      | 520  | 5  | 14 | 40 | 12
 }
 
 pub type Side = west | east
