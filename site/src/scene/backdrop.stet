@@ -124,7 +124,7 @@ fn paint_nest(pen: Pen) {
   for (wall, color) in [(5.0, "#7d5232"), (0.0, "#1d110b")] {
     pen.save()
     pen.begin_path()
-    pen.rect(0, entrance.y + 3.0, width, height)
+    pen.rect(0, entrance.y + wall * 0.8, width, height)
     pen.clip()
     for tunnel in tunnels {
       curve(pen, tunnel.map(turn => turn.moved(0.0, -4.0)), 27.0 + 2.0 * wall, color)
@@ -151,12 +151,10 @@ fn light_room(pen: Pen, room: Room) {
 }
 
 fn paint_hollow(pen: Pen, side: Side) {
-  arch = layout.arch_of(side)
-  curve(pen, arch.map(at => at.toward(layout.hollow_of(side), 0.025)), 3.4, "#6fa04a")
-  for (i, end) in [(0, arch[0]), (1, arch[arch.size - 1])] {
-    for tuft in 0..3 {
-      blade(pen, end.moved(0.0, 3.0), -pi / 2.0 + 0.7 * jitter(tuft, i), 22.0, 3.5, "#5b8c3e")
-    }
+  root = layout.arch_of(side)[0].moved(0.0, 3.0)
+  for i in 0..7 {
+    angle = -pi / 2.0 + 0.55 * jitter(i, Int(side))
+    blade(pen, root, angle, 28.0 + 46.0 * scatter(i, 42), 5.0, "#356b42")
   }
 
   pen.fill_style = "#2b2016"

@@ -81,7 +81,9 @@ pub fn hollow_of(side: Side) -> Point { point(entrance.x + 100.0 * outward(side)
 pub fn arch_of(side: Side) -> List<Point> {
   List.filled_by(15, i => {
     angle = pi * F64(i) / 14.0
-    hollow_of(side).moved(-50.0 * outward(side) * angle.cos(), -116.0 * angle.sin())
+    (across, up) = (-50.0 * angle.cos(), 104.0 * angle.sin())
+    lean = up * (if side == :west { 0.26 } else { 0.16 })
+    hollow_of(side).moved((across + lean) * outward(side), -up)
   })
 }
 
@@ -134,4 +136,17 @@ fn trail_to(plant: Plant, floods: Floods) -> List<Point> {
   arch = arch_of(plant.side())
   crossing = if floods.covers(plant.side()) { arch } else { [arch[0], arch[arch.size - 1]] }
   crossing + [foot_of(plant)]
+}
+
+// A heap grows as a pyramid, one slanting layer at a time, on alternate sides.
+pub fn place_in_heap(foot: Point, index: Int, size: F64) -> Point {
+  var layer = 0, step = index
+  while step > layer {
+    step -= layer + 1
+    layer += 1
+  }
+
+  side = if layer % 2 == 0 { -1.0 } else { 1.0 }
+  across = side * F64(layer - step) * 0.8 + 0.3 * jitter(index, 12)
+  foot.moved(across * size, -(F64(step) * 0.85 + 0.7) * size)
 }

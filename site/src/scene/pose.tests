@@ -24,7 +24,7 @@ test "a carrier goes out empty, picks its leaf from the pile, and brings it to t
 
 test "a carrier climbs the arch only when its own trail is flooded" {
   expect highest_point(carrier_for_hibiscus(Floods { east: true })) > 245.0
-  expect highest_point(carrier_for_hibiscus(Floods { west: true })) < 160.0
+  expect highest_point(carrier_for_hibiscus(Floods { west: true })) < 170.0
 }
 
 test "no ant jumps from one hour to the next, through a busy and rainy month" {

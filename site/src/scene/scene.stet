@@ -1,12 +1,43 @@
 // The cutaway. It's two canvases, one on top of the other, so that the backdrop is painted once.
 import browser
 
+import ../game
+import ../rules/colony { Colony }
+import ./ants
 import ./backdrop
 import ./brush { Pen }
+import ./foliage
 import ./layout { height, width }
+import ./weather
 
 pub view Scene() {
-  <div class="scene"><canvas aria-hidden="true" on.mount={paint_backdrop(element)}></canvas></div>
+  <div class="scene">
+    <canvas class="backdrop" aria-hidden="true" on.mount={paint_backdrop(element)}></canvas>
+    <canvas
+      class="life"
+      role="img"
+      aria-label="A cutaway of the nest, under six plants"
+      on.mount={await animate(element)}
+    ></canvas>
+  </div>
+}
+
+fn animate(canvas: HTMLCanvasElement) {
+  pen = prepare(canvas) else return
+  loop {
+    seconds = await Window.next_frame() / 1000.0
+    paint_life(pen, game.colony, game.exact_hour(), seconds)
+  }
+}
+
+// `hour` is the colony's time, which can be paused or hurried, and `seconds` is the real time.
+fn paint_life(pen: Pen, colony: Colony, hour: F64, seconds: F64) {
+  pen.clear_rect(0, 0, width, height)
+  weather.paint_clouds(pen, colony.forest, hour)
+  foliage.paint(pen, colony.line, seconds)
+  weather.paint_puddles(pen, colony.forest, hour, seconds)
+  ants.paint_workers(pen, colony, hour, seconds)
+  weather.paint_rain(pen, colony.forest, hour)
 }
 
 fn paint_backdrop(canvas: HTMLCanvasElement) {
