@@ -5,7 +5,7 @@ import ./rules/steward
 
 const hours_per_second = 6.0
 
-pub var colony = steward.play(Forest.grow(1), days(70))
+pub var colony = steward.play(Forest.grow(4), days(84))
 
 // The picture moves smoothly through each hour, though the rules only see whole ones.
 var part_of_hour = 0.0

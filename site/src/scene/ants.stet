@@ -52,9 +52,16 @@ fn paint_falling_leaf(pen: Pen, ant: Ant, pose: Pose, hour: F64) {
 
 // The ant is drawn facing right with its feet at the origin, and the pen is turned to suit.
 // `beat` moves its legs and feelers.
-pub fn paint_ant(pen: Pen, caste: Caste, pose: Pose, beat: F64, has_wings: Bool = false) {
+pub fn paint_ant(
+  pen: Pen,
+  caste: Caste,
+  pose: Pose,
+  beat: F64,
+  scale: F64 = 1.0,
+  has_wings: Bool = false,
+) {
   (dx, dy) = (pose.ahead.x - pose.at.x, pose.ahead.y - pose.at.y)
-  size = 0.26 + F64(caste.head) * 0.036
+  size = scale * (0.3 + F64(caste.head) * 0.036)
   pen.save()
   pen.translate(pose.at.x, pose.at.y)
   pen.rotate(dy.atan2(dx))

@@ -78,6 +78,7 @@ fn paint_soil(pen: Pen) {
 
   for i in 0..46 {
     (at, size) = (somewhere_underground(i, 34), 3.0 + 8.0 * scatter(i, 36).pow(2.0))
+    if Room.all.any(room => room.label().distance_to(at) < 90.0) { continue }
     oval(pen, at.moved(0.0, 1.5), size * 1.4, size, "#33200f", tilt: jitter(i, 37))
     oval(pen, at, size * 1.3, size * 0.9, "#6e5240", tilt: jitter(i, 37))
   }
@@ -147,6 +148,11 @@ fn light_room(pen: Pen, room: Room) {
   pen.clip()
   glow(pen, point(room.x, room.floor()), room.half_width * 1.05, "170 105 55", 0.34)
   oval(pen, point(room.x, room.floor() + 11.0), room.half_width, 12.0, "#3c2616")
+  length = if room == :gallery { 290.0 } else { 198.0 }
+  for shelf in layout.shelves(room) {
+    curve(pen, [shelf.moved(-8.0, 3.0), shelf.moved(length, 3.0)], 5.0, "#452c19")
+  }
+
   pen.restore()
 }
 

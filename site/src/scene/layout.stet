@@ -22,7 +22,11 @@ pub table Room | title: Str        | x: F64 | y: F64 | half_width: F64 | half_he
 
 pub fn Room.center(self) -> Point { point(@x, @y) }
 
+pub fn Room.label(self) -> Point { point(@x, @y + @half_height * 0.92 + 20.0) }
+
 pub fn Room.floor(self) -> F64 { @y + @half_height * 0.78 }
+
+pub const store_heap = point(375.0, Room.store.floor() + 2.0)
 
 // Waste lies here, beside the fungus, until it is hauled away.
 pub const waste_heap = point(762.0, Room.garden.floor() - 8.0)
@@ -92,7 +96,7 @@ pub fn spot(place: Place, ant: Int) -> Point {
   match place {
     :plant(plant) => leaf_of(plant, ant % plant.most_ripe)
     :store => point(455.0 + 50.0 * jitter(ant, 1), Room.store.floor() - 14.0 * scatter(ant, 2))
-    :garden => point(610.0 + 115.0 * jitter(ant, 3), Room.garden.floor() - 85.0 * scatter(ant, 4))
+    :garden => point(610.0 + 92.0 * jitter(ant, 3), Room.garden.floor() - 84.0 * scatter(ant, 4))
     :dump => point(990.0 + 36.0 * jitter(ant, 5), Room.dump.floor() - 12.0 * scatter(ant, 6))
     :nursery => cradle(ant)
   }
@@ -100,12 +104,25 @@ pub fn spot(place: Place, ant: Int) -> Point {
 
 // Ants that are ordered one after another get cradles that are far apart, and all different.
 fn cradle(ant: Int) -> Point {
-  slot = ant * 31 % 84
-  (row, column) = (F64(slot / 14), F64(slot % 14))
-  point(
-    140.0 + column * 14.0 + row % 2.0 * 5.0 + 2.0 * jitter(slot, 7),
-    Room.nursery.floor() - 12.0 - row * 15.5 + 2.0 * jitter(slot, 8),
-  )
+  slot = ant * 31 % 72
+  shelf = shelves(:nursery)[slot / 18]
+  shelf.moved(4.0 + F64(slot % 18) * 11.0 + 2.0 * jitter(slot, 7), 0.0)
+}
+
+// The left end of each ledge that brood is laid on, from the floor up.
+pub fn shelves(room: Room) -> List<Point> {
+  match room {
+    :nursery =>
+      List.filled_by(4, row => point(136.0 - 5.0 * F64(row), room.floor() - 25.0 * F64(row)))
+    :gallery =>
+      List.filled_by(3, row => point(812.0 + 5.0 * F64(row), room.floor() - 32.0 * F64(row)))
+    else => []
+  }
+}
+
+// Where the new queens wait. Any more than the shelves hold have to squeeze in between.
+pub fn perch(queen: Int) -> Point {
+  shelves(:gallery)[queen / 8 % 3].moved(4.0 + F64(queen % 8) * 39.0 + F64(queen / 24) * 18.0, 0.0)
 }
 
 // The turns on the way from one place to another, without the spots at its two ends.

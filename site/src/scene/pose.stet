@@ -50,7 +50,8 @@ fn load_spot(chore: Chore, index: Int) -> Point {
   match chore {
     :carry(plant) => pile_of(plant)
     :haul => layout.waste_heap.moved(14.0 * jitter(index, 11), -4.0)
-    :cut(_) | :tend(_) => spot(chore.source(), index)
+    :tend(_) => layout.store_heap.moved(26.0 + 12.0 * jitter(index, 11), -3.0)
+    :cut(plant) => spot(:plant(plant), index)
   }
 }
 

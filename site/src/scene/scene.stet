@@ -5,8 +5,11 @@ import ../game
 import ../rules/colony { Colony }
 import ./ants
 import ./backdrop
+import ./brood
 import ./brush { Pen }
 import ./foliage
+import ./fungus
+import ./labels
 import ./layout { height, width }
 import ./weather
 
@@ -36,8 +39,13 @@ fn paint_life(pen: Pen, colony: Colony, hour: F64, seconds: F64) {
   weather.paint_clouds(pen, colony.forest, hour)
   foliage.paint(pen, colony.line, seconds)
   weather.paint_puddles(pen, colony.forest, hour, seconds)
+  foliage.paint_heap(pen, layout.store_heap, colony.line.store, size: 7.0)
+  fungus.paint(pen, colony, hour)
+  brood.paint_nursery(pen, colony, hour, seconds)
+  brood.paint_gallery(pen, colony, hour, seconds)
   ants.paint_workers(pen, colony, hour, seconds)
   weather.paint_rain(pen, colony.forest, hour)
+  labels.paint(pen, colony.line)
 }
 
 fn paint_backdrop(canvas: HTMLCanvasElement) {
