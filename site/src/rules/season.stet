@@ -1,0 +1,76 @@
+// A game in progress: the colony, with the moves that led to it and a note of each day so far.
+import json { Json }
+
+import ./calendar { Hour, hours_per_day }
+import ./castes { Backlogs, Caste }
+import ./colony { Colony }
+import ./forest { Forest, Seed }
+import ./plants { Plant }
+
+pub type Move = order(Caste) | open_trail(Plant)
+
+pub data Turn { hour: Hour, move: Move }
+
+// This is all that's saved. The colony is rebuilt by playing the turns again, so even a save that
+// was edited by hand can't give a colony that breaks the rules.
+pub data Save { seed: Seed, turns: List<Turn>, hour: Hour }
+pub Save is Json
+
+// How things stood as a day began.
+pub data Dawn { backlogs: Backlogs, grown: Int }
+
+pub type Season {
+  pub readonly colony: Colony,
+  pub readonly dawns: List<Dawn>,
+  turns: List<Turn> = [],
+}
+
+pub fn Season.new(seed: Seed) -> Season {
+  colony = Colony.found(Forest.grow(seed))
+  Season { dawns: [dawn_of(colony)], colony }
+}
+
+fn dawn_of(colony: Colony) -> Dawn {
+  Dawn { backlogs: colony.line.backlogs(), grown: colony.garden.grown }
+}
+
+// Returns false, and changes nothing, if the colony refuses the move.
+pub fn Season.make(edit self, move: Move) -> Bool {
+  claim result or identical(self, old self)
+
+  match move {
+    :order(caste) => @colony.order(caste) catch _ { return false }
+    :open_trail(plant) => if not @colony.open_trail(plant) { return false }
+  }
+
+  @turns.push(Turn { hour: @colony.now, move })
+  true
+}
+
+pub fn Season.pass_until(edit self, hour: Hour) {
+  while @colony.now < hour {
+    @colony.pass_hour()
+    if @colony.now % hours_per_day == 0 { @dawns.push(dawn_of(@colony)) }
+  }
+}
+
+pub fn Season.save(self) -> Save {
+  Save { seed: @colony.forest.seed, turns: @turns, hour: @colony.now }
+}
+
+pub fn Season.restore(save: Save) -> Season {
+  var season = Season(save.seed)
+  for turn in save.turns {
+    season.pass_until(turn.hour)
+    _ = season.make(turn.move)
+  }
+
+  season.pass_until(save.hour)
+  season
+}
+
+// The fungus that the garden has grown in the last seven whole days.
+pub fn Season.weekly_growth(self) -> Int {
+  today = @dawns.size - 1
+  @dawns[today].grown - @dawns[max(today - 7, 0)].grown
+}

@@ -1,0 +1,29 @@
+import ./calendar { flight_hour }
+
+test "a season that's saved and restored is the same season" (seed: Seed, steps: List<(u8, Move)>) {
+  var season = Season(seed)
+  for (hours, move) in steps {
+    season.pass_until(min(season.colony.now + Int(hours) % 64, flight_hour))
+    _ = season.make(move)
+  }
+
+  season.pass_until(min(season.colony.now + 30, flight_hour))
+  expect Season.restore(json.decode<Save>(json.encode(season.save()))) == season
+}
+
+test "a save that orders what the garden can't pay for gets nothing for it" {
+  turns = List.filled(9, Turn { hour: 0, move: :order(:cutter) })
+  colony = Season.restore(Save { seed: 1, turns, hour: 0 }).colony
+  expect colony.brood(:cutter) == 4 and colony.garden.fungus == 8
+}
+
+test "a week's growth counts the last seven days, whatever was spent" {
+  var season = Season(1)
+  expect season.weekly_growth() == 0
+  season.pass_until(8 * 24)
+  before = season.colony.garden.fungus
+  _ = season.make(:order(:cutter))
+  season.pass_until(15 * 24)
+  expect season.weekly_growth() == season.colony.garden.fungus + 28 - before
+  expect season.weekly_growth() > 0 and season.dawns.size == 16
+}
