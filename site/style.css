@@ -1,7 +1,40 @@
 @import "stet/look";
 
-/* The build works out the page's colors from this one. `stet doc PAGE-PARTS.look` has the other settings, and the classes. */
-@palette { color: #2a5bd7 }
+@palette { color: #9bdb5f; gray: warm }
 
-.scene { position: relative; aspect-ratio: 1200 / 720; width: 1200px }
+:root {
+  --font-heading: "Iowan Old Style", "Palatino Linotype", Palatino, Georgia, serif;
+  --leaf: #b4e88a;
+  --queen: #e2a4f5;
+}
+
+/* The stage takes the width at which its picture, with what's above and below, fills the window. */
+.game {
+  --around-picture: 17.5rem;
+  --stage-width: max(32rem, (100dvh - var(--around-picture)) * 5 / 3);
+  display: grid;
+  grid-template: "bar bar" auto "stage side" auto / minmax(0, var(--stage-width)) 22rem;
+  place-content: center;
+  gap: .6rem .75rem;
+  min-height: 100dvh;
+  padding: .5rem .75rem;
+}
+
+.game.on-title {
+  --around-picture: 3rem;
+  grid-template-areas: "stage side";
+  grid-template-rows: auto;
+}
+
+.stage { grid-area: stage; display: grid; gap: .5rem; align-content: start; min-width: 0 }
+.on-title .stage { align-content: center }
+aside { grid-area: side; min-width: 0 }
+
+.scene { position: relative; aspect-ratio: 5 / 3; border-radius: var(--radius); overflow: hidden }
 .scene canvas { position: absolute; inset: 0; width: 100%; height: 100% }
+.portrait { width: 3rem; height: 2rem }
+
+@media (width < 860px) {
+  .game { grid-template: "bar" "stage" "side" / minmax(0, 1fr); align-content: start; padding: 0 .5rem 1rem }
+  .game.on-title { grid-template: "stage" "side" / minmax(0, 1fr); padding-top: .5rem }
+}

@@ -1,5 +1,16 @@
+// The Fungus Pays the Wages: a game about raising a colony of leafcutter ants.
+import ./game
+import ./panels/orders { Orders }
+import ./panels/title { Title }
+import ./panels/top_bar { TopBar }
 import ./scene/scene { Scene }
 
 view Page() {
-  <main><Scene/></main>
+  <main class="game dark" class.on-title={game.is_on_title}>
+    if not game.is_on_title { <TopBar/> }
+    <div class="stage"><Scene/></div>
+    <aside>
+      if game.is_on_title { <Title/> } else { <Orders/> }
+    </aside>
+  </main>
 }

@@ -1,7 +1,57 @@
-import test_tabs { css, open_tab }
+import test_tabs { css, open_tab, wait }
 
-test "the nest's chambers are dug out of the soil" with test_tabs {
+import ./helpers { new_game, text_of }
+
+with test_tabs
+
+test "a colony can't be started in a forest that doesn't exist" {
   tab = open_tab("/")
-  expect tab.color_at(css(".backdrop"), 1140.0, 610.0).r < 45
-  expect tab.color_at(css(".backdrop"), 1140.0, 540.0).r > 60
+  expect not tab.is_disabled("Start a new colony")
+  for number in ["", "0", "10000", "oak"] {
+    tab.type("Forest number", number)
+    expect tab.is_disabled("Start a new colony")
+  }
+}
+
+test "a new colony waits, with its founders and its first backlog" {
+  tab = new_game()
+  wait(5s)
+  expect text_of(tab, "header dd") == "120 | 0 | 16 | 0 of 140"
+  expect text_of(tab, "aside h2") == "2 cutters | 5 carriers | 6 gardeners | 3 haulers | 0 queens"
+  expect text_of(tab, ".figure") == "14 waiting | 0 waiting | 0 waiting | 0 waiting | 0 of 8"
+}
+
+test "an order costs what its card says, and one that can't be paid for is disabled" {
+  tab = new_game()
+  expect text_of(tab, "#carrier .terms") == "11 fungus · hatches in 18 days · lives 56"
+  expect tab.is_disabled("Order 5 cutters") and tab.is_disabled("Order 1 queen")
+  tab.click("Order 5 carriers")
+  tab.double_click("Order 1 cutter")
+  expect text_of(tab, "#fungus") == "9"
+  expect text_of(tab, ".brood") == "2 brood, next in 21d | 5 brood, next in 18d"
+  expect tab.is_disabled("Order 1 carrier") and not tab.is_disabled("Order 1 hauler")
+}
+
+test "a day takes four seconds, less at a higher speed, and none pass in a pause" {
+  tab = new_game()
+  tab.click("Play")
+  wait(9s)
+  expect text_of(tab, "#day") == "2 of 140"
+  tab.click("8×")
+  wait(2s)
+  tab.click("Pause")
+  wait(3s)
+  expect text_of(tab, "#day") == "6 of 140"
+}
+
+test "brood hatches on the day that its card gave" {
+  tab = new_game()
+  tab.click("Order 5 gardeners")
+  tab.click("8×")
+  wait(6750ms)
+  expect text_of(tab, "#day, #gardener h2") == "13 of 140 | 6 gardeners"
+  expect text_of(tab, ".brood") == "5 brood, next in 1d"
+  wait(250ms)
+  expect text_of(tab, "#workers, #day, #gardener h2") == "21 | 14 of 140 | 11 gardeners"
+  expect tab.count(css(".brood")) == 0
 }

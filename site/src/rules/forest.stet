@@ -6,7 +6,7 @@ import ./plants { Plant, Side }
 
 pub const bitter_plant_count = 2
 
-pub type Seed = Int where 1 <= it <= 9999
+pub type Seed = Int where 1 <= it <= 9999, "Choose a number from 1 to 9999."
 
 // A puddle covers the trail on one side of the nest, from the start of `from_day` to the start of
 // `until_day`.

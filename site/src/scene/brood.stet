@@ -12,7 +12,7 @@ import ./pose { Pose }
 
 pub fn paint_nursery(pen: Pen, colony: Colony, hour: F64, seconds: F64) {
   throne = point(84.0, Room.nursery.floor() - 3.0)
-  paint_ant(pen, :queen, facing_right(throne), seconds, scale: 1.35)
+  paint_ant(pen, :queen, Pose.facing_right(throne), seconds, scale: 1.35)
   for index, ant in colony.ants {
     if ant.caste != :queen and ant.stage(colony.now) == :brood {
       paint_brood(pen, ant, spot(:nursery, index).moved(0.0, -5.0), 0.6 * jitter(index, 80), hour)
@@ -27,12 +27,17 @@ pub fn paint_gallery(pen: Pen, colony: Colony, hour: F64, seconds: F64) {
     if queen.stage(colony.now) == :brood {
       paint_brood(pen, queen, perch(i).moved(0.0, -7.0), 0.1 * jitter(i, 81), hour)
     } else {
-      paint_ant(pen, :queen, facing_right(perch(i)), seconds + F64(i), scale: 0.62, has_wings: true)
+      paint_ant(
+        pen,
+        :queen,
+        Pose.facing_right(perch(i)),
+        seconds + F64(i),
+        scale: 0.62,
+        has_wings: true,
+      )
     }
   }
 }
-
-fn facing_right(at: Point) -> Pose { Pose { at, ahead: at.moved(1.0, 0.0), activity: :resting } }
 
 // An egg swells into a larva, and then a pupa, which takes on its caste's color.
 fn paint_brood(pen: Pen, ant: Ant, at: Point, tilt: F64, hour: F64) {

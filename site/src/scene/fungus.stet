@@ -30,7 +30,9 @@ pub fn paint(pen: Pen, colony: Colony, hour: F64) {
 fn on_comb(size: F64, index: Int, salt: Int) -> Point {
   angle = pi * ((F64(index) * 0.618 + scatter(0, salt)) % 1.0)
   reach = size * ((F64(index) * 0.755 + scatter(1, salt)) % 1.0).sqrt()
-  base.moved(132.0 * reach * angle.cos(), -12.0 - 132.0 * reach * angle.sin())
+  base
+    .moved(132.0 * reach * angle.cos(), -12.0 - 132.0 * reach * angle.sin())
+    .moved(4.0 * jitter(index, salt), 4.0 * jitter(index, salt + 1))
 }
 
 fn paint_comb(pen: Pen, size: F64) {
@@ -45,7 +47,14 @@ fn paint_comb(pen: Pen, size: F64) {
   }
 
   for i in 0..75 {
-    oval(pen, on_comb(size, i, 73), 2.5 + 3.0 * scatter(i, 74), 2.6, "#2e271b", tilt: jitter(i, 75))
+    oval(
+      pen,
+      on_comb(size, i, 73),
+      3.0 + 3.0 * scatter(i, 74),
+      3.6,
+      "rgb(40 33 22 / 0.6)",
+      tilt: jitter(i, 75),
+    )
   }
 }
 

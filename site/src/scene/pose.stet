@@ -9,6 +9,10 @@ pub type Activity = resting | walking | chewing
 // `ahead` is a point that the ant is facing.
 pub data Pose { at: Point, ahead: Point, activity: Activity, load: Chore? = none }
 
+pub fn Pose.facing_right(at: Point) -> Pose {
+  Pose { at, ahead: at.moved(1.0, 0.0), activity: :resting }
+}
+
 pub fn pose_of(ant: Ant, index: Int, hour: F64) -> Pose {
   task = ant.task else return standing(spot(ant.place, index), index, :resting)
 

@@ -2,6 +2,7 @@
 import browser
 
 import ../game
+import ../rules/castes { Caste }
 import ../rules/colony { Colony }
 import ./ants
 import ./backdrop
@@ -9,8 +10,10 @@ import ./brood
 import ./brush { Pen }
 import ./foliage
 import ./fungus
+import ./geometry { point }
 import ./labels
 import ./layout { height, width }
+import ./pose { Pose }
 import ./weather
 
 pub view Scene() {
@@ -25,16 +28,46 @@ pub view Scene() {
   </div>
 }
 
+// One ant, to the same scale as those of the other castes.
+pub view Portrait(caste: Caste) {
+  <canvas
+    class="portrait"
+    width="96"
+    height="64"
+    aria-hidden="true"
+    on.mount={paint_portrait(element, caste)}
+  ></canvas>
+}
+
+fn paint_portrait(canvas: HTMLCanvasElement, caste: Caste) {
+  pen = canvas.get_context("2d") else return
+  is_queen = caste == :queen
+  pose = Pose.facing_right(point(50.0, 52.0))
+  ants.paint_ant(
+    pen,
+    caste,
+    pose,
+    0.0,
+    scale: if is_queen { 1.1 } else { 2.4 },
+    has_wings: is_queen,
+  )
+}
+
 fn animate(canvas: HTMLCanvasElement) {
   pen = prepare(canvas) else return
   loop {
     seconds = await Window.next_frame() / 1000.0
-    paint_life(pen, game.colony, game.exact_hour(), seconds)
+    if game.is_on_title {
+      paint_life(pen, game.showcase, seconds)
+    } else {
+      paint_life(pen, game.season.colony, seconds)
+    }
   }
 }
 
 // `hour` is the colony's time, which can be paused or hurried, and `seconds` is the real time.
-fn paint_life(pen: Pen, colony: Colony, hour: F64, seconds: F64) {
+fn paint_life(pen: Pen, colony: Colony, seconds: F64) {
+  hour = F64(colony.now) + game.part_of_hour
   pen.clear_rect(0, 0, width, height)
   weather.paint_clouds(pen, colony.forest, hour)
   foliage.paint(pen, colony.line, seconds)
