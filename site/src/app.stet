@@ -1,6 +1,7 @@
 // The Fungus Pays the Wages: a game about raising a colony of leafcutter ants.
 import ./game
 import ./panels/orders { Orders }
+import ./panels/plant_tags { PlantTags }
 import ./panels/title { Title }
 import ./panels/top_bar { TopBar }
 import ./scene/scene { Scene }
@@ -8,7 +9,12 @@ import ./scene/scene { Scene }
 view Page() {
   <main class="game dark" class.on-title={game.is_on_title}>
     if not game.is_on_title { <TopBar/> }
-    <div class="stage"><Scene/></div>
+    <div class="stage">
+      <div class="picture">
+        <Scene/>
+        if not game.is_on_title { <PlantTags/> }
+      </div>
+    </div>
     <aside>
       if game.is_on_title { <Title/> } else { <Orders/> }
     </aside>

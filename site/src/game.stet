@@ -3,6 +3,7 @@ import ./rules/calendar { days, flight_hour }
 import ./rules/castes { Caste }
 import ./rules/colony { last_call_hour }
 import ./rules/forest { Forest, Seed }
+import ./rules/plants { Plant }
 import ./rules/season { Season }
 import ./rules/steward
 
@@ -50,6 +51,8 @@ pub fn order(caste: Caste, count: Size) {
   if @season.colony.refusal(caste, count: count) is not none { return }
   for _ in 0..count { _ = @season.make(:order(caste)) }
 }
+
+pub fn open_trail(plant: Plant) { _ = @season.make(:open_trail(plant)) }
 
 task keep_time {
   run while @is_running

@@ -119,7 +119,7 @@ pub fn Colony.pass_hour(edit self) {
   @now += 1
   finish_tasks(edit @ants, edit @line, edit @garden, @forest, @now)
   @line.ripen(@now)
-  @garden.suffer_poison(@now)
+  @garden.digest(@now)
   if @now % hours_per_day == 0 {
     @line.wilt()
     @garden.suffer_mold(@line.waste)
@@ -161,6 +161,19 @@ fn start_tasks(edit ants: [Ant], edit line: Line, forest: Forest, now: Hour) {
     invariant is_no_work_shirked(ants[..i], line, now)
 
     ant.look_for_work(edit line, floods, now)
+  }
+}
+
+// What the colony knows of a plant, which is all that the player is told.
+pub type Standing = untried | on_trial | wholesome | harmful | rejected
+
+pub fn Colony.standing_of(self, plant: Plant) -> Standing {
+  match @line.trail(plant) {
+    :unexplored => :untried
+    :rejected => :rejected
+    :open if @garden.lost_to(plant) > 0 => :harmful
+    :open if plant.is_familiar() or @garden.found_wholesome.has(plant) => :wholesome
+    :open => :on_trial
   }
 }
 

@@ -8,8 +8,8 @@ const poison_hours = poison_days * hours_per_day
 // This many loads of waste can lie in the garden before mold starts.
 pub const safe_waste = 12
 
-// A bitter leaf that has gone into the garden, and has yet to do its harm.
-data Dose { plant: Plant, fed_at: Hour }
+// A leaf that has gone into the garden, and has yet to show whether it's bitter.
+data Meal { plant: Plant, is_bitter: Bool, fed_at: Hour }
 
 // The harm that one bitter leaf did.
 pub data Blight { plant: Plant, fed_at: Hour, struck_at: Hour, loss: Int }
@@ -20,7 +20,8 @@ pub type Garden {
   pub readonly wages: Int = 0,
   pub readonly lost_to_mold: Int = 0,
   pub readonly blights: List<Blight> = [],
-  doses: List<Dose> = [],
+  pub readonly found_wholesome: List<Plant> = [],
+  meals: List<Meal> = [],
 }
   claim @fungus >= 0
   // All that has grown is still there, or was paid for brood, or was lost to mold or blight.
@@ -43,15 +44,20 @@ pub fn Garden.pay(edit self, cost: Int) {
 pub fn Garden.feed(edit self, plant: Plant, is_bitter: Bool, now: Hour) {
   @fungus += plant.worth
   @grown += plant.worth
-  if is_bitter { @doses.push(Dose { plant, fed_at: now }) }
+  @meals.push(Meal { plant, is_bitter, fed_at: now })
 }
 
-// Each dose that has come due kills half as much again as its leaf grew, or all that there is.
-pub fn Garden.suffer_poison(edit self, now: Hour) {
+// Once it's digested, a bitter leaf kills half as much again as it grew, or all that there is.
+pub fn Garden.digest(edit self, now: Hour) {
   claim every plant: Plant { @lost_to(plant) >= old @lost_to(plant) }
 
-  while @doses.first() is some(first) and first.fed_at + poison_hours <= now {
-    Dose { plant, fed_at } = @doses.remove(0)
+  while @meals.first() is some(first) and first.fed_at + poison_hours <= now {
+    Meal { plant, is_bitter, fed_at } = @meals.remove(0)
+    if not is_bitter {
+      if not @found_wholesome.has(plant) { @found_wholesome.push(plant) }
+      continue
+    }
+
     loss = min(plant.worth * 3 / 2, @fungus)
     if loss > 0 {
       @fungus -= loss

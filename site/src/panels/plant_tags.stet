@@ -1,0 +1,40 @@
+// A tag under each plant, which says what it yields and what the colony has learned about it.
+import ../game
+import ../rules/calendar { hours_per_day }
+import ../rules/plants { Plant }
+import ../scene/layout
+
+pub view PlantTags() {
+  <ul aria-label="Plants">
+    for plant in Plant.all { <Tag plant={plant}/> }
+  </ul>
+}
+
+view Tag(plant: Plant) {
+  live standing = game.season.colony.standing_of(plant)
+  live loss = game.season.colony.garden.lost_to(plant)
+
+  leaves_per_day = F64(hours_per_day) / F64(plant.ripen_hours)
+
+  <li
+    id={plant.name}
+    class={@standing.name}
+    style.left="{layout.foot_of(plant).x / layout.width * 100.0}%"
+  >
+    <b>{plant.title}</b>
+    <small>"{leaves_per_day.to_fixed(1)} a day, worth {plant.worth}"</small>
+    match @standing {
+      :untried => <button
+        aria-label="Open trail to {plant.title}"
+        disabled={game.is_over}
+        on.click={game.open_trail(plant)}
+      >
+        "Open trail"
+      </button>
+      :on_trial => <span>"On trial"</span>
+      :wholesome => <span>"Wholesome"</span>
+      :harmful => <span>"Harmful: −{@loss}"</span>
+      :rejected => <span>"Rejected: −{@loss}"</span>
+    }
+  </li>
+}

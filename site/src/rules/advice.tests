@@ -1,0 +1,67 @@
+import ./calendar { flight_hour }
+import ./colony { queens_needed }
+import ./forest { Forest }
+
+fn advice_on(day: Int) -> Advice { advise(colony_on(day, [])) }
+
+fn colony_on(day: Int, orders: [Caste]) -> Colony {
+  var colony = Colony.found(Forest { seed: 1 })
+  for caste in orders { colony.order(caste) }
+  while colony.now < days(day) { colony.pass_hour() }
+  colony
+}
+
+test "the advice follows the season" {
+  expect advice_on(0) == :begin
+  expect advice_on(5) == :grow_evenly
+  expect advice_on(76) == :save_for_queens
+  expect advice_on(112) == :last_call
+  expect advice_on(113) == :wait_for_flight
+}
+
+test "it warns of old age while there's still time to order" {
+  expect advice_on(15) == :grow_evenly
+  expect advice_on(16) == :replace(:gardener)
+}
+
+test "it names the job that's behind" {
+  cutters = List.filled(4, Caste.cutter)
+  expect bottleneck(colony_on(20, cutters)) is none
+  expect bottleneck(colony_on(32, cutters)) == some(:carry)
+  expect bottleneck(colony_on(35, cutters)) == some(:tend)
+}
+
+// This player looks once a day, and does just what it's told.
+fn follow_advice(seed: forest.Seed) -> Int {
+  even_mix: List<Caste> = [
+    :cutter, :carrier, :gardener, :hauler, :carrier, :gardener, :carrier, :gardener, :hauler,
+  ]
+  var colony = Colony.found(Forest.grow(seed)), turn = 0
+  while colony.now < flight_hour {
+    for _ in 0..30 {
+      advice = advise(colony)
+      if advice == :open_a_trail {
+        _ = [Plant.lemon, :guava, :cecropia, :fig].any(plant => colony.open_trail(plant))
+        continue
+      }
+
+      caste = match advice {
+        :replace(caste) => caste
+        :relieve(job) => job.specialist
+        :save_for_queens | :last_call | :wait_for_flight => :queen
+        else => even_mix[turn % even_mix.size]
+      }
+
+      colony.order(caste) catch _ { break }
+      if advice is :begin | :grow_evenly | :help_is_coming(_) { turn += 1 }
+    }
+
+    for _ in 0..24 { colony.pass_hour() }
+  }
+
+  census.queens(colony)
+}
+
+test "a player who follows the advice raises a flight" {
+  expect follow_advice(each(1..=12)) >= queens_needed
+}
