@@ -1,5 +1,8 @@
 // The Fungus Pays the Wages: a game about raising a colony of leafcutter ants.
+import widgets/toasts
+
 import ./game
+import ./panels/adviser { Adviser }
 import ./panels/orders { Orders }
 import ./panels/plant_tags { PlantTags }
 import ./panels/title { Title }
@@ -14,9 +17,11 @@ view Page() {
         <Scene/>
         if not game.is_on_title { <PlantTags/> }
       </div>
+      if not game.is_on_title { <Adviser/> }
     </div>
     <aside>
       if game.is_on_title { <Title/> } else { <Orders/> }
     </aside>
+    <toasts.ToastList/>
   </main>
 }

@@ -1,4 +1,4 @@
-import test_tabs { css, open_tab, wait }
+import test_tabs { becomes_true, css, open_tab, wait }
 
 import ./helpers { new_game, text_of }
 
@@ -54,4 +54,17 @@ test "brood hatches on the day that its card gave" {
   wait(250ms)
   expect text_of(tab, "#workers, #day, #gardener h2") == "21 | 14 of 140 | 11 gardeners"
   expect tab.count(css(".brood")) == 0
+}
+
+test "a neglected colony is warned of old age, rain and mold" {
+  tab = new_game()
+  expect text_of(tab, "#advice").starts_with("Order your first brood")
+  tab.click("8×")
+  wait(8s)
+  expect text_of(tab, "#gardener .aging") == "2 old"
+  expect text_of(tab, "#advice")
+    == "You'll soon be short of gardeners. New ones take 14 days to hatch, so order them now."
+  expect becomes_true(5s, () => tab.is_visible("A puddle has made the east trail longer."))
+  expect becomes_true(20s, () => tab.count(css(".mold")) == 1)
+  expect text_of(tab, "#hauler .figure, .mold") == "13 waiting | Mold −1 a day"
 }

@@ -1,4 +1,7 @@
 // The state of the page, and the clock that drives it.
+import widgets/toasts
+
+import ./news
 import ./rules/calendar { days, flight_hour }
 import ./rules/castes { Caste }
 import ./rules/colony { last_call_hour }
@@ -79,7 +82,12 @@ fn pass_showcase_hour() {
 
 // The clock stops for the last call, so that nobody's savings are stranded by a fast game.
 fn pass_hour() {
+  before = news.situation_of(@season.colony)
   @season.pass_until(@season.colony.now + 1)
+  for headline in news.headlines(before, news.situation_of(@season.colony)) {
+    toasts.show(headline.text, kind: if headline.is_good { :success } else { :warning })
+  }
+
   if @season.colony.now == last_call_hour or @is_over {
     @is_paused = true
     @part_of_hour = 0.0

@@ -17,6 +17,7 @@ button:disabled { opacity: .3 }
 ul { display: flex; gap: .25rem; margin: 0; padding: 0; list-style: none; font-size: .7rem; white-space: nowrap; overflow: hidden }
 li { margin: 0; padding: .05rem .35rem; border-radius: .3rem; color: var(--muted-foreground); background: rgb(255 255 255 / .06) }
 .brood { color: inherit }
+.mold { order: -1; color: #10201d; background: #5fe0c8; font-weight: 700 }
 .aging { color: #ffb4a6 }
 
 @media (width < 860px) {

@@ -4,6 +4,7 @@ import ../game
 import ../rules/castes { Caste, Job }
 import ../rules/census { Crew, crew_of }
 import ../rules/colony { queens_needed }
+import ../rules/garden { mold_per_day }
 import ../scene/scene { Portrait }
 
 // A backlog of this many loads fills its bar.
@@ -80,6 +81,9 @@ view Notes(caste: Caste, crew: Crew) {
       <li class="brood">"{crew.brood} brood, next in {days}d"</li>
     } else {
       <li>"No brood"</li>
+    }
+    if caste == :hauler and mold_per_day(game.season.colony.line.waste) > 0 {
+      <li class="mold">"Mold −{mold_per_day(game.season.colony.line.waste)} a day"</li>
     }
     if crew.aging > 0 { <li class="aging">"{crew.aging} old"</li> }
     if crew.idle > 0 and caste != :queen { <li>"{crew.idle} idle"</li> }

@@ -21,6 +21,7 @@ test "a bitter plant and a wholesome one look alike, until the garden has digest
   wait(4s)
   expect text_of(tab, "#guava span, #lemon span") == "On trial | On trial"
   expect becomes_true(5s, () => text_of(tab, "#lemon span") == "Harmful: −12")
+  expect tab.is_visible("Blight! It comes from lemon leaves that went in 6 days ago.")
   expect becomes_true(5s, () => text_of(tab, "#lemon span") == "Rejected: −48")
   expect text_of(tab, "#guava span") == "Wholesome"
   expect tab.count(css("#lemon button")) == 0

@@ -1,0 +1,42 @@
+// A line of advice under the picture.
+import icons { Icon }
+
+import ../game
+import ../rules/advice { Advice, advise }
+import ../rules/calendar { day_of }
+import ../rules/castes { Caste, Job }
+import ../rules/colony { last_call_hour }
+
+pub view Adviser() {
+  live advice = advise(game.season.colony)
+
+  <div class="adviser" class.urgent={@advice is :begin | :last_call}>
+    <Icon name={icons.lightbulb}/>
+    <p id="advice">{wording(@advice)}</p>
+  </div>
+}
+
+fn wording(advice: Advice) -> Text {
+  match advice {
+    :begin => "Order your first brood, and press Play. One cutter keeps about three carriers, three gardeners and two haulers busy."
+    :grow_evenly => "The line is keeping up, so grow it evenly: about three carriers, three gardeners and two haulers to a cutter."
+    :replace(caste) => "You'll soon be short of {plural(caste)}. New ones take {caste.brood_days} days to hatch, so order them now."
+    :relieve(job) => "{trouble(job)} Order more {plural(job.specialist)}."
+    :help_is_coming(job) =>
+      "{trouble(job)} Plenty of {plural(job.specialist)} are on the way, so don't overdo it."
+    :open_a_trail => "The cutters are running out of leaves. Open a trail to a new plant, though two of the four strange ones are bitter."
+    :save_for_queens => "A worker ordered now would earn little more than it costs. Spend on queens, until the last call on day {day_of(last_call_hour)}."
+    :last_call =>
+      "Last call! A queen ordered now hatches just in time. Spend what you have before you go on."
+    :wait_for_flight => "The nursery is closed, and the new queens are growing their wings."
+  }
+}
+
+fn plural(caste: Caste) -> Text { "{caste.title.lower_ascii()}s" }
+
+table trouble(job: Job) -> Str {
+  :cut   => "Ripe leaves are going uncut."
+  :carry => "Cut leaves are piling up under the plants."
+  :tend  => "Leaves are piling up in the store."
+  :haul  => "Waste is piling up in the garden, where it breeds mold."
+}
