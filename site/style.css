@@ -33,7 +33,7 @@ aside { grid-area: side; min-width: 0 }
 .picture { position: relative; container-type: inline-size }
 .scene { position: relative; aspect-ratio: 5 / 3; border-radius: var(--radius); overflow: hidden }
 .scene canvas { position: absolute; inset: 0; width: 100%; height: 100% }
-.toasts { --toasts-inset: auto auto .75rem .75rem }
+.toasts { --toasts-inset: 4.6rem auto auto max(.5rem, 50vw - 22.5rem) }
 .portrait { width: 3rem; height: 2rem }
 
 @media (width < 860px) {

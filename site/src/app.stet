@@ -3,6 +3,7 @@ import widgets/toasts
 
 import ./game
 import ./panels/adviser { Adviser }
+import ./panels/almanac { Almanac }
 import ./panels/orders { Orders }
 import ./panels/plant_tags { PlantTags }
 import ./panels/title { Title }
@@ -17,7 +18,10 @@ view Page() {
         <Scene/>
         if not game.is_on_title { <PlantTags/> }
       </div>
-      if not game.is_on_title { <Adviser/> }
+      if not game.is_on_title {
+        <Adviser/>
+        <Almanac/>
+      }
     </div>
     <aside>
       if game.is_on_title { <Title/> } else { <Orders/> }

@@ -1,0 +1,46 @@
+import test_tabs { BrowserTab, css, wait }
+
+import ../helpers { new_game, text_of }
+
+with test_tabs
+
+fn point_at_day(tab: BrowserTab, day: F64) {
+  tab.point_at(css(".strip"), tab.bounding_box(css(".strip")).width * day / 140.0, 40.0)
+}
+
+test "the almanac counts an order from the day that it hatches until the day that it dies" {
+  tab = new_game()
+  tab.click("Order 5 carriers")
+  expect text_of(tab, "#almanac-day, .count b") == "On day 22 | 2 | 10 | 6 | 3"
+  point_at_day(tab, 17.0)
+  expect text_of(tab, "#almanac-day, .count b") == "On day 17 | 2 | 5 | 6 | 3"
+  point_at_day(tab, 73.0)
+  expect text_of(tab, "#almanac-day, .count b") == "On day 73 | 0 | 5 | 0 | 0"
+  point_at_day(tab, 74.0)
+  expect text_of(tab, "#almanac-day, .count b") == "On day 74 | 0 | 0 | 0 | 0"
+  tab.hover(css("h1"))
+  expect text_of(tab, "#almanac-day") == "On day 22"
+}
+
+test "it draws each caste's hill from its own ants, and each stripe from its own backlog" {
+  tab = new_game()
+  tab.click("Order 1 cutter")
+  expect tab.attribute(css("#row-cut path"), "d")
+    == "M0 16H0V12.3H21V10.4H60V12.3H63V14.1H84V16.0H141V16Z"
+  expect tab.attribute(css("#row-cut rect"), "opacity") == "0.7"
+  expect tab.attribute(css("#row-tend rect"), "opacity") == "0"
+  tab.click("8×")
+  wait(2s)
+  expect tab.count(css("#row-cut rect")) == 5
+}
+
+test "it shows the forest's puddles on their days" {
+  tab = new_game()
+  expect text_of(tab, ".puddles > span") == "east puddle | west puddle | both flood | west puddle"
+
+  // The first lasts from day 21 to day 37.
+  (strip, first) =
+    (tab.bounding_box(css(".strip")), tab.bounding_box(css(".puddles > :first-child")))
+  expect ((first.x - strip.x) / strip.width * 140.0).round() == 21.0
+  expect (first.width / strip.width * 140.0).round() == 16.0
+}
