@@ -6,6 +6,7 @@ import ./panels/adviser { Adviser }
 import ./panels/almanac { Almanac }
 import ./panels/orders { Orders }
 import ./panels/plant_tags { PlantTags }
+import ./panels/report { Report }
 import ./panels/title { Title }
 import ./panels/top_bar { TopBar }
 import ./scene/scene { Scene }
@@ -19,12 +20,12 @@ view Page() {
         if not game.is_on_title { <PlantTags/> }
       </div>
       if not game.is_on_title {
-        <Adviser/>
+        if not game.is_over { <Adviser/> }
         <Almanac/>
       }
     </div>
     <aside>
-      if game.is_on_title { <Title/> } else { <Orders/> }
+      if game.is_on_title { <Title/> } else if game.is_over { <Report/> } else { <Orders/> }
     </aside>
     <toasts.ToastList/>
   </main>

@@ -37,10 +37,11 @@ fn new_showcase() -> colony.Colony { steward.play(Forest.grow(showcase_seed), sh
 pub fn start(seed: Seed) {
   @season = Season(seed)
   @is_on_title = false
-  @is_paused = true
   @speed = :stroll
-  @part_of_hour = 0.0
+  stop_clock()
 }
+
+pub fn show_title() { @is_on_title = true }
 
 pub fn toggle_pause() { @is_paused = not @is_paused }
 
@@ -56,6 +57,16 @@ pub fn order(caste: Caste, count: Size) {
 }
 
 pub fn open_trail(plant: Plant) { _ = @season.make(:open_trail(plant)) }
+
+pub fn skip_to_flight() {
+  @season.pass_until(flight_hour)
+  stop_clock()
+}
+
+fn stop_clock() {
+  @is_paused = true
+  @part_of_hour = 0.0
+}
 
 task keep_time {
   run while @is_running
@@ -88,8 +99,5 @@ fn pass_hour() {
     toasts.show(headline.text, kind: if headline.is_good { :success } else { :warning })
   }
 
-  if @season.colony.now == last_call_hour or @is_over {
-    @is_paused = true
-    @part_of_hour = 0.0
-  }
+  if @season.colony.now == last_call_hour or @is_over { stop_clock() }
 }

@@ -10,9 +10,12 @@ import ../rules/colony { last_call_hour }
 pub view Adviser() {
   live advice = advise(game.season.colony)
 
-  <div class="adviser" class.urgent={@advice is :begin | :last_call}>
+  <div class="adviser" class.urgent={@advice is :begin | :last_call | :wait_for_flight | :died_out}>
     <Icon name={icons.lightbulb}/>
     <p id="advice">{wording(@advice)}</p>
+    if @advice is :wait_for_flight | :died_out {
+      <button class="primary small" on.click={game.skip_to_flight()}>"Skip to the end"</button>
+    }
   </div>
 }
 
@@ -28,7 +31,9 @@ fn wording(advice: Advice) -> Text {
     :save_for_queens => "A worker ordered now would earn little more than it costs. Spend on queens, until the last call on day {day_of(last_call_hour)}."
     :last_call =>
       "Last call! A queen ordered now hatches just in time. Spend what you have before you go on."
-    :wait_for_flight => "The nursery is closed, and the new queens are growing their wings."
+    :wait_for_flight =>
+      "No more queens can be raised in time. All that's left is to wait for the flight."
+    :died_out => "The last worker has died, and there's no fungus left to raise another."
   }
 }
 

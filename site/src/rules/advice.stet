@@ -22,11 +22,15 @@ pub type Advice =
   | save_for_queens
   | last_call
   | wait_for_flight
+  | died_out
 
 pub fn advise(colony: Colony) -> Advice {
   if colony.now == 0 { return :begin }
-  if colony.now > last_call_hour { return :wait_for_flight }
-  if colony.now == last_call_hour { return :last_call }
+  if census.has_died_out(colony) { return :died_out }
+  if colony.now >= last_call_hour {
+    return if colony.refusal(:queen) is none { :last_call } else { :wait_for_flight }
+  }
+
   if colony.now >= days(saving_day) { return :save_for_queens }
 
   workers = Job.all.map(job => job.specialist)

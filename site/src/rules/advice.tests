@@ -1,6 +1,7 @@
 import ./calendar { flight_hour }
 import ./colony { queens_needed }
 import ./forest { Forest }
+import ./steward
 
 fn advice_on(day: Int) -> Advice { advise(colony_on(day, [])) }
 
@@ -15,8 +16,15 @@ test "the advice follows the season" {
   expect advice_on(0) == :begin
   expect advice_on(5) == :grow_evenly
   expect advice_on(76) == :save_for_queens
-  expect advice_on(112) == :last_call
-  expect advice_on(113) == :wait_for_flight
+  expect advice_on(111) == :died_out
+}
+
+test "the last call is only for a colony that can afford a queen" {
+  var colony = steward.play(Forest.grow(2), days(108))
+  while colony.now < days(112) { colony.pass_hour() }
+  expect advise(colony) == :last_call
+  while colony.garden.fungus >= 200 { colony.order(:queen) }
+  expect advise(colony) == :wait_for_flight
 }
 
 test "it warns of old age while there's still time to order" {

@@ -3,6 +3,7 @@ import browser
 
 import ../colors { caste_color }
 import ../rules/ant { Ant }
+import ../rules/calendar { flight_hour }
 import ../rules/colony { Colony, queens_needed }
 import ./ants { paint_ant }
 import ./brush { Pen, dot, oval }
@@ -23,6 +24,7 @@ pub fn paint_nursery(pen: Pen, colony: Colony, hour: F64, seconds: F64) {
 // There's a bed for each queen that the flight needs, which shows how many are still to come.
 pub fn paint_gallery(pen: Pen, colony: Colony, hour: F64, seconds: F64) {
   for i in 0..queens_needed { oval(pen, perch(i).moved(0.0, 2.0), 17.0, 3.5, "#6b4a6e") }
+  if colony.now == flight_hour { return }
   for i, queen in colony.ants.filter(ant => ant.caste == :queen) {
     if queen.stage(colony.now) == :brood {
       paint_brood(pen, queen, perch(i).moved(0.0, -7.0), 0.1 * jitter(i, 81), hour)

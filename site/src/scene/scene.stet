@@ -8,6 +8,7 @@ import ./ants
 import ./backdrop
 import ./brood
 import ./brush { Pen }
+import ./flight
 import ./foliage
 import ./fungus
 import ./geometry { point }
@@ -15,6 +16,7 @@ import ./labels
 import ./layout { height, width }
 import ./pose { Pose }
 import ./weather
+import ../rules/census
 
 pub view Scene() {
   <div class="scene">
@@ -55,12 +57,19 @@ fn paint_portrait(canvas: HTMLCanvasElement, caste: Caste) {
 
 fn animate(canvas: HTMLCanvasElement) {
   pen = prepare(canvas) else return
+  var flight_began = 0.0
   loop {
     seconds = await Window.next_frame() / 1000.0
     if game.is_on_title {
       paint_life(pen, game.showcase, seconds)
     } else {
       paint_life(pen, game.season.colony, seconds)
+    }
+
+    if game.is_over and not game.is_on_title {
+      flight.paint(pen, census.queens(game.season.colony), seconds - flight_began)
+    } else {
+      flight_began = seconds
     }
   }
 }
