@@ -1,4 +1,5 @@
 // The Fungus Pays the Wages: a game about raising a colony of leafcutter ants.
+import widgets/dialog
 import widgets/toasts
 
 import ./game
@@ -28,5 +29,6 @@ view Page() {
       if game.is_on_title { <Title/> } else if game.is_over { <Report/> } else { <Orders/> }
     </aside>
     <toasts.ToastList/>
+    <dialog.ConfirmDialog/>
   </main>
 }

@@ -1,13 +1,16 @@
 // The state of the page, and the clock that drives it.
+import json { Json }
+import storage
 import widgets/toasts
 
 import ./news
-import ./rules/calendar { days, flight_hour }
+import ./rules/calendar { days, flight_hour, hours_per_day }
 import ./rules/castes { Caste }
-import ./rules/colony { last_call_hour }
+import ./rules/census
+import ./rules/colony { Colony, last_call_hour }
 import ./rules/forest { Forest, Seed }
 import ./rules/plants { Plant }
-import ./rules/season { Season }
+import ./rules/season { Save, Season }
 import ./rules/steward
 
 pub table Speed | label: Str | hours_per_second: F64 {
@@ -29,34 +32,85 @@ pub var is_paused = true
 // The picture moves smoothly through each hour, though the rules only see whole ones.
 pub var part_of_hour = 0.0
 
+data Progress { season: Save? = none, best_flight: Int = 0 }
+Progress is Json
+
+live progress = storage.slot("progress", Progress {}, on.outside_change: yield_to_other_tab())
+
+pub live unfinished = if @progress.value.season is some(last) and last.hour < flight_hour {
+  some(last)
+} else {
+  none
+}
+
+pub live best_flight = @progress.value.best_flight
 pub live is_over = @season.colony.now == flight_hour
 live is_running = @is_on_title or not (@is_paused or @is_over)
 
-fn new_showcase() -> colony.Colony { steward.play(Forest.grow(showcase_seed), showcase_start) }
+fn new_showcase() -> Colony { steward.play(Forest.grow(showcase_seed), showcase_start) }
 
 pub fn start(seed: Seed) {
-  @season = Season(seed)
-  @is_on_title = false
-  @speed = :stroll
-  stop_clock()
+  open(Season(seed))
+  save()
 }
 
-pub fn show_title() { @is_on_title = true }
+pub fn resume() {
+  if @unfinished is some(last) { open(Season.restore(last)) }
+}
 
-pub fn toggle_pause() { @is_paused = not @is_paused }
+fn open(take opened: Season) {
+  @season = opened
+  @is_on_title = false
+  @speed = :stroll
+  @is_paused = true
+  @part_of_hour = 0.0
+}
+
+fn save() {
+  latest = @season.save()
+  queens = if @is_over { census.queens(@season.colony) } else { 0 }
+  @progress.change(it => {
+    it.season = latest
+    it.best_flight = max(it.best_flight, queens)
+  })
+}
+
+// Only one tab plays at a time, so that an old one can't save over a newer game.
+fn yield_to_other_tab() {
+  if @is_on_title or @is_over { return }
+  @is_on_title = true
+  toasts.show("The game has moved to another tab.")
+}
+
+pub fn show_title() {
+  if not @is_over { pause() }
+  @is_on_title = true
+}
+
+pub fn pause() {
+  @is_paused = true
+  save()
+}
+
+pub fn toggle_pause() {
+  if @is_paused { play_at(@speed) } else { pause() }
+}
 
 pub fn play_at(chosen: Speed) {
   @speed = chosen
-  @is_paused = false
+  @is_paused = @is_over
 }
 
 // A batch is ordered whole or not at all.
 pub fn order(caste: Caste, count: Size) {
   if @season.colony.refusal(caste, count: count) is not none { return }
   for _ in 0..count { _ = @season.make(:order(caste)) }
+  save()
 }
 
-pub fn open_trail(plant: Plant) { _ = @season.make(:open_trail(plant)) }
+pub fn open_trail(plant: Plant) {
+  if @season.make(:open_trail(plant)) { save() }
+}
 
 pub fn skip_to_flight() {
   @season.pass_until(flight_hour)
@@ -64,8 +118,8 @@ pub fn skip_to_flight() {
 }
 
 fn stop_clock() {
-  @is_paused = true
   @part_of_hour = 0.0
+  pause()
 }
 
 task keep_time {
@@ -99,5 +153,9 @@ fn pass_hour() {
     toasts.show(headline.text, kind: if headline.is_good { :success } else { :warning })
   }
 
-  if @season.colony.now == last_call_hour or @is_over { stop_clock() }
+  if @season.colony.now == last_call_hour or @is_over {
+    stop_clock()
+  } else if @season.colony.now % hours_per_day == 0 {
+    save()
+  }
 }

@@ -1,6 +1,7 @@
-import test_tabs { wait }
+import test_tabs { css, wait }
 
-import ../helpers { new_game, text_of }
+import ../helpers { continue_game, new_game, text_of }
+import ../rules/season { Save, Turn }
 
 with test_tabs
 
@@ -23,4 +24,17 @@ test "a season stops for the last call, skips to its report, and can be tried ag
   tab.click("Try this forest again")
   wait(1s)
   expect text_of(tab, "header dd") == "120 | 0 | 16 | 0 of 140"
+}
+
+test "a colony that has died out needn't wait, and its accounts add up" {
+  turns = List.filled(4, Turn { hour: 0, move: :order(:cutter) })
+  tab = continue_game(Save { seed: 1, turns, hour: 105 * 24 })
+  expect text_of(tab, "#advice").starts_with("The last worker has died")
+  tab.click("Skip to the end")
+  expect text_of(tab, "#verdict") == "The sky stays empty"
+  expect text_of(tab, ".report dt")
+    == "All the fungus you had | 6 cutters | 5 carriers | 6 gardeners | 3 haulers | 0 queens | Lost to blight | Lost to mold | Left over"
+  amounts = tab.texts(css(".report dd")).filter_map(amount => amount.replace(",", "").to_int())
+  expect amounts[1..7] == [168, 55, 30, 24, 0, 0] and amounts[8] == 0
+  expect amounts[0] == amounts[1..].sum()
 }

@@ -4,6 +4,6 @@ h1 em { color: var(--leaf) }
 p { margin: 0; font-size: 1rem; line-height: 1.5 }
 .goal { color: var(--queen); font-weight: 600 }
 form { display: grid; gap: .8rem }
-button { min-height: 2.9rem; font-size: 1.05rem }
+button { width: 100%; min-height: 2.9rem; font-size: 1.05rem }
 label { display: flex; flex-wrap: wrap; align-items: center; gap: .3rem .8rem }
 input { width: 5.5rem }

@@ -1,6 +1,8 @@
 // The first screen, beside a colony that's already at work.
+import widgets/dialog
+
 import ../game
-import ../rules/calendar { flight_day }
+import ../rules/calendar { day_of, flight_day }
 import ../rules/colony { queens_needed }
 import ../rules/forest { Seed }
 
@@ -8,7 +10,18 @@ pub view Title() {
   var seed: Seed? = Seed.of(1 + Random.below(9999))
 
   fn start() {
-    if @seed is some(seed) { game.start(seed) }
+    chosen = @seed else return
+    if game.unfinished is not none {
+      is_sure = await dialog.confirm(
+        "Abandon your colony?",
+        detail: "A new colony takes the place of the one that's saved.",
+        accept: "Abandon it",
+        is_destructive: true,
+      )
+      if not is_sure { return }
+    }
+
+    game.start(chosen)
   }
 
   <section class="title">
@@ -19,9 +32,19 @@ pub view Title() {
     <p>
       "Spend it on the right sizes of worker, and keep the line moving. Every order takes weeks to hatch, and every ant grows old."
     </p>
-    <p class="goal">"Raise {queens_needed} new queens for the flight on day {flight_day}."</p>
-    <form on.submit={start()}>
-      <button class="primary" disabled={@seed is none}>"Start a new colony"</button>
+    <p class="goal">
+      "Raise {queens_needed} new queens for the flight on day {flight_day}."
+      if game.best_flight > 0 { " Your best is {game.best_flight}." }
+    </p>
+    if game.unfinished is some(save) {
+      <button class="primary" on.click={game.resume()}>
+        "Continue from day {day_of(save.hour)}"
+      </button>
+    }
+    <form on.submit={await start()}>
+      <button class.primary={game.unfinished is none} disabled={@seed is none}>
+        "Start a new colony"
+      </button>
       <label>"Forest number" <input inputmode="numeric" value={edit @seed}/></label>
     </form>
     <small class="muted">

@@ -17,7 +17,17 @@ pub view TopBar() {
       <div><dt>"Workers"</dt><dd id="workers">"{census.workers(game.season.colony)}"</dd></div>
       <div><dt>"Day"</dt><dd id="day">"{day_of(game.season.colony.now)} of {flight_day}"</dd></div>
     </dl>
-    <div class="controls"><Clock/></div>
+    <div class="controls">
+      <Clock/>
+      <button
+        class="icon ghost"
+        aria-label="Title screen"
+        title="Title screen"
+        on.click={game.show_title()}
+      >
+        <Icon name={icons.house}/>
+      </button>
+    </div>
   </header>
 }
 

@@ -1,0 +1,73 @@
+import test_tabs { css, open_tab, wait }
+
+import ./helpers { continue_game, new_game, stewards_save, text_of }
+
+with test_tabs
+
+test "a reload keeps the colony, with its orders and its trails" {
+  tab = new_game()
+  tab.click("Order 5 haulers")
+  tab.click("8×")
+  wait(2s)
+  tab.click("Open trail to Fig")
+  before = text_of(tab, "header dd, aside, #fig")
+  tab.reload()
+  tab.click("Continue from day 4")
+  wait(1s)
+  expect text_of(tab, "header dd, aside, #fig") == before
+}
+
+test "the colony waits while the title screen shows, and isn't replaced without asking" {
+  tab = new_game()
+  tab.click("8×")
+  wait(1s)
+  tab.click("Title screen")
+  wait(5s)
+  tab.click("Start a new colony")
+  tab.click("Cancel")
+  tab.click("Continue from day 2")
+  expect text_of(tab, "#day") == "2 of 140"
+
+  tab.click("Title screen")
+  tab.click("Start a new colony")
+  tab.click("Abandon it")
+  expect text_of(tab, "#day") == "0 of 140"
+}
+
+test "a tab gives way when the game is played in another" {
+  first = new_game()
+  second = open_tab("/")
+  second.set_frame_rate(4)
+  second.click("Continue from day 0")
+  second.click("Order 1 cutter")
+  wait(250ms)
+  expect first.is_visible("The game has moved to another tab.")
+  first.click("Continue from day 0")
+  expect text_of(first, "#fungus") == "92"
+}
+
+test "the game goes on when it can't be saved" {
+  tab = new_game()
+  tab.set_storage_full(true)
+  tab.click("Order 1 cutter")
+  tab.click("Title screen")
+  tab.click("Continue from day 0")
+  expect text_of(tab, "#fungus") == "92"
+}
+
+test "a save that can't be read leaves a way to start afresh" {
+  tab = open_tab("/")
+  tab.store(:local, "progress", `{"season": {"seed": 1, "turns": [], "hour": 99999}}`)
+  tab.reload()
+  tab.click("Start a new colony")
+  expect text_of(tab, "#day") == "0 of 140"
+}
+
+test "the best flight is remembered, and a finished season can't be continued" {
+  tab = continue_game(stewards_save(2, days(113)))
+  tab.click("Skip to the end")
+  expect text_of(tab, "#verdict") == "The queens take flight"
+  tab.reload()
+  expect text_of(tab, ".goal") == "Raise 8 new queens for the flight on day 140. Your best is 18."
+  expect text_of(tab, "aside button") == "Start a new colony"
+}
