@@ -2,9 +2,11 @@
 import widgets/dialog
 import widgets/toasts
 
+import ./commands
 import ./game
 import ./panels/adviser { Adviser }
 import ./panels/almanac { Almanac }
+import ./panels/help { Help }
 import ./panels/orders { Orders }
 import ./panels/plant_tags { PlantTags }
 import ./panels/report { Report }
@@ -13,7 +15,7 @@ import ./panels/top_bar { TopBar }
 import ./scene/scene { Scene }
 
 view Page() {
-  <main class="game dark" class.on-title={game.is_on_title}>
+  <main class="game dark" class.on-title={game.is_on_title} on.keydown={commands.press(event)}>
     if not game.is_on_title { <TopBar/> }
     <div class="stage">
       <div class="picture">
@@ -28,6 +30,7 @@ view Page() {
     <aside>
       if game.is_on_title { <Title/> } else if game.is_over { <Report/> } else { <Orders/> }
     </aside>
+    if commands.is_help_open { <Help/> }
     <toasts.ToastList/>
     <dialog.ConfirmDialog/>
   </main>

@@ -79,6 +79,7 @@ fn save() {
 fn yield_to_other_tab() {
   if @is_on_title or @is_over { return }
   @is_on_title = true
+  @is_paused = true
   toasts.show("The game has moved to another tab.")
 }
 

@@ -1,6 +1,7 @@
 // The first screen, beside a colony that's already at work.
 import widgets/dialog
 
+import ../commands
 import ../game
 import ../rules/calendar { day_of, flight_day }
 import ../rules/colony { queens_needed }
@@ -50,5 +51,6 @@ pub view Title() {
     <small class="muted">
       "The same number always gives the same weather and the same plants."
     </small>
+    <button on.click={commands.open_help()}>"How to play"</button>
   </section>
 }

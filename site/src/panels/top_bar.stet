@@ -1,6 +1,7 @@
 // The fungus in hand, the date, and the controls of the clock.
 import icons { Icon }
 
+import ../commands
 import ../game { Speed }
 import ../rules/calendar { day_of, flight_day }
 import ../rules/census
@@ -19,6 +20,9 @@ pub view TopBar() {
     </dl>
     <div class="controls">
       <Clock/>
+      <button class="icon ghost" aria-label="How to play" title="How to play" on.click={commands.open_help()}>
+        <Icon name={icons.circle_question_mark}/>
+      </button>
       <button
         class="icon ghost"
         aria-label="Title screen"

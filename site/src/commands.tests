@@ -1,0 +1,43 @@
+import test_tabs { open_tab, wait }
+
+import ./helpers { new_game, text_of }
+
+with test_tabs
+
+test "the number keys order each caste, for as long as the fungus lasts" {
+  tab = new_game()
+  for key in ["1", "2", "2", "3", "3", "3", "4", "5", "1", "1"] { tab.press(key) }
+  expect text_of(tab, ".brood")
+    == "2 brood, next in 21d | 2 brood, next in 18d | 3 brood, next in 14d | 1 brood, next in 14d"
+  expect text_of(tab, "#fungus") == "19"
+}
+
+test "keys play, hurry and pause the game" {
+  tab = new_game()
+  tab.press("p")
+  wait(4s)
+  tab.press("s")
+  wait(4s)
+  tab.press("p")
+  wait(4s)
+  expect text_of(tab, "#day") == "4 of 140"
+}
+
+test "help pauses the game, and keys order nothing behind it or on the title screen" {
+  tab = new_game()
+  tab.click("8×")
+  tab.click("How to play")
+  tab.press("1")
+  wait(2s)
+  tab.click("Back to the nest")
+  tab.click("Title screen")
+  tab.press("1")
+  tab.click("Continue from day 0")
+  expect text_of(tab, "#fungus") == "120"
+}
+
+test "random clicks and keys break nothing" {
+  set_time_limit(120s)
+  tab = new_game()
+  tab.run_random_steps(40)
+}

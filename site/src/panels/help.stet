@@ -1,0 +1,47 @@
+// How to play.
+import widgets/dialog
+import widgets/shortcuts
+
+import ../commands
+import ../rules/calendar { day_of, flight_day }
+import ../rules/castes { Caste }
+import ../rules/colony { last_call_hour, queens_needed }
+import ../rules/garden { poison_days, safe_waste }
+
+pub view Help() {
+  <dialog.Dialog class="help" aria-label="How to play" on.close={commands.close_help()}>
+    <h2 tabindex="-1" autofocus>"How to play"</h2>
+    <div class="topics">
+      <Topic title="The goal">
+        "Raise {queens_needed} queens for the flight on day {flight_day}. They take {Caste.queen.brood_days} days, so orders close as day {day_of(last_call_hour)} begins. Grow the colony first, and save for queens later."
+      </Topic>
+      <Topic title="The line">
+        "Each leaf is cut, carried to the store, and chewed into the garden, where it becomes fungus. It leaves one load of waste, to be hauled to the dump."
+      </Topic>
+      <Topic title="The wages">
+        "You pay for an ant once, as brood. It hatches weeks later, and works until it dies. One that's marked as old will be dead before a new order could hatch."
+      </Topic>
+      <Topic title="Who does what">
+        "An idle ant takes the most backed-up job that its size permits. Cutters can also carry, carriers can haul, and haulers can garden, but at half speed."
+      </Topic>
+      <Topic title="New plants">
+        "A plant's tag gives the leaves that it ripens in a day, and what each is worth in fungus. A big colony needs more plants, and a trail can't be closed once you open it."
+      </Topic>
+      <Topic title="Bitter leaves">
+        "Two of the four strange plants are bitter. Their leaves blight the garden {poison_days} days after they go in, and only then do the foragers learn to reject them."
+      </Topic>
+      <Topic title="Puddles">
+        "A puddle sends the ants over a blade of grass, so the same leaves take more carriers. The almanac, under the picture, shows when each one is due."
+      </Topic>
+      <Topic title="Backlogs">
+        "Big piles of leaves wilt. Every load of waste beyond {safe_waste} breeds mold, which eats one fungus a day."
+      </Topic>
+    </div>
+    <shortcuts.Sheet commands={commands.commands}/>
+    <button class="primary" on.click={commands.close_help()}>"Back to the nest"</button>
+  </dialog.Dialog>
+}
+
+view Topic(title: Str, children: view()) {
+  <div><h3>{title}</h3><p>children()</p></div>
+}
