@@ -64,10 +64,13 @@ test "a save that can't be read leaves a way to start afresh" {
 }
 
 test "the best flight is remembered, and a finished season can't be continued" {
-  tab = continue_game(stewards_save(2, days(113)))
+  saved = stewards_save(2, days(113))
+  queens = saved.turns.count(turn => turn.move == :order(:queen))
+  tab = continue_game(saved)
   tab.click("Skip to the end")
   expect text_of(tab, "#verdict") == "The queens take flight"
   tab.reload()
-  expect text_of(tab, ".goal") == "Raise 8 new queens for the flight on day 140. Your best is 18."
-  expect text_of(tab, "aside button") == "Start a new colony"
+  expect text_of(tab, ".goal")
+    == "Raise 8 new queens for the flight on day 140. Your best is {queens}."
+  expect text_of(tab, "aside button") == "Start a new colony | How to play"
 }

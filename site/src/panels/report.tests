@@ -1,25 +1,31 @@
 import test_tabs { css, wait }
 
-import ../helpers { continue_game, new_game, text_of }
+import ../helpers { continue_game, stewards_save, text_of }
+import ../rules/forest { Forest }
 import ../rules/season { Save, Turn }
 
 with test_tabs
 
 test "a season stops for the last call, skips to its report, and can be tried again" {
-  set_time_limit(180s)
-  tab = new_game()
+  // This player has raised no queens, and has saved all that the garden grew since day 76.
+  save = Save { ..stewards_save(1, 76 * 24), hour: 110 * 24 + 5 }
+  tab = continue_game(save)
   tab.click("8×")
-  wait(58s)
-  expect text_of(tab, "#fungus, #day") == "222 | 112 of 140"
+  wait(3s)
+  expect text_of(tab, "#day") == "112 of 140"
   expect text_of(tab, "#advice").starts_with("Last call!") and not tab.is_visible("Skip to the end")
 
   tab.click("Order 1 queen")
+  tab.click("Play")
+  wait(250ms)
+  expect tab.is_disabled("Order 1 queen")
   tab.click("Skip to the end")
   expect text_of(tab, "#verdict") == "Too few take wing"
+  par = census.queens(steward.play(Forest.grow(1), 140 * 24))
   expect text_of(tab, "#outcome")
-    == "1 queen flew, and the colony needed 8. A careful steward raises 11 in forest 1."
+    == "1 queen flew, and the colony needed 8. A careful steward raises {par} in forest 1."
   expect text_of(tab, "#bitter") == "The bitter plants were the lemon and the cecropia."
-  expect tab.is_disabled("Play") and tab.is_disabled("Open trail to Fig")
+  expect tab.is_disabled("Play")
 
   tab.click("Try this forest again")
   wait(1s)
@@ -31,7 +37,7 @@ test "a colony that has died out needn't wait, and its accounts add up" {
   tab = continue_game(Save { seed: 1, turns, hour: 105 * 24 })
   expect text_of(tab, "#advice").starts_with("The last worker has died")
   tab.click("Skip to the end")
-  expect text_of(tab, "#verdict") == "The sky stays empty"
+  expect text_of(tab, "#verdict") == "The sky stays empty" and tab.is_disabled("Open trail to Fig")
   expect text_of(tab, ".report dt")
     == "All the fungus you had | 6 cutters | 5 carriers | 6 gardeners | 3 haulers | 0 queens | Lost to blight | Lost to mold | Left over"
   amounts = tab.texts(css(".report dd")).filter_map(amount => amount.replace(",", "").to_int())

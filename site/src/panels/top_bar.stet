@@ -20,7 +20,12 @@ pub view TopBar() {
     </dl>
     <div class="controls">
       <Clock/>
-      <button class="icon ghost" aria-label="How to play" title="How to play" on.click={commands.open_help()}>
+      <button
+        class="icon ghost"
+        aria-label="How to play"
+        title="How to play"
+        on.click={commands.open_help()}
+      >
         <Icon name={icons.circle_question_mark}/>
       </button>
       <button

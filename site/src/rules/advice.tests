@@ -16,7 +16,7 @@ test "the advice follows the season" {
   expect advice_on(0) == :begin
   expect advice_on(5) == :grow_evenly
   expect advice_on(76) == :save_for_queens
-  expect advice_on(111) == :died_out
+  expect advise(colony_on(111, List.filled(4, Caste.cutter))) == :died_out
 }
 
 test "the last call is only for a colony that can afford a queen" {

@@ -2,7 +2,7 @@
 import ./ant { Ant }
 import ./calendar { Hour, days, flight_hour, hours_per_day }
 import ./castes { Caste, Job, is_right_choice }
-import ./forest { Forest }
+import ./forest { Floods, Forest }
 import ./garden { Garden }
 import ./line { Line }
 import ./plants { Plant }
@@ -50,10 +50,8 @@ spec fn is_same_roster(ants: [Ant], before: [Ant]) -> Bool {
   }
 }
 
-spec fn is_no_work_shirked(ants: [Ant], line: Line, now: Int) -> Bool {
-  every ant in ants {
-    if ant.is_idle(now) { is_right_choice(none, ant.caste, line.backlogs()) }
-  }
+spec fn is_shirking(ant: Ant, line: Line, now: Int) -> Bool {
+  ant.is_idle(now) and not is_right_choice(none, ant.caste, line.backlogs())
 }
 
 // The first workers were raised before the season began, and are in the accounts like any others.
@@ -109,7 +107,7 @@ pub fn Colony.pass_hour(edit self) {
   claim @garden.wages == old @garden.wages and is_same_roster(@ants, old @ants)
 
   // No ant is left idle beside work that it could do, even one that hatched this very hour.
-  claim is_no_work_shirked(@ants, @line, @now)
+  claim every ant in @ants { not is_shirking(ant, @line, @now) }
 
   // A trail changes only by being rejected.
   claim every plant: Plant {
@@ -126,7 +124,7 @@ pub fn Colony.pass_hour(edit self) {
   }
 
   reject_harmful_plants(edit @line, @garden)
-  start_tasks(edit @ants, edit @line, @forest, @now)
+  start_tasks(edit @ants, edit @line, @forest.floods(@now), @now)
 }
 
 fn finish_tasks(edit ants: [Ant], edit line: Line, edit garden: Garden, forest: Forest, now: Hour) {
@@ -151,16 +149,33 @@ fn reject_harmful_plants(edit line: Line, garden: Garden) {
   }
 }
 
-// The ants choose one at a time, oldest order first, and each sees what the others have left.
-fn start_tasks(edit ants: [Ant], edit line: Line, forest: Forest, now: Hour) {
-  claim is_same_roster(ants, old ants) and is_no_work_shirked(ants, line, now)
+// The ants choose one at a time, and each sees what the others have left. The smallest go first, so
+// that a larger ant never fills in at a job while one that's made for it stands idle.
+fn start_tasks(edit ants: [Ant], edit line: Line, floods: Floods, now: Hour) {
+  claim is_same_roster(ants, old ants)
+  claim every ant in ants { not is_shirking(ant, line, now) }
   claim if only_adults_work(old ants, now) { only_adults_work(ants, now) }
 
-  floods = forest.floods(now)
-  for i, edit ant in ants {
-    invariant is_no_work_shirked(ants[..i], line, now)
+  for caste in [Caste.gardener, :hauler, :carrier, :cutter] {
+    offer_work(edit ants, edit line, caste, floods, now)
+  }
+}
 
-    ant.look_for_work(edit line, floods, now)
+// Only ants that are no larger than `largest` get to choose.
+fn offer_work(edit ants: [Ant], edit line: Line, largest: Caste, floods: Floods, now: Hour) {
+  claim is_same_roster(ants, old ants)
+  claim every ant in ants {
+    if ant.caste.head <= largest.head { not is_shirking(ant, line, now) }
+  }
+
+  claim if only_adults_work(old ants, now) { only_adults_work(ants, now) }
+
+  for i, edit ant in ants {
+    invariant every earlier in ants[..i] {
+      if earlier.caste.head <= largest.head { not is_shirking(earlier, line, now) }
+    }
+
+    if ant.caste.head <= largest.head { ant.look_for_work(edit line, floods, now) }
   }
 }
 

@@ -77,3 +77,23 @@ test "too many cutters move the backlog on to carrying" {
   pass_hours(edit colony, days(14))
   expect colony.line.backlogs().carry > 12
 }
+
+test "no ant starts to fill in at a job while one that's made for it is idle" {
+  var colony = calm_colony(), fill_ins = 0
+  for caste in [Caste.cutter, :cutter, :carrier, :carrier, :gardener, :gardener, :hauler] {
+    colony.order(caste)
+  }
+
+  for _ in 0..days(50) {
+    colony.pass_hour()
+    for ant in colony.ants {
+      task = ant.task else continue
+      specialist = task.chore.job().specialist
+      if task.started_at < colony.now or specialist == ant.caste { continue }
+      fill_ins += 1
+      expect not colony.ants.any(other => other.caste == specialist and other.is_idle(colony.now))
+    }
+  }
+
+  expect fill_ins > 0
+}
