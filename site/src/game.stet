@@ -20,7 +20,7 @@ pub table Speed | label: Str | hours_per_second: F64 {
 }
 
 // The title screen shows a colony that the steward runs, from when it's already thriving.
-const showcase_seed = 4
+const showcase_seed = 2
 const showcase_start = days(72)
 
 pub var is_on_title = true
@@ -47,7 +47,7 @@ pub live best_flight = @progress.value.best_flight
 pub live is_over = @season.colony.now == flight_hour
 live is_running = @is_on_title or not (@is_paused or @is_over)
 
-fn new_showcase() -> Colony { steward.play(Forest.grow(showcase_seed), showcase_start) }
+fn new_showcase() -> Season { steward.play(showcase_seed, showcase_start) }
 
 pub fn start(seed: Seed) {
   open(Season(seed))
@@ -114,7 +114,7 @@ pub fn open_trail(plant: Plant) {
 }
 
 pub fn skip_to_flight() {
-  @season.pass_until(flight_hour)
+  steward.carry_on(edit @season, flight_hour)
   stop_clock()
 }
 
@@ -142,8 +142,8 @@ task keep_time {
 }
 
 fn pass_showcase_hour() {
-  steward.pass_hour(edit @showcase)
-  if @showcase.now == last_call_hour { @showcase = new_showcase() }
+  steward.carry_on(edit @showcase, @showcase.colony.now + 1)
+  if @showcase.colony.now == last_call_hour { @showcase = new_showcase() }
 }
 
 // The clock stops for the last call, so that nobody's savings are stranded by a fast game.

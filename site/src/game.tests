@@ -67,7 +67,7 @@ test "the best flight is remembered, and a finished season can't be continued" {
   saved = stewards_save(2, days(113))
   queens = saved.turns.count(turn => turn.move == :order(:queen))
   tab = continue_game(saved)
-  tab.click("Skip to the end")
+  tab.click("Skip to the flight")
   expect text_of(tab, "#verdict") == "The queens take flight"
   tab.reload()
   expect text_of(tab, ".goal")

@@ -2,9 +2,7 @@ import json
 import test_tabs { BrowserTab, css, open_tab }
 
 import ./rules/calendar { Hour }
-import ./rules/colony { Colony }
 import ./rules/forest { Forest, Seed }
-import ./rules/plants { Plant }
 import ./rules/season { Save, Turn }
 import ./rules/steward
 
@@ -19,23 +17,7 @@ pub fn new_game(forest: Str = "1") -> BrowserTab {
 
 pub fn text_of(tab: BrowserTab, selector: Str) -> Text { tab.texts(css(selector)).join(" | ") }
 
-// What the steward did in a forest until an hour, as if a player had done it and saved.
-pub fn stewards_save(seed: Seed, until: Hour) -> Save {
-  var colony = Colony.found(Forest.grow(seed)), turns = List<Turn>()
-  while colony.now < until {
-    (hour, ordered) = (colony.now, colony.ants.size)
-    untried = Plant.all.filter(plant => colony.standing_of(plant) == :untried)
-    steward.pass_hour(edit colony)
-    for ant in colony.ants[ordered..] { turns.push(Turn { hour, move: :order(ant.caste) }) }
-    for plant in untried {
-      if colony.standing_of(plant) != :untried {
-        turns.push(Turn { hour, move: :open_trail(plant) })
-      }
-    }
-  }
-
-  Save { seed, turns, hour: until }
-}
+pub fn stewards_save(seed: Seed, until: Hour) -> Save { steward.play(seed, until).save() }
 
 pub fn continue_game(save: Save) -> BrowserTab {
   tab = open_tab("/")

@@ -14,7 +14,7 @@ pub view Adviser() {
     <Icon name={icons.lightbulb}/>
     <p id="advice">{wording(@advice)}</p>
     if @advice is :wait_for_flight | :died_out {
-      <button class="primary small" on.click={game.skip_to_flight()}>"Skip to the end"</button>
+      <button class="primary small" on.click={game.skip_to_flight()}>"Skip to the flight"</button>
     }
   </div>
 }
@@ -28,11 +28,10 @@ fn wording(advice: Advice) -> Text {
     :help_is_coming(job) =>
       "{trouble(job)} Plenty of {plural(job.specialist)} are on the way, so don't overdo it."
     :open_a_trail => "The cutters are running out of leaves. Open a trail to a new plant, though two of the four strange ones are bitter."
-    :save_for_queens => "A worker ordered now would earn little more than it costs. Spend on queens, until the last call on day {day_of(last_call_hour)}."
+    :save_for_queens => "It's too late for a bigger colony to pay off. Spend on queens, until the last call on day {day_of(last_call_hour)}."
     :last_call =>
       "Last call! A queen ordered now hatches just in time. Spend what you have before you go on."
-    :wait_for_flight =>
-      "No more queens can be raised in time. All that's left is to wait for the flight."
+    :wait_for_flight => "No more queens can be raised in time. Keep the nest going until the flight, or let the steward do it."
     :died_out => "The last worker has died, and there's no fungus left to raise another."
   }
 }

@@ -13,7 +13,7 @@ pub view Help() {
     <h2 tabindex="-1" autofocus>"How to play"</h2>
     <div class="topics">
       <Topic title="The goal">
-        "Raise {queens_needed} queens for the flight on day {flight_day}. They take {Caste.queen.brood_days} days, so orders close as day {day_of(last_call_hour)} begins. Grow the colony first, and save for queens later."
+        "Raise {queens_needed} queens for the flight on day {flight_day}. They take {Caste.queen.brood_days} days, so the last call for them is as day {day_of(last_call_hour)} begins. Grow the colony first, and save for queens later."
       </Topic>
       <Topic title="The line">
         "Each leaf is cut, carried to the store, and chewed into the garden, where it becomes fungus. It leaves one load of waste, to be hauled to the dump."

@@ -7,7 +7,7 @@ import ../rules/colony { Colony, queens_needed }
 import ../rules/steward
 
 pub view Report() {
-  var par = census.queens(steward.play(game.season.colony.forest, flight_hour))
+  var par = census.queens(steward.play(game.season.colony.forest.seed, flight_hour).colony)
   live queens = census.queens(game.season.colony)
   live forest = game.season.colony.forest
 

@@ -1,7 +1,6 @@
 import test_tabs { css, wait }
 
 import ../helpers { continue_game, stewards_save, text_of }
-import ../rules/forest { Forest }
 import ../rules/season { Save, Turn }
 
 with test_tabs
@@ -13,15 +12,16 @@ test "a season stops for the last call, skips to its report, and can be tried ag
   tab.click("8×")
   wait(3s)
   expect text_of(tab, "#day") == "112 of 140"
-  expect text_of(tab, "#advice").starts_with("Last call!") and not tab.is_visible("Skip to the end")
+  expect text_of(tab, "#advice").starts_with("Last call!")
+    and not tab.is_visible("Skip to the flight")
 
   tab.click("Order 1 queen")
   tab.click("Play")
   wait(250ms)
   expect tab.is_disabled("Order 1 queen")
-  tab.click("Skip to the end")
+  tab.click("Skip to the flight")
   expect text_of(tab, "#verdict") == "Too few take wing"
-  par = census.queens(steward.play(Forest.grow(1), 140 * 24))
+  par = census.queens(steward.play(1, 140 * 24).colony)
   expect text_of(tab, "#outcome")
     == "1 queen flew, and the colony needed 8. A careful steward raises {par} in forest 1."
   expect text_of(tab, "#bitter") == "The bitter plants were the lemon and the cecropia."
@@ -36,7 +36,7 @@ test "a colony that has died out needn't wait, and its accounts add up" {
   turns = List.filled(4, Turn { hour: 0, move: :order(:cutter) })
   tab = continue_game(Save { seed: 1, turns, hour: 105 * 24 })
   expect text_of(tab, "#advice").starts_with("The last worker has died")
-  tab.click("Skip to the end")
+  tab.click("Skip to the flight")
   expect text_of(tab, "#verdict") == "The sky stays empty" and tab.is_disabled("Open trail to Fig")
   expect text_of(tab, ".report dt")
     == "All the fungus you had | 6 cutters | 5 carriers | 6 gardeners | 3 haulers | 0 queens | Lost to blight | Lost to mold | Left over"

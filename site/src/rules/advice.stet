@@ -6,11 +6,17 @@ import ./colony { Colony, last_call_hour }
 import ./forest { bitter_plant_count }
 import ./plants { Plant }
 
-// From this day on, a worker would hatch too late to earn much more than it cost.
-const saving_day = 76
+// From this day on, it's too late for a bigger colony to repay its cost before the last call.
+pub const saving_day = 76
+
+// It's still worth replacing a worker that can work for this long before then.
+const payback_days = 10
 
 // A backlog this long means that a job is falling behind.
 const long_backlog = 9
+
+// A backlog of ripe leaves this short means that the cutters have caught up with the plants.
+const short_backlog = 6
 
 pub type Advice =
   | begin
@@ -31,14 +37,18 @@ pub fn advise(colony: Colony) -> Advice {
     return if colony.refusal(:queen) is none { :last_call } else { :wait_for_flight }
   }
 
-  if colony.now >= days(saving_day) { return :save_for_queens }
-
-  workers = Job.all.map(job => job.specialist)
+  workers = Job.all
+    .map(job => job.specialist)
+    .filter(caste => colony.now + days(caste.brood_days + payback_days) <= last_call_hour)
   if workers.first_where(caste => is_dwindling(colony, caste)) is some(caste) {
     return :replace(caste)
   }
 
-  if is_short_of_leaves(colony) { return :open_a_trail }
+  if colony.now >= days(saving_day) { return :save_for_queens }
+  if colony.may_find_more_plants() and colony.line.backlogs().cut < short_backlog {
+    return :open_a_trail
+  }
+
   job = bottleneck(colony) else return :grow_evenly
   crew = crew_of(colony, job.specialist)
   if (crew.brood - crew.aging) * 2 >= crew.adults { :help_is_coming(job) } else { :relieve(job) }
@@ -48,11 +58,6 @@ pub fn advise(colony: Colony) -> Advice {
 fn is_dwindling(colony: Colony, caste: Caste) -> Bool {
   crew = crew_of(colony, caste)
   (crew.adults + crew.brood - crew.aging) * 4 <= crew.adults * 3
-}
-
-fn is_short_of_leaves(colony: Colony) -> Bool {
-  open_trails = Plant.all.count(plant => colony.line.trail(plant) == :open)
-  open_trails < Plant.all.size - bitter_plant_count and colony.line.backlogs().cut < 6
 }
 
 // A slow job makes ants from other jobs fill in, so their backlogs grow too. Haulers fill in for

@@ -15,12 +15,13 @@ fn colony_on(day: Int, orders: [Caste]) -> Colony {
 test "the advice follows the season" {
   expect advice_on(0) == :begin
   expect advice_on(5) == :grow_evenly
-  expect advice_on(76) == :save_for_queens
+  expect advice_on(76) == :replace(:cutter)
+  expect advise(steward.play(2, days(89)).colony) == :save_for_queens
   expect advise(colony_on(111, List.filled(4, Caste.cutter))) == :died_out
 }
 
 test "the last call is only for a colony that can afford a queen" {
-  var colony = steward.play(Forest.grow(2), days(108))
+  var colony = steward.play(2, days(108)).colony
   while colony.now < days(112) { colony.pass_hour() }
   expect advise(colony) == :last_call
   while colony.garden.fungus >= 200 { colony.order(:queen) }

@@ -2,7 +2,7 @@
 import ./ant { Ant }
 import ./calendar { Hour, days, flight_hour, hours_per_day }
 import ./castes { Caste, Job, is_right_choice }
-import ./forest { Floods, Forest }
+import ./forest { Floods, Forest, bitter_plant_count }
 import ./garden { Garden }
 import ./line { Line }
 import ./plants { Plant }
@@ -72,13 +72,13 @@ fn founders(caste: Caste, count: u8, place: Place) -> List<Ant> {
 }
 
 pub fn Colony.refusal(self, caste: Caste, count: Size = 1) -> Refusal? {
-  if @now > last_call_hour { return :too_late }
+  if @now + days(caste.brood_days) > flight_hour { return :too_late }
   if @garden.fungus < caste.cost * count { return :too_poor }
   none
 }
 
 pub fn Colony.order(edit self, caste: Caste) {
-  claim succeeds == (old @garden.fungus >= caste.cost and @now <= 24 * 112)
+  claim succeeds == (old @garden.fungus >= caste.cost and @now <= 24 * (140 - caste.brood_days))
   claim if fails {
     identical(self, old self)
   } else {
@@ -190,6 +190,11 @@ pub fn Colony.standing_of(self, plant: Plant) -> Standing {
     :open if plant.is_familiar() or @garden.found_wholesome.has(plant) => :wholesome
     :open => :on_trial
   }
+}
+
+// Once four trails are open, any other plant must be a bitter one, or one of these is.
+pub fn Colony.may_find_more_plants(self) -> Bool {
+  Plant.all.count(plant => @line.trail(plant) == :open) < Plant.all.size - bitter_plant_count
 }
 
 pub fn Colony.adults(self, caste: Caste, hour: Int) -> Int {

@@ -24,14 +24,15 @@ test "an ant is paid for when it's ordered, and hatches on the hour" {
   expect colony.garden.wages == 193
 }
 
-test "an order is refused without the fungus, or after the last call" {
+test "an order is refused without the fungus, or if it couldn't hatch by the flight" {
   var colony = calm_colony()
   expect colony.order(:queen) fails Refusal.too_poor
   for _ in 0..10 { colony.garden.feed(:fig, false, 0) }
   colony.now = 112 * 24
   colony.order(:queen)
   colony.pass_hour()
-  expect colony.order(:gardener) fails Refusal.too_late
+  expect colony.order(:queen) fails Refusal.too_late
+  colony.order(:gardener)
   expect colony.adults(:queen, flight_hour) == 1
 }
 

@@ -1,56 +1,49 @@
-// A plain way to play, which runs the colony on the title screen and shows that the game can be
-// won. The steward knows nothing that a player can't see.
+// A plain way to play. It runs the colony on the title screen, sets a score to beat, and minds the
+// nest after the last call. The steward knows nothing that a player can't see.
+import ./advice { saving_day }
 import ./ant { Ant }
-import ./calendar { Hour, days, hours_per_day }
+import ./calendar { Hour, days, flight_hour, hours_per_day }
 import ./castes { Caste, Job }
-import ./colony { Colony }
-import ./forest { Forest, bitter_plant_count }
+import ./colony { Colony, last_call_hour }
+import ./forest { Seed }
 import ./line { Chore }
 import ./plants { Plant }
-
-const wholesome_plant_count = Plant.all.size - bitter_plant_count
-const last_worker_day = 76
+import ./season { Move, Season }
 
 // It goes to the nearer plants first.
 const plants_to_try: List<Plant> = [:lemon, :guava, :cecropia, :fig]
 
-pub fn play(take forest: Forest, until: Hour) -> Colony {
-  var colony = Colony.found(forest)
-  while colony.now < until { pass_hour(edit colony) }
-  colony
+pub fn play(seed: Seed, until: Hour) -> Season {
+  var season = Season(seed)
+  carry_on(edit season, until)
+  season
 }
 
-pub fn pass_hour(edit colony: Colony) {
-  if colony.now % hours_per_day == 0 { manage(edit colony) }
-  colony.pass_hour()
-}
+// The steward makes its moves once a day, at dawn.
+pub fn carry_on(edit season: Season, until: Hour) {
+  while season.colony.now < until {
+    if season.colony.now % hours_per_day == 0 {
+      while next_move(season.colony) is some(move) and season.make(move) {}
+    }
 
-fn manage(edit colony: Colony) {
-  if colony.now > days(last_worker_day) {
-    while try_order(edit colony, :queen) {}
-    return
-  }
-
-  loop {
-    job = Job.all.min_by(job => staffing(colony, job)) else panic("there are jobs")
-    if staffing(colony, job) >= 1.0 or not try_order(edit colony, job.specialist) { break }
-  }
-
-  open_trails = Plant.all.count(plant => colony.line.trail(plant) == :open)
-  if open_trails < wholesome_plant_count and Job.all.all(job => staffing(colony, job) >= 1.0) {
-    untried = plants_to_try.first_where(plant => colony.line.trail(plant) == :unexplored)
-    if untried is some(plant) { _ = colony.open_trail(plant) }
+    season.pass_until(season.colony.now + 1)
   }
 }
 
-fn try_order(edit colony: Colony, caste: Caste) -> Bool {
-  colony.order(caste) catch _ { return false }
-  true
+// It grows the colony, then saves for queens, and then spends what's left on keeping the nest
+// alive.
+fn next_move(colony: Colony) -> Move? {
+  if days(saving_day) < colony.now <= last_call_hour { return :order(:queen) }
+  jobs = Job.all.filter(job => colony.refusal(job.specialist) != some(:too_late))
+  neediest = try jobs.min_by(job => staffing(colony, job))
+  if staffing(colony, neediest) < 1.0 { return :order(neediest.specialist) }
+  if not colony.may_find_more_plants() { return none }
+  :open_trail(try plants_to_try.first_where(plant => colony.line.trail(plant) == :unexplored))
 }
 
 // The share of the workers that a job will need in three weeks that the colony is due to have.
 fn staffing(colony: Colony, job: Job) -> F64 {
-  hour = colony.now + days(21)
+  hour = min(colony.now + days(21), flight_hour)
   open_plants = Plant.all.filter(plant => colony.line.trail(plant) == :open)
   needed =
     open_plants.sum(plant => F64(round_hours(colony, job, plant, hour)) / F64(plant.ripen_hours))

@@ -28,10 +28,11 @@ test "a carrier climbs the arch only when its own trail is flooded" {
 }
 
 test "no ant jumps from one hour to the next, through a busy and rainy month" {
-  var colony = steward.play(Forest.grow(1), days(45))
+  var season = steward.play(1, days(45))
   for _ in 0..days(30) {
-    before = colony
-    steward.pass_hour(edit colony)
+    before = season.colony
+    steward.carry_on(edit season, before.now + 1)
+    colony = season.colony
     hour = F64(colony.now)
     for i, ant in before.ants {
       if colony.ants[i].stage(colony.now) != :adult { continue }

@@ -61,7 +61,7 @@ fn animate(canvas: HTMLCanvasElement) {
   loop {
     seconds = await Window.next_frame() / 1000.0
     if game.is_on_title {
-      paint_life(pen, game.showcase, seconds)
+      paint_life(pen, game.showcase.colony, seconds)
     } else {
       paint_life(pen, game.season.colony, seconds)
     }
