@@ -11,10 +11,11 @@
 /* The stage takes the width at which its picture, with what's above and below, fills the window. */
 .game {
   --around-picture: 17.5rem;
-  --stage-width: max(32rem, (100dvh - var(--around-picture)) * 5 / 3);
+  --stage-width: max(46rem, (100dvh - var(--around-picture)) * 5 / 3);
   display: grid;
   grid-template: "bar bar" auto "stage side" auto / minmax(0, var(--stage-width)) 22rem;
-  place-content: center;
+  justify-content: center;
+  align-content: center;
   gap: .6rem .75rem;
   min-height: 100dvh;
   padding: .5rem .75rem;
@@ -28,7 +29,9 @@
 
 .stage { grid-area: stage; display: grid; gap: .5rem; align-content: start; min-width: 0 }
 .on-title .stage { align-content: center }
-aside { grid-area: side; min-width: 0 }
+/* In a short window the almanac has to be scrolled to, but the orders stay in view. */
+aside { grid-area: side; min-width: 0; max-height: max(36rem, 100dvh - 4.4rem) }
+.on-title aside { max-height: none }
 
 .picture { position: relative; container-type: inline-size }
 .scene { position: relative; aspect-ratio: 5 / 3; border-radius: var(--radius); overflow: hidden }
@@ -37,6 +40,8 @@ aside { grid-area: side; min-width: 0 }
 .portrait { width: 3rem; height: 2rem }
 
 @media (width < 860px) {
-  .game { grid-template: "bar" "stage" "side" / minmax(0, 1fr); align-content: start; padding: 0 .5rem 1rem }
-  .game.on-title { grid-template: "stage" "side" / minmax(0, 1fr); padding-top: .5rem }
+  .game, .game.on-title { display: flex; flex-direction: column; align-content: normal; justify-content: start; padding: 0 .5rem 1rem }
+  .game.on-title { padding-top: .5rem }
+  .stage { display: contents }
+  aside { max-height: none }
 }

@@ -21,7 +21,7 @@ pub table Speed | label: Str | hours_per_second: F64 {
 
 // The title screen shows a colony that the steward runs, from when it's already thriving.
 const showcase_seed = 2
-const showcase_start = days(72)
+const showcase_start = days(79)
 
 pub var is_on_title = true
 pub var showcase = new_showcase()

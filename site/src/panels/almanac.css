@@ -5,7 +5,7 @@ section { display: grid; grid-template-columns: 6.4rem 1fr; gap: .15rem .6rem; p
 .strip { position: relative; min-width: 0; touch-action: pan-y; cursor: crosshair }
 svg { width: 100%; height: 100%; shape-rendering: crispEdges }
 
-.puddles > span { position: absolute; overflow: hidden; border-radius: .25rem; font-size: .68rem; line-height: .95rem; text-align: center; white-space: nowrap; color: #e4f5ff; background: #27628f }
+.puddles > span { position: absolute; overflow: hidden; border-radius: .25rem; font-size: .65rem; line-height: .95rem; text-align: center; white-space: nowrap; color: #e4f5ff; background: #27628f }
 .future, .closed, .pointer { position: absolute; top: 1rem; bottom: 0; pointer-events: none }
 .future { right: 0; border-left: 2px solid var(--foreground); background: color-mix(in srgb, var(--card) 38%, transparent) }
 .pointer { border-left: 1px dashed var(--foreground) }
@@ -13,3 +13,9 @@ svg { width: 100%; height: 100%; shape-rendering: crispEdges }
 
 p { grid-column: 1 / -1; display: flex; justify-content: space-between; gap: 1rem; margin: 0; font-size: .7rem; color: var(--muted-foreground) }
 p b { color: var(--queen); white-space: nowrap }
+
+/* On a phone the almanac comes after the orders, which are needed more often. */
+@media (width < 860px) {
+  section { order: 1; grid-template-columns: 5.4rem 1fr }
+  .puddles > span, .closed { padding: 0; font-size: .6rem; text-align: center }
+}

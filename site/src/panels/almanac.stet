@@ -35,7 +35,9 @@ pub view Almanac() {
       <div class="closed" style.left="{percent(day_of(last_call_hour))}%">"Last call"</div>
     </div>
     <p>
-      <span>"Hills: adults, past and to come. White stripes: the job's backlog."</span>
+      <span>
+        "Blue bars: puddles on the trails. Hills: adults, past and to come. White stripes: backlogs."
+      </span>
       <b>"Flight, day {flight_day}"</b>
     </p>
   </section>
@@ -67,9 +69,6 @@ view Puddles() {
         style.width="{percent(puddle.until_day - puddle.from_day)}%"
       >
         if is_both { "both" } else { {puddle.side.name} }
-        <span class="wide-only">
-          if is_both { " flood" } else { " puddle" }
-        </span>
       </span>
     }
   </div>

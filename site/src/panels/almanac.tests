@@ -36,7 +36,7 @@ test "it draws each caste's hill from its own ants, and each stripe from its own
 
 test "it shows the forest's puddles on their days" {
   tab = new_game()
-  expect text_of(tab, ".puddles > span") == "east puddle | west puddle | both flood | west puddle"
+  expect text_of(tab, ".puddles > span") == "east | west | both | west"
 
   // The first lasts from day 21 to day 37.
   (strip, first) =

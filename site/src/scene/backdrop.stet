@@ -93,7 +93,7 @@ fn paint_root(pen: Pen, from: Point, angle: F64, length: F64, branch: Int) {
   if length < 13.0 { return }
   to = from.moved(angle.cos() * length, angle.sin() * length)
   bend = from.toward(to, 0.5).moved(8.0 * jitter(branch, 38), 0.0)
-  curve(pen, [from, bend, to], length / 12.0, "rgb(176 138 92 / 0.3)")
+  curve(pen, [from, bend, to], length / 12.0, "rgb(176 138 92 / 0.16)")
   paint_root(pen, to, angle - 0.25 - 0.6 * scatter(branch, 39), length * 0.72, branch * 2)
   paint_root(pen, to, angle + 0.25 + 0.6 * scatter(branch, 40), length * 0.66, branch * 2 + 1)
 }

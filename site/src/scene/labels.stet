@@ -9,11 +9,13 @@ import ./brush { Pen, write }
 import ./geometry { Point, point }
 import ./layout { Room, crown_of, pile_of, waste_heap }
 
-pub fn paint(pen: Pen, line: Line) {
+pub fn paint_rooms(pen: Pen) {
   for room in Room.all {
     write(pen, room.title.upper_ascii(), room.label(), 13, "rgb(250 225 190 / 0.75)")
   }
+}
 
+pub fn paint_backlogs(pen: Pen, line: Line) {
   for plant in Plant.all {
     if line.trail(plant) != :open { continue }
     paint_count(pen, :cut, line.patch(plant).ripe, crown_of(plant).moved(0.0, 2.0))

@@ -104,7 +104,7 @@ pub fn spot(place: Place, ant: Int) -> Point {
 
 // Ants that are ordered one after another get cradles that are far apart, and all different.
 fn cradle(ant: Int) -> Point {
-  slot = ant * 31 % 72
+  slot = ant * 43 % 72
   shelf = shelves(:nursery)[slot / 18]
   shelf.moved(4.0 + F64(slot % 18) * 11.0 + 2.0 * jitter(slot, 7), 0.0)
 }

@@ -2,6 +2,7 @@
 import browser
 
 import ../game
+import ../rules/calendar { flight_hour }
 import ../rules/castes { Caste }
 import ../rules/colony { Colony }
 import ./ants
@@ -87,7 +88,8 @@ fn paint_life(pen: Pen, colony: Colony, seconds: F64) {
   brood.paint_gallery(pen, colony, hour, seconds)
   ants.paint_workers(pen, colony, hour, seconds)
   weather.paint_rain(pen, colony.forest, hour)
-  labels.paint(pen, colony.line)
+  labels.paint_rooms(pen)
+  if colony.now < flight_hour { labels.paint_backlogs(pen, colony.line) }
 }
 
 fn paint_backdrop(canvas: HTMLCanvasElement) {
