@@ -9,7 +9,7 @@ import ../rules/colony { Colony }
 import ../rules/line { Chore }
 import ./brush { Pen, dot, oval, write }
 import ./foliage { paint_piece }
-import ./geometry { point, progress }
+import ./geometry { Point, point, progress }
 import ./pose { Pose, pose_of }
 import ./layout
 
@@ -30,13 +30,20 @@ pub fn paint_workers(pen: Pen, colony: Colony, hour: F64, seconds: F64) {
       pose,
       (if pose.activity == :resting { seconds } else { hour }) + F64(index),
     )
-    if pose.activity == :resting {
-      write(pen, "z", pose.at.moved(5.0, -19.0 - 2.0 * (seconds + F64(index)).sin()), 11, "#fff")
-    }
-
+    if pose.activity == :resting { paint_snore(pen, pose.at, seconds + F64(index)) }
     pen.global_alpha = 1
     paint_falling_leaf(pen, ant, pose, hour)
   }
+}
+
+// An idle ant has a "z" over it. It's drawn in strokes, since setting a font for each one is slow.
+fn paint_snore(pen: Pen, ant: Point, beat: F64) {
+  Point { x, y } = ant.moved(3.0, -22.0 - 2.0 * beat.sin())
+  pen.stroke_style = "#fff"
+  pen.line_width = 1.3
+  pen.begin_path()
+  for (dx, dy) in [(0.0, 0.0), (5.0, 0.0), (0.0, 5.0), (5.0, 5.0)] { pen.line_to(x + dx, y + dy) }
+  pen.stroke()
 }
 
 // A leaf flutters down to the pile in the last hours of its cutting.

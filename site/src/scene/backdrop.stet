@@ -4,11 +4,13 @@ import math { pi }
 
 import ../rules/plants { Plant, Side }
 import ./brush { Pen, blade, curve, dot, fade, glow, oval, trace_cave }
+import ./foliage
 import ./geometry { Point, jitter, point, scatter }
 import ./layout { Room, entrance, ground, height, width }
 
 pub fn paint(pen: Pen) {
   paint_forest(pen)
+  for plant in Plant.all { foliage.paint_branches(pen, plant) }
   paint_soil(pen)
   for plant in Plant.all {
     paint_root(pen, layout.foot_of(plant), pi / 2.0, 46.0, Int(plant) + 1)

@@ -23,7 +23,6 @@ table look_of(plant: Plant) -> Look {
 pub fn paint(pen: Pen, line: Line, seconds: F64) {
   for side in Side.all { paint_arch(pen, layout.arch_of(side)) }
   for plant in Plant.all {
-    paint_branches(pen, plant)
     paint_leaves(pen, plant, line.patch(plant).ripe, line.trail(plant), seconds)
     paint_heap(pen, pile_of(plant), List.filled(line.patch(plant).cut, plant))
   }
@@ -36,7 +35,8 @@ fn paint_arch(pen: Pen, arch: [Point]) {
   }
 }
 
-fn paint_branches(pen: Pen, plant: Plant) {
+// The branches and the dark leaves behind them never change, so they're part of the backdrop.
+pub fn paint_branches(pen: Pen, plant: Plant) {
   (foot, crown) = (foot_of(plant), crown_of(plant))
   for i in 0..plant.most_ripe * 3 {
     at = leaf_of(plant, i / 3).moved(9.0 * jitter(i, 50), 9.0 * jitter(i, 51))
