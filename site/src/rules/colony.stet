@@ -38,6 +38,11 @@ pub type Colony {
   claim every plant: Plant {
     if @line.trail(plant) == :rejected { @garden.lost_to(plant) > 0 }
   }
+  // Only a bitter plant is ever blamed, so the colony never loses a wholesome one.
+  claim @garden.blames_only(@forest.bitter)
+  claim every plant: Plant {
+    if @line.trail(plant) == :rejected { @forest.bitter.has(plant) }
+  }
 
 spec fn only_adults_work(ants: [Ant], now: Int) -> Bool {
   every ant in ants { ant.task is none or ant.stage(now) == :adult }
@@ -109,9 +114,11 @@ pub fn Colony.pass_hour(edit self) {
   // No ant is left idle beside work that it could do, even one that hatched this very hour.
   claim every ant in @ants { not is_shirking(ant, @line, @now) }
 
-  // A trail changes only by being rejected.
+  // A plant is rejected as soon as it has cost 40 fungus, and no trail changes for any other
+  // reason.
   claim every plant: Plant {
-    @line.trail(plant) == old @line.trail(plant) or @line.trail(plant) == :rejected
+    @line.trail(plant)
+      == if @garden.lost_to(plant) >= 40 { :rejected } else { old @line.trail(plant) }
   }
 
   @now += 1
@@ -130,6 +137,7 @@ pub fn Colony.pass_hour(edit self) {
 fn finish_tasks(edit ants: [Ant], edit line: Line, edit garden: Garden, forest: Forest, now: Hour) {
   claim is_same_roster(ants, old ants)
   claim if only_adults_work(old ants, now - 1) { only_adults_work(ants, now) }
+  claim if (old garden).blames_only(forest.bitter) { garden.blames_only(forest.bitter) }
 
   for edit ant in ants {
     if ant.work(edit line, now) is some(:tend(plant)) {

@@ -33,6 +33,12 @@ pub type Garden {
 
 pub fn Garden.new(fungus: Size) -> Garden { Garden { fungus, grown: fungus } }
 
+// All the harm that the garden has had, or will have, comes from these plants.
+pub spec fn Garden.blames_only(self, plants: [Plant]) -> Bool {
+  (every blight in @blights { plants.has(blight.plant) })
+    and (every meal in @meals { not meal.is_bitter or plants.has(meal.plant) })
+}
+
 pub fn Garden.pay(edit self, cost: Int) {
   require 0 <= cost <= @fungus
 
@@ -50,6 +56,9 @@ pub fn Garden.feed(edit self, plant: Plant, is_bitter: Bool, now: Hour) {
 // Once it's digested, a bitter leaf kills half as much again as it grew, or all that there is.
 pub fn Garden.digest(edit self, now: Hour) {
   claim every plant: Plant { @lost_to(plant) >= old @lost_to(plant) }
+  claim every plants: List<Plant> {
+    if (old self).blames_only(plants) { @blames_only(plants) }
+  }
 
   while @meals.first() is some(first) and first.fed_at + poison_hours <= now {
     Meal { plant, is_bitter, fed_at } = @meals.remove(0)

@@ -88,6 +88,9 @@ pub fn Line.backlogs(self) -> Backlogs {
 pub fn Line.take_load(edit self, job: Job, place: Place) -> Chore {
   require @backlogs().of(job) > 0
   claim result.job() == job
+
+  // No forager sets out for a plant that's been rejected, or that has no trail.
+  claim if result.source() is :plant(plant) { @trail(plant) == :open }
   claim every other: Job {
     @backlogs().of(other) == old @backlogs().of(other) - (if other == job { 1 } else { 0 })
   }
