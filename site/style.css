@@ -40,7 +40,14 @@ aside { grid-area: side; min-width: 0; max-height: max(36rem, 100dvh - 4.4rem) }
 .portrait { width: 3rem; height: 2rem }
 
 @media (width < 860px) {
-  .game, .game.on-title { display: flex; flex-direction: column; align-content: normal; justify-content: start; padding: 0 .5rem 1rem }
+  .game, .game.on-title {
+    display: flex;
+    flex-direction: column;
+    align-content: normal;
+    justify-content: start;
+    padding: 0 .5rem 1rem;
+  }
+
   .game.on-title { padding-top: .5rem }
   .stage { display: contents }
   aside { max-height: none }

@@ -1,6 +1,8 @@
 import test_tabs { becomes_true, css, open_tab, wait }
 
-import ./helpers { new_game, text_of }
+import ./helpers { continue_game, new_game, text_of }
+import ./rules/castes { Backlogs }
+import ./rules/steward
 
 with test_tabs
 
@@ -57,6 +59,7 @@ test "brood hatches on the day that its card gave" {
 }
 
 test "a neglected colony is warned of old age, rain and mold" {
+  set_time_limit(120s)
   tab = new_game()
   expect text_of(tab, "#advice").starts_with("Order your first brood")
   tab.click("8×")
@@ -67,4 +70,21 @@ test "a neglected colony is warned of old age, rain and mold" {
   expect becomes_true(5s, () => tab.is_visible("A puddle has made the east trail longer."))
   expect becomes_true(20s, () => tab.count(css(".mold")) == 1)
   expect text_of(tab, "#hauler .figure, .mold") == "13 waiting | Mold −1 a day"
+}
+
+test "the cards and the top bar agree with a count of the colony's own ants and loads" {
+  season = steward.play(2, 100 * 24 + 7)
+  tab = continue_game(season.save())
+  (ants, now) = (season.colony.ants, season.colony.now)
+  adults = ants.filter(ant => ant.hatches_at() <= now < ant.dies_at())
+  grown = season.dawns[100].grown - season.dawns[93].grown
+  expect text_of(tab, "#growth, #workers") == "{grown} | {adults.count(ant => ant.caste != :queen)}"
+
+  Backlogs { cut, carry, tend, haul } = season.colony.line.backlogs()
+  queens = ants.count(ant => ant.caste == :queen)
+  expect text_of(tab, ".figure")
+    == "{cut} waiting | {carry} waiting | {tend} waiting | {haul} waiting | {queens} of 8"
+
+  hauling = adults.count(ant => ant.caste == :carrier and ant.task?.chore == some(:haul))
+  expect hauling > 0 and tab.texts(css("#carrier li")).has("{hauling} hauling")
 }

@@ -1,4 +1,14 @@
-.adviser { display: flex; align-items: center; gap: .6rem; min-height: 2.7rem; padding: .2rem .75rem; border-radius: var(--radius); background: var(--card); color: var(--leaf) }
+.adviser {
+  display: flex;
+  align-items: center;
+  gap: .6rem;
+  min-height: 2.7rem;
+  padding: .2rem .75rem;
+  border-radius: var(--radius);
+  background: var(--card);
+  color: var(--leaf);
+}
+
 .adviser :global(svg) { flex: none }
 .urgent { background: color-mix(in srgb, var(--leaf) 16%, var(--card)) }
 p { flex: 1; margin: 0; font-size: .88rem; line-height: 1.25; color: var(--foreground) }

@@ -1,17 +1,67 @@
-section { display: grid; grid-template-columns: 6.4rem 1fr; gap: .15rem .6rem; padding: .45rem .75rem .3rem; border-radius: var(--radius); background: var(--card); font-size: .75rem }
+section {
+  display: grid;
+  grid-template-columns: 6.4rem 1fr;
+  gap: .15rem .6rem;
+  padding: .45rem .75rem .3rem;
+  border-radius: var(--radius);
+  background: var(--card);
+  font-size: .75rem;
+}
+
 .figures, .strip { display: grid; grid-template-rows: 1.05rem repeat(4, 1.45rem) }
-.figures div { display: flex; align-items: center; justify-content: space-between; white-space: nowrap }
+
+.figures div {
+  display: flex;
+  align-items: center;
+  justify-content: space-between;
+  white-space: nowrap;
+}
+
 #almanac-day { font-weight: 700 }
 .strip { position: relative; min-width: 0; touch-action: pan-y; cursor: crosshair }
 svg { width: 100%; height: 100%; shape-rendering: crispEdges }
 
-.puddles > span { position: absolute; overflow: hidden; border-radius: .25rem; font-size: .65rem; line-height: .95rem; text-align: center; white-space: nowrap; color: #e4f5ff; background: #27628f }
-.future, .closed, .pointer { position: absolute; top: 1rem; bottom: 0; pointer-events: none }
-.future { right: 0; border-left: 2px solid var(--foreground); background: color-mix(in srgb, var(--card) 38%, transparent) }
-.pointer { border-left: 1px dashed var(--foreground) }
-.closed { right: 0; padding-left: .3rem; border-inline: 1px solid var(--queen); color: var(--queen); white-space: nowrap; background: color-mix(in srgb, var(--card) 55%, transparent) }
+.puddles > span {
+  position: absolute;
+  overflow: hidden;
+  border-radius: .25rem;
+  font-size: .65rem;
+  line-height: .95rem;
+  text-align: center;
+  white-space: nowrap;
+  color: #e4f5ff;
+  background: #27628f;
+}
 
-p { grid-column: 1 / -1; display: flex; justify-content: space-between; gap: 1rem; margin: 0; font-size: .7rem; color: var(--muted-foreground) }
+.future, .closed, .pointer { position: absolute; top: 1rem; bottom: 0; pointer-events: none }
+
+.future {
+  right: 0;
+  border-left: 2px solid var(--foreground);
+  background: color-mix(in srgb, var(--card) 38%, transparent);
+}
+
+.pointer { border-left: 1px dashed var(--foreground) }
+
+.closed {
+  right: 0;
+  padding-left: .3rem;
+  border-inline: 1px solid var(--queen);
+  color: var(--queen);
+  white-space: nowrap;
+  background: color-mix(in srgb, var(--card) 55%, transparent);
+}
+
+p {
+  grid-column: 1 / -1;
+  display: flex;
+  justify-content: space-between;
+  gap: 1rem;
+  margin: 0;
+  font-size: .7rem;
+  color: var(--muted-foreground);
+}
+
 p b { color: var(--queen); white-space: nowrap }
 
 /* On a phone the almanac comes after the orders, which are needed more often. */

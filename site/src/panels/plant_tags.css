@@ -1,7 +1,30 @@
 ul { margin: 0; padding: 0; list-style: none }
-li { display: grid; justify-items: center; align-content: start; margin: 0; font-size: .78rem; line-height: 1.2; white-space: nowrap; color: #fbeedb }
+
+li {
+  display: grid;
+  justify-items: center;
+  align-content: start;
+  margin: 0;
+  font-size: .78rem;
+  line-height: 1.2;
+  white-space: nowrap;
+  color: #fbeedb;
+}
+
 small { font-size: .88em; color: #dcc4a4 }
-button { min-height: 0; height: auto; margin-top: .15em; padding: .25em .7em; font-size: 1em; font-weight: 700; color: #16240c; background: var(--leaf); border: 0 }
+
+button {
+  min-height: 0;
+  height: auto;
+  margin-top: .15em;
+  padding: .25em .7em;
+  font-size: 1em;
+  font-weight: 700;
+  color: #16240c;
+  background: var(--leaf);
+  border: 0;
+}
+
 button:enabled:hover { background: #d7f9b8 }
 span { font-weight: 600 }
 .on_trial span { color: #ffe08a }
@@ -10,7 +33,14 @@ span { font-weight: 600 }
 
 /* On a large picture the tags lie in the topsoil, and on a small one they go below it. */
 @container (width >= 680px) {
-  li { position: absolute; top: 39%; translate: -50%; font-size: clamp(.68rem, 1.36cqw, .95rem); text-shadow: 0 0 4px #2b1a0e }
+  li {
+    position: absolute;
+    top: 39%;
+    translate: -50%;
+    font-size: clamp(.68rem, 1.36cqw, .95rem);
+    text-shadow: 0 0 4px #2b1a0e;
+  }
+
   button { text-shadow: none }
 }
 

@@ -3,7 +3,16 @@ h1 { font-size: 1.25rem; margin: 0 auto 0 0 }
 dl { display: flex; gap: 1.6rem; margin: 0 }
 dl div { min-width: 3.6rem }
 dt { font-size: .72rem; color: var(--muted-foreground); white-space: nowrap }
-dd { margin: 0; font-size: 1.15rem; font-weight: 700; line-height: 1.2; font-variant-numeric: tabular-nums; white-space: nowrap }
+
+dd {
+  margin: 0;
+  font-size: 1.15rem;
+  font-weight: 700;
+  line-height: 1.2;
+  font-variant-numeric: tabular-nums;
+  white-space: nowrap;
+}
+
 #day { min-width: 6.8rem }
 .fungus dd { color: var(--leaf) }
 .controls { display: flex; align-items: center; gap: .4rem }
