@@ -34,8 +34,12 @@ aside { grid-area: side; min-width: 0; max-height: max(36rem, 100dvh - 4.4rem) }
 .on-title aside { max-height: none }
 
 .picture { position: relative; container-type: inline-size }
-.scene { position: relative; aspect-ratio: 5 / 3; border-radius: var(--radius); overflow: hidden }
+.scene { position: relative; width: 100cqw; aspect-ratio: 5 / 3; border-radius: var(--radius); overflow: hidden }
 .scene canvas { position: absolute; inset: 0; width: 100%; height: 100% }
+
+/* The zoom buttons lie on the bare soil above the nursery, where they hide nothing. */
+.picture :has(> [aria-label="Zoom in"]) { inset: 33.5cqw auto auto .5rem; opacity: .75 }
+
 .toasts { --toasts-inset: 4.6rem auto auto max(.5rem, 50vw - 22.5rem) }
 .portrait { width: 3rem; height: 2rem }
 
@@ -50,5 +54,7 @@ aside { grid-area: side; min-width: 0; max-height: max(36rem, 100dvh - 4.4rem) }
 
   .game.on-title { padding-top: .5rem }
   .stage { display: contents }
+  .picture :has(> [aria-label="Zoom in"]) { top: 27cqw; scale: .7; transform-origin: left }
+  .toasts { --toasts-inset: 6.2rem auto auto .5rem }
   aside { max-height: none }
 }

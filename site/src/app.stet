@@ -1,4 +1,5 @@
 // The Fungus Pays the Wages: a game about raising a colony of leafcutter ants.
+import extra/zoomable { Zoom, Zoomable }
 import widgets/dialog
 import widgets/toasts
 
@@ -18,10 +19,7 @@ view Page() {
   <main class="game dark" class.on-title={game.is_on_title} on.keydown={commands.press(event)}>
     if not game.is_on_title { <TopBar/> }
     <div class="stage">
-      <div class="picture">
-        <Scene/>
-        if not game.is_on_title { <PlantTags/> }
-      </div>
+      <Picture/>
       if not game.is_on_title {
         if not game.is_over { <Adviser/> }
         <Almanac/>
@@ -34,4 +32,13 @@ view Page() {
     <toasts.ToastList/>
     <dialog.ConfirmDialog/>
   </main>
+}
+
+view Picture() {
+  var zoom = Zoom()
+
+  <div class="picture" class.zoomed={@zoom.scale > 1.0}>
+    <Zoomable label="The nest" zoom={edit @zoom} most={4.0}><Scene/></Zoomable>
+    if not game.is_on_title { <PlantTags/> }
+  </div>
 }

@@ -42,6 +42,9 @@ span { font-weight: 600 }
   }
 
   button { text-shadow: none }
+
+  /* They would no longer be under their plants. */
+  :global(.zoomed) ul { display: none }
 }
 
 @container (width < 680px) {

@@ -26,3 +26,13 @@ test "a bitter plant and a wholesome one look alike, until the garden has digest
   expect text_of(tab, "#guava span") == "Wholesome"
   expect tab.count(css("#lemon button")) == 0
 }
+
+test "the tags make way while the picture is zoomed in" {
+  tab = new_game()
+  tab.click("Zoom in")
+  wait(1s)
+  expect not tab.is_visible("Open trail to Fig")
+  tab.click("Zoom out")
+  wait(1s)
+  expect tab.is_visible("Open trail to Fig")
+}

@@ -98,7 +98,7 @@ fn paint_backdrop(canvas: HTMLCanvasElement) {
 
 // A large or dense screen gets twice the pixels each way.
 fn prepare(canvas: HTMLCanvasElement) -> Pen? {
-  scale = if window.device_pixel_ratio * F64(window.inner_width) > 1600.0 { 2.0 } else { 1.0 }
+  scale = if window.device_pixel_ratio > 1.0 or window.inner_width > 1600 { 2.0 } else { 1.0 }
   canvas.width = (width * scale).to_int_clamped(1, 9999)
   canvas.height = (height * scale).to_int_clamped(1, 9999)
   pen = try canvas.get_context("2d")
