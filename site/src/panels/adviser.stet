@@ -22,7 +22,7 @@ pub view Adviser() {
 fn wording(advice: Advice) -> Text {
   match advice {
     :begin => "Order your first brood, and press Play. One cutter keeps about three carriers, three gardeners and two haulers busy."
-    :grow_evenly => "The line is keeping up, so grow it evenly: about three carriers, three gardeners and two haulers to a cutter."
+    :grow_evenly => "The line is keeping up with its cutters. To grow it, order about three carriers, three gardeners and two haulers with each new cutter."
     :replace(caste) => "You'll soon be short of {plural(caste)}. New ones take {caste.brood_days} days to hatch, so order them now."
     :relieve(job) => "{trouble(job)} Order more {plural(job.specialist)}."
     :help_is_coming(job) =>

@@ -90,6 +90,8 @@ pub fn Colony.order(edit self, caste: Caste) {
     @garden.fungus == old @garden.fungus - caste.cost and @ants == old @ants + [Ant(caste, @now)]
   }
 
+  claim identical(@line, old @line)
+
   if @refusal(caste) is some(refusal) { fail refusal }
   @garden.pay(caste.cost)
   @ants.push(Ant(caste, @now))
@@ -99,6 +101,11 @@ pub fn Colony.order(edit self, caste: Caste) {
 pub fn Colony.open_trail(edit self, plant: Plant) -> Bool {
   claim result == (old @line.trail(plant) == :unexplored)
   claim if result { @line.trail(plant) == :open } else { identical(self, old self) }
+  claim every other: Plant {
+    other == plant or @line.trail(other) == old @line.trail(other)
+  }
+
+  claim identical(@ants, old @ants) and identical(@garden, old @garden)
 
   if @line.trail(plant) != :unexplored { return false }
   @line.set_trail(plant, :open)

@@ -28,7 +28,7 @@ pub type Garden {
   claim @grown == @fungus + @wages + @lost_to_mold + @blights.sum(blight => blight.loss)
   // A blight is a real loss, and comes days after its leaf did.
   claim every blight in @blights {
-    blight.loss > 0 and blight.struck_at >= blight.fed_at + poison_hours
+    blight.loss > 0 and blight.struck_at >= blight.fed_at + 6 * 24
   }
 
 pub fn Garden.new(fungus: Size) -> Garden { Garden { fungus, grown: fungus } }
