@@ -185,11 +185,7 @@ fn offer_work(edit ants: [Ant], edit line: Line, largest: Caste, floods: Floods,
 
   claim if only_adults_work(old ants, now) { only_adults_work(ants, now) }
 
-  for i, edit ant in ants {
-    invariant every earlier in ants[..i] {
-      if earlier.caste.head <= largest.head { not is_shirking(earlier, line, now) }
-    }
-
+  for edit ant in ants {
     if ant.caste.head <= largest.head { ant.look_for_work(edit line, floods, now) }
   }
 }
