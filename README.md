@@ -45,7 +45,7 @@ These hold for every colony, and every call of the rules that returns.
 - That bitter leaves do go on to harm the garden, and how much is lost to them and to mold.
 - That the game can be won. In forests 1 to 12 the built-in steward wins, and so does a player who just follows the advice.
 - Saving and restoring, including a second tab, full storage and a damaged save.
-- The page. Tests read back the cards, the almanac, the plants' tags and the report, and check pixels of the puddles, the brood and the heaps. The rest of the picture was checked by eye.
+- The page. Tests read back the cards, the almanac, the plants' tags and the report, and check pixels of the puddles, the leaves, the brood, the heaps and the flight. The rest of the picture was checked by eye.
 
 ## Choices that the brief left open
 

@@ -2,6 +2,7 @@ import test_tabs { becomes_true, css, open_tab, wait }
 
 import ./helpers { continue_game, new_game, text_of }
 import ./rules/castes { Backlogs }
+import ./rules/season { Save }
 import ./rules/steward
 
 with test_tabs
@@ -87,4 +88,16 @@ test "the cards and the top bar agree with a count of the colony's own ants and 
 
   hauling = adults.count(ant => ant.caste == :carrier and ant.task?.chore == some(:haul))
   expect hauling > 0 and tab.texts(css("#carrier li")).has("{hauling} hauling")
+}
+
+test "a card's bar is as long as its backlog, and its notes count the idle" {
+  // By hour 50 each cutter has dropped one leaf, which has given work to two of the five carriers.
+  tab = continue_game(Save { seed: 1, turns: [], hour: 50 })
+  expect text_of(tab, "#cutter li, #carrier li") == "No brood | No brood | 3 idle"
+
+  // Four of the 14 leaves have been claimed, and two have ripened since. A full bar is 30.
+  expect text_of(tab, "#cutter .figure") == "12 waiting"
+  (track, bar) =
+    (tab.bounding_box(css("#cutter .track")), tab.bounding_box(css("#cutter .track div")))
+  expect (bar.width / track.width * 30.0).round() == 12.0
 }

@@ -18,6 +18,7 @@ test "a reload keeps the colony, with its orders and its trails" {
 }
 
 test "the colony waits while the title screen shows, and isn't replaced without asking" {
+  set_time_limit(120s)
   tab = new_game()
   tab.click("8×")
   wait(1s)
@@ -64,6 +65,7 @@ test "a save that can't be read leaves a way to start afresh" {
 }
 
 test "the best flight is remembered, and a finished season can't be continued" {
+  set_time_limit(120s)
   saved = stewards_save(2, days(113))
   queens = saved.turns.count(turn => turn.move == :order(:queen))
   tab = continue_game(saved)

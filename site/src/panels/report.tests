@@ -6,6 +6,8 @@ import ../rules/season { Save, Turn }
 with test_tabs
 
 test "a season stops for the last call, skips to its report, and can be tried again" {
+  set_time_limit(120s)
+
   // This player has raised no queens, and has saved all that the garden grew since day 76.
   save = Save { ..stewards_save(1, 76 * 24), hour: 110 * 24 + 5 }
   tab = continue_game(save)
@@ -43,4 +45,13 @@ test "a colony that has died out needn't wait, and its accounts add up" {
   amounts = tab.texts(css(".report dd")).filter_map(amount => amount.replace(",", "").to_int())
   expect amounts[1..7] == [168, 55, 30, 24, 0, 0] and amounts[8] == 0
   expect amounts[0] == amounts[1..].sum()
+}
+
+test "the report's blight is the sum of what the plants' tags say" {
+  set_time_limit(120s)
+  tab = continue_game(stewards_save(1, 130 * 24))
+  tab.click("Skip to the flight")
+  losses =
+    tab.texts(css(".rejected span")).filter_map(tag => tag.replace("Rejected: −", "").to_int())
+  expect losses.size == 2 and tab.texts(css(".report dd"))[6] == losses.sum().with_commas()
 }

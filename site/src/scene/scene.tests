@@ -62,3 +62,25 @@ test "the game fits a phone, and the orders fit a small laptop" {
   queen = tab.bounding_box(css("#queen"))
   expect queen.y + queen.height <= 680.0
 }
+
+test "a plant loses its outermost leaves as they're cut" {
+  crown = layout.crown_of(:guava)
+  last_leaf = crown.toward(leaf_of(:guava, 11), 1.2)
+  expect color_at(new_game(), last_leaf).a == 255
+
+  save = stewards_save(2, 79 * 24)
+  expect Season.restore(save).colony.line.patch(:guava).ripe < 6
+  expect color_at(continue_game(save), last_leaf).a == 0
+}
+
+test "the queens that were raised leave the gallery for the sky" {
+  set_time_limit(120s)
+  turns = List.filled(2, Turn { hour: 40 * 24, move: :order(:queen) })
+  tab = continue_game(Save { seed: 1, turns, hour: 139 * 24 })
+  (second_queen, sky) = (perch(1).moved(-6.0, -8.0), Point { x: 600.0, y: 10.0 })
+  expect color_at(tab, sky).a == 0
+  tab.click("Skip to the flight")
+  expect color_at(tab, second_queen).a == 255
+  wait(5s)
+  expect color_at(tab, second_queen).a < 50 and color_at(tab, sky).a > 50
+}
