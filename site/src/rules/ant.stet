@@ -35,6 +35,21 @@ pub type Ant {
   pub readonly task: Task? = none,
 }
   claim if @task is some(task) { @caste.can_do(task.chore.job()) }
+  claim if @task is some(task) { task.from == @place and task.follows_its_route(@caste) }
+
+// Both walks take as long as their routes do, puddles included, and the work comes on top of that.
+pub spec fn Task.follows_its_route(self, caste: Caste) -> Bool {
+  (source, destination) = (@chore.source(), @chore.destination())
+  slowness = if @chore.job().specialist == caste { 1 } else { 2 }
+  @reaches_load_at - @started_at == slowness * hours_on_foot(@from, source, @floods)
+    and @arrives_at - @sets_off_at == slowness * hours_on_foot(source, destination, @floods)
+    and @reaches_load_at < @sets_off_at
+    and @arrives_at <= @done_at
+}
+
+pub spec fn hours_on_foot(from: Place, to: Place, floods: Floods) -> Int {
+  (paces_between(from, to, floods) + 14) / 15
+}
 
 pub fn Ant.new(caste: Caste, ordered_at: Int, place: Place = :nursery) -> Ant {
   Ant { caste, ordered_at, place }
@@ -52,6 +67,23 @@ pub fn Ant.stage(self, hour: Int) -> Stage {
 }
 
 pub fn Ant.is_idle(self, hour: Int) -> Bool { @stage(hour) == :adult and @task is none }
+
+// The chore that the ant is due to have finished by this hour, if any.
+pub spec fn Ant.finishes(self, hour: Int) -> Chore? {
+  if @task is some(task) and task.done_at <= hour { some(task.chore) } else { none }
+}
+
+pub spec fn Ant.is_still_busy(self, hour: Int) -> Bool {
+  @task is some(task) and hour < task.done_at and @stage(hour) != :dead
+}
+
+pub spec fn Ant.place_at(self, hour: Int) -> Place {
+  if @finishes(hour) is some(chore) { chore.destination() } else { @place }
+}
+
+pub spec fn Ant.has_no_old_task(self, hour: Int) -> Bool {
+  if @task is some(task) { task.started_at == hour }
+}
 
 // This is the only way for an ant to get a task.
 pub fn Ant.look_for_work(edit self, edit line: Line, floods: Floods, now: Hour) {

@@ -1,12 +1,12 @@
 // The whole colony: the two things that a player can do to it, and the passing of an hour.
-import ./ant { Ant }
+import ./ant { Ant, Task, hours_on_foot }
 import ./calendar { Hour, days, flight_hour, hours_per_day }
 import ./castes { Caste, Job, is_right_choice }
-import ./forest { Floods, Forest, bitter_plant_count }
+import ./forest { Floods, Forest, Puddle, bitter_plant_count }
 import ./garden { Garden }
 import ./line { Line }
 import ./plants { Plant }
-import ./trails { Place }
+import ./trails { Place, passes }
 
 const starting_fungus = 120
 
@@ -32,6 +32,8 @@ pub type Colony {
   // The garden has paid for each ant exactly once, and has paid for nothing else.
   claim @garden.wages == @ants.sum(ant => ant.caste.cost)
   claim only_adults_work(@ants, @now)
+  // Each trip is timed by the puddles that lay on the trails when the ant set out.
+  claim trips_meet_the_weather(@ants, @forest)
   // Nobody pays for an ant that can't hatch in time.
   claim every ant in @ants { ant.hatches_at() <= flight_hour }
   // Foragers reject a plant only after the garden has suffered from it.
@@ -46,6 +48,25 @@ pub type Colony {
 
 spec fn only_adults_work(ants: [Ant], now: Int) -> Bool {
   every ant in ants { ant.task is none or ant.stage(now) == :adult }
+}
+
+spec fn trips_meet_the_weather(ants: [Ant], forest: Forest) -> Bool {
+  every ant in ants {
+    if ant.task is some(task) { forest.has_weather(task.floods, task.started_at) }
+  }
+}
+
+// An ant keeps its task until the hour that it's due, unless it dies first. It's then at the task's
+// end, and any new task of its starts from there, in this very hour.
+spec fn keep_to_their_tasks(ants: [Ant], before: [Ant], now: Int) -> Bool {
+  ants.size == before.size and every i, ant in before {
+    ants[i].place == ant.place_at(now)
+      and if ant.is_still_busy(now) {
+        ants[i].task == ant.task
+      } else {
+        ants[i].has_no_old_task(now)
+      }
+  }
 }
 
 // No ant has been added or lost, and none has had the hour that it hatches changed.
@@ -118,6 +139,8 @@ pub fn Colony.pass_hour(edit self) {
 
   claim @garden.wages == old @garden.wages and is_same_roster(@ants, old @ants)
 
+  claim keep_to_their_tasks(@ants, old @ants, @now)
+
   // No ant is left idle beside work that it could do, even one that hatched this very hour.
   claim every ant in @ants { not is_shirking(ant, @line, @now) }
 
@@ -144,6 +167,11 @@ pub fn Colony.pass_hour(edit self) {
 fn finish_tasks(edit ants: [Ant], edit line: Line, edit garden: Garden, forest: Forest, now: Hour) {
   claim is_same_roster(ants, old ants)
   claim if only_adults_work(old ants, now - 1) { only_adults_work(ants, now) }
+  claim every i, ant in old ants {
+    ants[i].place == ant.place_at(now)
+      and ants[i].task == if ant.is_still_busy(now) { ant.task } else { none }
+  }
+
   claim if (old garden).blames_only(forest.bitter) { garden.blames_only(forest.bitter) }
 
   for edit ant in ants {
@@ -164,11 +192,23 @@ fn reject_harmful_plants(edit line: Line, garden: Garden) {
   }
 }
 
+spec fn only_the_idle_set_out(ants: [Ant], before: [Ant], floods: Floods, now: Int) -> Bool {
+  ants.size == before.size and every i, ant in before {
+    ants[i].place == ant.place
+      and if ant.task is none {
+        if ants[i].task is some(task) { task.started_at == now and task.floods == floods }
+      } else {
+        ants[i].task == ant.task
+      }
+  }
+}
+
 // The ants choose one at a time, and each sees what the others have left. The smallest go first, so
 // that a larger ant never fills in at a job while one that's made for it stands idle.
 fn start_tasks(edit ants: [Ant], edit line: Line, floods: Floods, now: Hour) {
   claim is_same_roster(ants, old ants)
   claim every ant in ants { not is_shirking(ant, line, now) }
+  claim only_the_idle_set_out(ants, old ants, floods, now)
   claim if only_adults_work(old ants, now) { only_adults_work(ants, now) }
 
   for caste in [Caste.gardener, :hauler, :carrier, :cutter] {
@@ -183,6 +223,7 @@ fn offer_work(edit ants: [Ant], edit line: Line, largest: Caste, floods: Floods,
     if ant.caste.head <= largest.head { not is_shirking(ant, line, now) }
   }
 
+  claim only_the_idle_set_out(ants, old ants, floods, now)
   claim if only_adults_work(old ants, now) { only_adults_work(ants, now) }
 
   for edit ant in ants {
@@ -214,4 +255,20 @@ pub fn Colony.adults(self, caste: Caste, hour: Int) -> Int {
 
 pub fn Colony.brood(self, caste: Caste) -> Int {
   @ants.count(ant => ant.caste == caste and ant.stage(@now) == :brood)
+}
+
+// In any colony, an ant that sets out past a puddle takes at least 12 hours more over that walk
+// than it would in dry weather.
+pub proof fn puddles_slow_the_ants(colony: Colony, ant: Ant, task: Task, puddle: Puddle) {
+  require colony.ants.has(ant) and ant.task == some(task) and colony.forest.puddles.has(puddle)
+  require 24 * puddle.from_day <= task.started_at < 24 * puddle.until_day
+
+  spec (source, destination) = (task.chore.source(), task.chore.destination())
+  claim if passes(puddle.side, ant.place, source) {
+    task.reaches_load_at - task.started_at >= hours_on_foot(ant.place, source, Floods {}) + 12
+  }
+
+  claim if passes(puddle.side, source, destination) {
+    task.arrives_at - task.sets_off_at >= hours_on_foot(source, destination, Floods {}) + 12
+  }
 }

@@ -98,3 +98,22 @@ test "no ant starts to fill in at a job while one that's made for it is idle" {
 
   expect fill_ins > 0
 }
+
+test "a carrier that sets out while a puddle lies on its side is away for a day longer" {
+  puddles = [Puddle { side: :west, from_day: 5, until_day: 12 }]
+  var colony = Colony.found(Forest { seed: 1, puddles }), wet_trips = 0, dry_trips = 0
+  for _ in 0..days(20) {
+    before = colony
+    colony.pass_hour()
+    for i, ant in before.ants {
+      task = ant.task else continue
+      :carry(plant) = task.chore else continue
+      if ant.caste != :carrier or ant.place != :store or colony.ants[i].task == task { continue }
+      is_wet = plant == :hibiscus and 120 <= task.started_at < 288
+      expect colony.now - task.started_at == if is_wet { 74 } else { 50 }
+      if is_wet { wet_trips += 1 } else { dry_trips += 1 }
+    }
+  }
+
+  expect wet_trips > 0 and dry_trips > 0
+}

@@ -46,7 +46,20 @@ fn plan_puddles(edit rng: random.Rng) -> List<Puddle> {
 
 pub fn Puddle.is_there(self, hour: Int) -> Bool { days(@from_day) <= hour < days(@until_day) }
 
+// Whether `floods` has just the sides that a puddle lies on at this hour.
+pub spec fn Forest.has_weather(self, floods: Floods, hour: Int) -> Bool {
+  floods.west == @has_puddle(:west, hour) and floods.east == @has_puddle(:east, hour)
+}
+
+spec fn Forest.has_puddle(self, side: Side, hour: Int) -> Bool {
+  any puddle in @puddles {
+    puddle.side == side and 24 * puddle.from_day <= hour < 24 * puddle.until_day
+  }
+}
+
 pub fn Forest.floods(self, hour: Int) -> Floods {
+  claim @has_weather(result, hour)
+
   Floods {
     west: @puddles.any(puddle => puddle.side == :west and puddle.is_there(hour)),
     east: @puddles.any(puddle => puddle.side == :east and puddle.is_there(hour)),

@@ -1,6 +1,6 @@
 // The places where an ant can be, and how far apart they are.
 import ./forest { Floods }
-import ./plants { Plant }
+import ./plants { Plant, Side }
 
 pub const paces_per_hour = 15
 
@@ -46,6 +46,11 @@ fn paces_from_entrance(place: Place) -> Int {
   }
 }
 
+// A walk passes a side's puddle if just one of its ends is a plant on that side.
+pub spec fn passes(side: Side, from: Place, to: Place) -> Bool {
+  (from is :plant(a) and a.side() == side) != (to is :plant(b) and b.side() == side)
+}
+
 // A puddle makes the way to every plant beyond it longer, and shortens no walk at all.
 pub proof fn puddles_lengthen_trails(plant: Plant, from: Place, to: Place, floods: Floods) {
   claim floods.covers(plant.side())
@@ -53,4 +58,8 @@ pub proof fn puddles_lengthen_trails(plant: Plant, from: Place, to: Place, flood
       > paces_between(:store, :plant(plant), Floods {}))
   claim paces_between(from, to, floods) >= paces_between(from, to, Floods {})
   claim paces_between(from, to, floods) == paces_between(to, from, floods)
+  claim paces_between(from, to, floods)
+    == paces_between(from, to, Floods {})
+      + 180 * Int(floods.west and passes(:west, from, to))
+      + 180 * Int(floods.east and passes(:east, from, to))
 }
