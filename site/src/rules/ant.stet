@@ -73,6 +73,16 @@ pub spec fn Ant.finishes(self, hour: Int) -> Chore? {
   if @task is some(task) and task.done_at <= hour { some(task.chore) } else { none }
 }
 
+pub spec fn Ant.holds(self, chore: Chore) -> Bool { @task is some(task) and task.chore == chore }
+
+// The chore that the ant leaves its load to at this hour: the next one if it has finished, and its
+// own if it has died.
+pub spec fn Ant.sets_down(self, hour: Int) -> Chore? {
+  task = @task else return none
+  if task.done_at <= hour { return task.chore.next() }
+  if @stage(hour) == :dead { some(task.chore) } else { none }
+}
+
 pub spec fn Ant.is_still_busy(self, hour: Int) -> Bool {
   @task is some(task) and hour < task.done_at and @stage(hour) != :dead
 }

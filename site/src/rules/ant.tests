@@ -49,3 +49,25 @@ test "an ant that dies on its way leaves its load for another" {
   expect ant.work(edit line, 1344) is none
   expect ant.task is none and line.backlogs() == Backlogs { cut: 14, tend: 1 }
 }
+
+test "whatever its job, an ant that dies puts its load back where it was" {
+  (caste, brought) = each(
+    (Caste.cutter, Chore.haul),
+    (Caste.carrier, Chore.cut(:cassava)),
+    (Caste.gardener, Chore.carry(:fig)),
+    (Caste.hauler, Chore.tend(:fig)),
+  )
+  var ant = Ant(caste, 0), line = line_with([brought])
+  before = line
+  ant.look_for_work(edit line, Floods {}, ant.dies_at() - 1)
+  expect ant.task?.chore.job().specialist == some(caste) and line != before
+  expect ant.work(edit line, ant.dies_at()) is none
+  expect ant.task is none and line == before
+}
+
+test "an ant that's due to finish in the hour that it dies still delivers" {
+  var ant = Ant(:gardener, 0, place: :garden), line = line_with([:carry(:fig)])
+  ant.look_for_work(edit line, Floods {}, 1344 - 72)
+  expect ant.work(edit line, 1344) == some(:tend(:fig))
+  expect line.backlogs() == Backlogs { cut: 14, haul: 1 }
+}

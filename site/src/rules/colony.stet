@@ -4,7 +4,8 @@ import ./calendar { Hour, days, flight_hour, hours_per_day }
 import ./castes { Caste, Job, is_right_choice }
 import ./forest { Floods, Forest, Puddle, bitter_plant_count }
 import ./garden { Garden }
-import ./line { Line }
+import ./line { Chore, Line }
+import ./loads { every_load_is_accounted_for, loads_at, pile_for, the_store_adds_up }
 import ./plants { Plant }
 import ./trails { Place, passes }
 
@@ -38,7 +39,7 @@ pub type Colony {
   claim every ant in @ants { ant.hatches_at() <= flight_hour }
   // Foragers reject a plant only after the garden has suffered from it.
   claim every plant: Plant {
-    if @line.trail(plant) == :rejected { @garden.lost_to(plant) > 0 }
+    if @line.trail(plant) == :rejected { @garden.harm_from(plant) > 0 }
   }
   // Only a bitter plant is ever blamed, so the colony never loses a wholesome one.
   claim @garden.blames_only(@forest.bitter)
@@ -140,6 +141,7 @@ pub fn Colony.pass_hour(edit self) {
   claim @garden.wages == old @garden.wages and is_same_roster(@ants, old @ants)
 
   claim keep_to_their_tasks(@ants, old @ants, @now)
+  claim every_load_is_accounted_for(self, old self)
 
   // No ant is left idle beside work that it could do, even one that hatched this very hour.
   claim every ant in @ants { not is_shirking(ant, @line, @now) }
@@ -148,11 +150,12 @@ pub fn Colony.pass_hour(edit self) {
   // reason.
   claim every plant: Plant {
     @line.trail(plant)
-      == if @garden.lost_to(plant) >= 40 { :rejected } else { old @line.trail(plant) }
+      == if @garden.harm_from(plant) >= 40 { :rejected } else { old @line.trail(plant) }
   }
 
   @now += 1
   finish_tasks(edit @ants, edit @line, edit @garden, @forest, @now)
+  spec piled = @line
   @line.ripen(@now)
   @garden.digest(@now)
   if @now % hours_per_day == 0 {
@@ -161,7 +164,9 @@ pub fn Colony.pass_hour(edit self) {
   }
 
   reject_harmful_plants(edit @line, @garden)
+  spec settled = @line
   start_tasks(edit @ants, edit @line, @forest.floods(@now), @now)
+  proof the_store_adds_up(self, old self, piled.store, settled.store)
 }
 
 fn finish_tasks(edit ants: [Ant], edit line: Line, edit garden: Garden, forest: Forest, now: Hour) {
@@ -172,9 +177,23 @@ fn finish_tasks(edit ants: [Ant], edit line: Line, edit garden: Garden, forest: 
       and ants[i].task == if ant.is_still_busy(now) { ant.task } else { none }
   }
 
+  claim every chore: Chore {
+    line.waiting(chore) == pile_for(chore, old ants, old line, now)
+  }
+
+  claim every chore: Chore {
+    ants.count(ant => ant.holds(chore))
+      == (old ants).count(ant => ant.holds(chore) and ant.is_still_busy(now))
+  }
+
   claim if (old garden).blames_only(forest.bitter) { garden.blames_only(forest.bitter) }
 
-  for edit ant in ants {
+  for at, edit ant in ants {
+    invariant every chore: Chore {
+      ants[..at].count(other => other.holds(chore))
+        == (old ants)[..at].count(other => other.holds(chore) and other.is_still_busy(now))
+    }
+
     if ant.work(edit line, now) is some(:tend(plant)) {
       garden.feed(plant, forest.bitter.has(plant), now)
     }
@@ -183,8 +202,10 @@ fn finish_tasks(edit ants: [Ant], edit line: Line, edit garden: Garden, forest: 
 
 // Foragers go by the garden's losses alone. They can't tell which plants are bitter.
 fn reject_harmful_plants(edit line: Line, garden: Garden) {
+  claim every chore: Chore { line.waiting(chore) == old line.waiting(chore) }
   claim every plant: Plant {
-    line.trail(plant) == if garden.lost_to(plant) >= 40 { :rejected } else { old line.trail(plant) }
+    line.trail(plant)
+      == if garden.harm_from(plant) >= 40 { :rejected } else { old line.trail(plant) }
   }
 
   for plant in Plant.all {
@@ -209,6 +230,10 @@ fn start_tasks(edit ants: [Ant], edit line: Line, floods: Floods, now: Hour) {
   claim is_same_roster(ants, old ants)
   claim every ant in ants { not is_shirking(ant, line, now) }
   claim only_the_idle_set_out(ants, old ants, floods, now)
+  claim every chore: Chore {
+    loads_at(chore, ants, line) == loads_at(chore, old ants, old line)
+  }
+
   claim if only_adults_work(old ants, now) { only_adults_work(ants, now) }
 
   for caste in [Caste.gardener, :hauler, :carrier, :cutter] {
@@ -224,6 +249,10 @@ fn offer_work(edit ants: [Ant], edit line: Line, largest: Caste, floods: Floods,
   }
 
   claim only_the_idle_set_out(ants, old ants, floods, now)
+  claim every chore: Chore {
+    loads_at(chore, ants, line) == loads_at(chore, old ants, old line)
+  }
+
   claim if only_adults_work(old ants, now) { only_adults_work(ants, now) }
 
   for edit ant in ants {

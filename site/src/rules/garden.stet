@@ -55,7 +55,7 @@ pub fn Garden.feed(edit self, plant: Plant, is_bitter: Bool, now: Hour) {
 
 // Once it's digested, a bitter leaf kills half as much again as it grew, or all that there is.
 pub fn Garden.digest(edit self, now: Hour) {
-  claim every plant: Plant { @lost_to(plant) >= old @lost_to(plant) }
+  claim every plant: Plant { @harm_from(plant) >= old @harm_from(plant) }
   claim every plants: List<Plant> {
     if (old self).blames_only(plants) { @blames_only(plants) }
   }
@@ -83,7 +83,13 @@ pub fn Garden.suffer_mold(edit self, waste: Size) {
   @lost_to_mold += loss
 }
 
+pub spec fn Garden.harm_from(self, plant: Plant) -> Int {
+  @blights.filter(blight => blight.plant == plant).sum(blight => blight.loss)
+}
+
 pub fn Garden.lost_to(self, plant: Plant) -> Int {
+  claim result == @harm_from(plant)
+
   @blights.sum(blight => if blight.plant == plant { blight.loss } else { 0 })
 }
 

@@ -41,6 +41,16 @@ pub fn Chore.destination(self) -> Place {
   }
 }
 
+// What a load waits for once this chore is done. Hauled waste stays in the dump.
+pub spec fn Chore.next(self) -> Chore? {
+  match self {
+    :cut(plant) => some(:carry(plant))
+    :carry(plant) => some(:tend(plant))
+    :tend(_) => some(:haul)
+    :haul => none
+  }
+}
+
 // The trails and patches are in the order of Plant's cases. The store has its oldest leaf first.
 pub type Line {
   trails: [Trail; 6],
@@ -63,6 +73,16 @@ pub fn Line.new() -> Line {
 pub fn Line.trail(self, plant: Plant) -> Trail { @trails[Int(plant)] }
 
 pub fn Line.patch(self, plant: Plant) -> Patch { @patches[Int(plant)] }
+
+// The loads that lie ready for a chore, whether or not their plant's trail is open.
+pub spec fn Line.waiting(self, chore: Chore) -> Int {
+  match chore {
+    :cut(plant) => @patch(plant).ripe
+    :carry(plant) => @patch(plant).cut
+    :tend(plant) => @store.count(leaf => leaf == plant)
+    :haul => @waste
+  }
+}
 
 pub fn Line.set_trail(edit self, plant: Plant, trail: Trail) { @trails[Int(plant)] = trail }
 
@@ -95,6 +115,10 @@ pub fn Line.take_load(edit self, job: Job, place: Place) -> Chore {
     @backlogs().of(other) == old @backlogs().of(other) - (if other == job { 1 } else { 0 })
   }
 
+  claim every chore: Chore {
+    @waiting(chore) == old @waiting(chore) - Int(chore == result)
+  }
+
   match job {
     :cut => {
       plant = @plant_to_cut(place)
@@ -122,6 +146,10 @@ fn Line.plant_to_cut(self, place: Place) -> Plant {
 
 // Hands a finished load on to the next job.
 pub fn Line.pass_on(edit self, chore: Chore) {
+  claim every other: Chore {
+    @waiting(other) == old @waiting(other) + Int(chore.next() == other)
+  }
+
   match chore {
     :cut(plant) => @patches[Int(plant)].cut += 1
     :carry(plant) => @store.push(plant)
@@ -132,6 +160,8 @@ pub fn Line.pass_on(edit self, chore: Chore) {
 
 // Returns an unfinished load to the backlog that it came from.
 pub fn Line.put_back(edit self, chore: Chore) {
+  claim every other: Chore { @waiting(other) == old @waiting(other) + Int(chore == other) }
+
   match chore {
     :cut(plant) => @patches[Int(plant)].ripe += 1
     :carry(plant) => @patches[Int(plant)].cut += 1
@@ -140,15 +170,38 @@ pub fn Line.put_back(edit self, chore: Chore) {
   }
 }
 
+pub spec fn ripening(plant: Plant, ripe: Int, now: Int) -> Int {
+  Int(now % plant.ripen_hours == 0 and ripe < plant.most_ripe)
+}
+
 pub fn Line.ripen(edit self, now: Hour) {
+  claim every plant: Plant {
+    @patch(plant).ripe == old @patch(plant).ripe + ripening(plant, old @patch(plant).ripe, now)
+      and @patch(plant).cut == old @patch(plant).cut
+  }
+
   for plant in Plant.all {
     edit patch = @patches[Int(plant)]
     if now % plant.ripen_hours == 0 and patch.ripe < plant.most_ripe { patch.ripe += 1 }
   }
 }
 
+// A pile that the foragers have abandoned rots away at a leaf a day.
+pub spec fn rotting(trail: Trail, pile: Int) -> Int {
+  if trail == :rejected { Int(pile > 0) } else { pile / 12 }
+}
+
 // Leaves that wilt outside just rot there, but those in the store have to be hauled away.
 pub fn Line.wilt(edit self) {
+  claim every plant: Plant {
+    @patch(plant).cut == old @patch(plant).cut - rotting(@trail(plant), old @patch(plant).cut)
+      and @patch(plant).ripe == old @patch(plant).ripe
+  }
+
+  claim @store == (old @store)[old @store.size / 12..]
+  claim every plant: Plant { @waiting(:tend(plant)) <= old @waiting(:tend(plant)) }
+  claim @waste == old @waste + old @store.size / 12
+
   for plant in Plant.all {
     is_abandoned = @trail(plant) == :rejected
     edit patch = @patches[Int(plant)]
