@@ -3,7 +3,7 @@ import ./ant { Ant, Task, hours_on_foot }
 import ./calendar { Hour, days, flight_hour, hours_per_day }
 import ./castes { Caste, Job, is_right_choice }
 import ./forest { Floods, Forest, Puddle, bitter_plant_count }
-import ./garden { Garden }
+import ./garden { Garden, poison_is_six_days_old }
 import ./line { Chore, Line }
 import ./loads { every_load_is_accounted_for, loads_at, pile_for, the_store_adds_up }
 import ./plants { Plant }
@@ -41,8 +41,10 @@ pub type Colony {
   claim every plant: Plant {
     if @line.trail(plant) == :rejected { @garden.harm_from(plant) > 0 }
   }
+  // No leaf stays undigested for six days.
+  claim @garden.was_fed_within(@now - 143, @now)
   // Only a bitter plant is ever blamed, so the colony never loses a wholesome one.
-  claim @garden.blames_only(@forest.bitter)
+  claim @garden.blames_just(@forest.bitter)
   claim every plant: Plant {
     if @line.trail(plant) == :rejected { @forest.bitter.has(plant) }
   }
@@ -68,6 +70,10 @@ spec fn keep_to_their_tasks(ants: [Ant], before: [Ant], now: Int) -> Bool {
         ants[i].has_no_old_task(now)
       }
   }
+}
+
+spec fn harvest(ants: [Ant], now: Int) -> Int {
+  ants.sum(ant => if ant.finishes(now) is some(:tend(plant)) { plant.worth } else { 0 })
 }
 
 // No ant has been added or lost, and none has had the hour that it hatches changed.
@@ -143,6 +149,28 @@ pub fn Colony.pass_hour(edit self) {
   claim keep_to_their_tasks(@ants, old @ants, @now)
   claim every_load_is_accounted_for(self, old self)
 
+  // A leaf goes into the garden in the hour that its gardener finishes, and is digested six days
+  // later.
+  claim every plant: Plant {
+    @garden.digesting(plant, @now)
+        == (old @ants).count(ant => ant.finishes(@now) == some(:tend(plant)))
+      and every hour in @now - 143..@now {
+        @garden.digesting(plant, hour) == old @garden.digesting(plant, hour)
+      }
+  }
+
+  // The only harm comes from the bitter leaves that went in exactly six days ago, and each of them
+  // kills half as much again as it grew, unless the fungus runs out.
+  claim every plant: Plant {
+    harm = @garden.harm_from(plant) - old @garden.harm_from(plant)
+    leaves = if @forest.bitter.has(plant) { (old @garden).digesting(plant, @now - 144) } else { 0 }
+    poison = leaves * (plant.worth * 3 / 2)
+    0 <= harm <= poison and (harm == poison or @garden.fungus == 0)
+  }
+
+  // The garden grows only by the worth of the leaves that gardeners have just finished.
+  claim @garden.grown == old @garden.grown + harvest(old @ants, @now)
+
   // No ant is left idle beside work that it could do, even one that hatched this very hour.
   claim every ant in @ants { not is_shirking(ant, @line, @now) }
 
@@ -153,6 +181,7 @@ pub fn Colony.pass_hour(edit self) {
       == if @garden.harm_from(plant) >= 40 { :rejected } else { old @line.trail(plant) }
   }
 
+  proof poison_is_six_days_old(@garden, @forest.bitter, @now + 1)
   @now += 1
   finish_tasks(edit @ants, edit @line, edit @garden, @forest, @now)
   spec piled = @line
@@ -170,6 +199,25 @@ pub fn Colony.pass_hour(edit self) {
 }
 
 fn finish_tasks(edit ants: [Ant], edit line: Line, edit garden: Garden, forest: Forest, now: Hour) {
+  proved require garden.was_fed_within(now - 144, now - 1)
+  claim garden.was_fed_within(now - 144, now)
+  claim garden.grown == old garden.grown + harvest(old ants, now)
+  claim every plant: Plant {
+    every hour: Int {
+      garden.digesting(plant, hour)
+        == (old garden).digesting(plant, hour)
+          + if hour == now {
+            (old ants).count(ant => ant.finishes(now) == some(:tend(plant)))
+          } else {
+            0
+          }
+    }
+  }
+
+  claim every plant: Plant {
+    garden.poison_due(plant, now) == (old garden).poison_due(plant, now)
+  }
+
   claim is_same_roster(ants, old ants)
   claim if only_adults_work(old ants, now - 1) { only_adults_work(ants, now) }
   claim every i, ant in old ants {
@@ -186,7 +234,7 @@ fn finish_tasks(edit ants: [Ant], edit line: Line, edit garden: Garden, forest: 
       == (old ants).count(ant => ant.holds(chore) and ant.is_still_busy(now))
   }
 
-  claim if (old garden).blames_only(forest.bitter) { garden.blames_only(forest.bitter) }
+  claim if (old garden).blames_just(forest.bitter) { garden.blames_just(forest.bitter) }
 
   for at, edit ant in ants {
     invariant every chore: Chore {

@@ -1,4 +1,5 @@
 import ./castes { Backlogs }
+import ./steward
 
 fn calm_colony(bitter: List<Plant> = []) -> Colony { Colony.found(Forest { seed: 1, bitter }) }
 
@@ -27,8 +28,10 @@ test "an ant is paid for when it's ordered, and hatches on the hour" {
 test "an order is refused without the fungus, or if it couldn't hatch by the flight" {
   var colony = calm_colony()
   expect colony.order(:queen) fails Refusal.too_poor
-  for _ in 0..10 { colony.garden.feed(:fig, false, 0) }
-  colony.now = 112 * 24
+
+  // This colony has been saving since day 76, and has no queens yet.
+  colony = steward.play(2, days(76)).colony
+  pass_hours(edit colony, days(112 - 76))
   colony.order(:queen)
   colony.pass_hour()
   expect colony.order(:queen) fails Refusal.too_late
@@ -59,6 +62,28 @@ test "foragers bring a bitter plant home for days, and reject it after its fourt
   }
 
   expect colony.line.trail(:fig) == :unexplored
+}
+
+test "each blight comes 144 hours after a gardener was seen to finish a leaf of its plant" {
+  var colony = calm_colony(bitter: [:lemon, :fig])
+  var finished_at = List<Int>()
+  var struck_at = List<Int>()
+  _ = colony.open_trail(:lemon)
+  for _ in 0..days(40) {
+    before = colony
+    colony.pass_hour()
+    for i, ant in before.ants {
+      if ant.task?.chore == some(:tend(:lemon))
+          and colony.ants[i].task != ant.task
+          and ant.stage(colony.now) == :adult {
+        finished_at.push(colony.now)
+      }
+    }
+
+    for _ in before.garden.blights.size..colony.garden.blights.size { struck_at.push(colony.now) }
+  }
+
+  expect struck_at.size >= 4 and struck_at == finished_at.map(hour => hour + 144)
 }
 
 test "a wholesome plant is never rejected" {

@@ -30,13 +30,37 @@ pub type Garden {
   claim every blight in @blights {
     blight.loss > 0 and blight.struck_at >= blight.fed_at + 6 * 24
   }
+  // The oldest meal comes first, so none that's due is stuck behind one that isn't.
+  claim every later in 0..@meals.size {
+    every earlier in 0..later { @meals[earlier].fed_at <= @meals[later].fed_at }
+  }
 
 pub fn Garden.new(fungus: Size) -> Garden { Garden { fungus, grown: fungus } }
 
-// All the harm that the garden has had, or will have, comes from these plants.
-pub spec fn Garden.blames_only(self, plants: [Plant]) -> Bool {
+// All the harm that the garden has had comes from these plants. Their leaves are the bitter ones,
+// and none of them has passed for wholesome.
+pub spec fn Garden.blames_just(self, plants: [Plant]) -> Bool {
   (every blight in @blights { plants.has(blight.plant) })
-    and (every meal in @meals { not meal.is_bitter or plants.has(meal.plant) })
+    and (every meal in @meals { meal.is_bitter == plants.has(meal.plant) })
+    and (every plant in @found_wholesome { not plants.has(plant) })
+}
+
+// A plant's leaves that went in at this hour, and haven't been digested.
+pub spec fn Garden.digesting(self, plant: Plant, hour: Int) -> Int {
+  @meals.count(meal => meal.plant == plant and meal.fed_at == hour)
+}
+
+pub spec fn Garden.was_fed_within(self, first: Int, last: Int) -> Bool {
+  every meal in @meals { first <= meal.fed_at <= last }
+}
+
+// The harm that a plant's leaves will do at this hour, if there's enough fungus for them to kill.
+pub spec fn Garden.poison_due(self, plant: Plant, now: Int) -> Int {
+  @meals.sum(meal => if meal.plant == plant and meal.is_bitter and meal.fed_at + 144 <= now {
+    plant.worth * 3 / 2
+  } else {
+    0
+  })
 }
 
 pub fn Garden.pay(edit self, cost: Int) {
@@ -48,6 +72,8 @@ pub fn Garden.pay(edit self, cost: Int) {
 
 // A bitter leaf grows fungus like any other, so nothing gives it away at first.
 pub fn Garden.feed(edit self, plant: Plant, is_bitter: Bool, now: Hour) {
+  proved require every meal in @meals { meal.fed_at <= now }
+
   @fungus += plant.worth
   @grown += plant.worth
   @meals.push(Meal { plant, is_bitter, fed_at: now })
@@ -55,12 +81,26 @@ pub fn Garden.feed(edit self, plant: Plant, is_bitter: Bool, now: Hour) {
 
 // Once it's digested, a bitter leaf kills half as much again as it grew, or all that there is.
 pub fn Garden.digest(edit self, now: Hour) {
-  claim every plant: Plant { @harm_from(plant) >= old @harm_from(plant) }
+  claim @meals == old @meals.filter(meal => now < meal.fed_at + 144)
+  claim every plant: Plant {
+    harm = @harm_from(plant) - old @harm_from(plant)
+    0 <= harm <= old @poison_due(plant, now)
+      and (harm == old @poison_due(plant, now) or @fungus == 0)
+  }
+
   claim every plants: List<Plant> {
-    if (old self).blames_only(plants) { @blames_only(plants) }
+    if (old self).blames_just(plants) { @blames_just(plants) }
   }
 
   while @meals.first() is some(first) and first.fed_at + poison_hours <= now {
+    invariant @meals.filter(meal => now < meal.fed_at + 144)
+      == old @meals.filter(meal => now < meal.fed_at + 144)
+    invariant every plant: Plant {
+      harm = @harm_from(plant) - old @harm_from(plant)
+      spent = old @poison_due(plant, now) - @poison_due(plant, now)
+      0 <= harm <= spent and (harm == spent or @fungus == 0)
+    }
+
     Meal { plant, is_bitter, fed_at } = @meals.remove(0)
     if not is_bitter {
       if not @found_wholesome.has(plant) { @found_wholesome.push(plant) }
@@ -94,3 +134,12 @@ pub fn Garden.lost_to(self, plant: Plant) -> Int {
 }
 
 pub fn Garden.lost_to_blight(self) -> Int { @blights.sum(blight => blight.loss) }
+
+// If no meal is overdue, the poison that's due is that of the leaves from exactly six days ago.
+pub proof fn poison_is_six_days_old(garden: Garden, bitter: [Plant], now: Int) {
+  require garden.blames_just(bitter) and garden.was_fed_within(now - 144, now - 1)
+  claim every plant: Plant {
+    leaves = if bitter.has(plant) { garden.digesting(plant, now - 144) } else { 0 }
+    garden.poison_due(plant, now) == leaves * (plant.worth * 3 / 2)
+  }
+}
