@@ -36,6 +36,9 @@ pub type Ant {
 }
   claim if @task is some(task) { @caste.can_do(task.chore.job()) }
   claim if @task is some(task) { task.from == @place and task.follows_its_route(@caste) }
+  claim every method { @caste == old @caste and @ordered_at == old @ordered_at }
+  // Looking for work is the only way to get a task.
+  claim every method except [look_for_work] { @task is none or @task == old @task }
 
 // Both walks take as long as their routes do, puddles included, and the work comes on top of that.
 pub spec fn Task.follows_its_route(self, caste: Caste) -> Bool {
@@ -52,6 +55,8 @@ pub spec fn hours_on_foot(from: Place, to: Place, floods: Floods) -> Int {
 }
 
 pub fn Ant.new(caste: Caste, ordered_at: Int, place: Place = :nursery) -> Ant {
+  claim result.caste == caste and result.ordered_at == ordered_at and result.task is none
+
   Ant { caste, ordered_at, place }
 }
 
@@ -95,7 +100,6 @@ pub spec fn Ant.has_no_old_task(self, hour: Int) -> Bool {
   if @task is some(task) { task.started_at == hour }
 }
 
-// This is the only way for an ant to get a task.
 pub fn Ant.look_for_work(edit self, edit line: Line, floods: Floods, now: Hour) {
   claim if old @is_idle(now) {
     is_right_choice(@task.map(task => task.chore.job()), @caste, old line.backlogs())

@@ -48,6 +48,22 @@ pub type Colony {
   claim every plant: Plant {
     if @line.trail(plant) == :rejected { @forest.bitter.has(plant) }
   }
+  // Nothing changes the forest, cancels an order, or closes a trail but to reject it for good.
+  claim every method {
+    identical(@forest, old @forest)
+      and keeps_roster(@ants, old @ants)
+      and keeps_trails(@line, old @line)
+  }
+  // A player's move takes no time. It touches no load, no ant that was there, and no leaf in the
+  // garden.
+  claim every method except [pass_hour] {
+    @now == old @now
+      and @ants[..old @ants.size] == old @ants
+      and @garden.has_only_paid(old @garden)
+      and every chore: Chore {
+        loads_at(chore, @ants, @line) == loads_at(chore, old @ants, old @line)
+      }
+  }
 
 spec fn only_adults_work(ants: [Ant], now: Int) -> Bool {
   every ant in ants { ant.task is none or ant.stage(now) == :adult }
@@ -76,10 +92,22 @@ spec fn harvest(ants: [Ant], now: Int) -> Int {
   ants.sum(ant => if ant.finishes(now) is some(:tend(plant)) { plant.worth } else { 0 })
 }
 
-// No ant has been added or lost, and none has had the hour that it hatches changed.
-spec fn is_same_roster(ants: [Ant], before: [Ant]) -> Bool {
-  ants.size == before.size and every i, ant in before {
+// No ant has been lost, and none has had the hour that it hatches changed.
+spec fn keeps_roster(ants: [Ant], before: [Ant]) -> Bool {
+  ants.size >= before.size and every i, ant in before {
     ants[i].caste == ant.caste and ants[i].ordered_at == ant.ordered_at
+  }
+}
+
+pub spec fn is_same_roster(ants: [Ant], before: [Ant]) -> Bool {
+  ants.size == before.size and keeps_roster(ants, before)
+}
+
+spec fn keeps_trails(line: Line, before: Line) -> Bool {
+  every plant: Plant {
+    line.trail(plant) is :rejected
+      or line.trail(plant) == before.trail(plant)
+      or before.trail(plant) == :unexplored
   }
 }
 
@@ -105,6 +133,9 @@ fn founders(caste: Caste, count: u8, place: Place) -> List<Ant> {
 }
 
 pub fn Colony.refusal(self, caste: Caste, count: Size = 1) -> Refusal? {
+  claim (result is none)
+    == (@garden.fungus >= count * caste.cost and @now <= 24 * (140 - caste.brood_days))
+
   if @now + days(caste.brood_days) > flight_hour { return :too_late }
   if @garden.fungus < caste.cost * count { return :too_poor }
   none
@@ -312,6 +343,12 @@ fn offer_work(edit ants: [Ant], edit line: Line, largest: Caste, floods: Floods,
 pub type Standing = untried | on_trial | wholesome | harmful | rejected
 
 pub fn Colony.standing_of(self, plant: Plant) -> Standing {
+  claim if result is :harmful | :rejected {
+    @forest.bitter.has(plant) and @garden.harm_from(plant) > 0
+  }
+
+  claim if result == :wholesome { plant.is_familiar() or not @forest.bitter.has(plant) }
+
   match @line.trail(plant) {
     :unexplored => :untried
     :rejected => :rejected

@@ -63,6 +63,15 @@ pub spec fn Garden.poison_due(self, plant: Plant, now: Int) -> Int {
   })
 }
 
+// Nothing has happened to the garden since `before`, but that it may have paid some wages.
+pub spec fn Garden.has_only_paid(self, before: Garden) -> Bool {
+  @grown == before.grown
+    and @lost_to_mold == before.lost_to_mold
+    and @blights == before.blights
+    and @found_wholesome == before.found_wholesome
+    and @meals == before.meals
+}
+
 pub fn Garden.pay(edit self, cost: Int) {
   require 0 <= cost <= @fungus
 

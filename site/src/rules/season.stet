@@ -1,9 +1,10 @@
 // A game in progress: the colony, with the moves that led to it and a note of each day so far.
 import json { Json }
 
+import ./ant { Ant }
 import ./calendar { Hour, hours_per_day }
 import ./castes { Backlogs, Caste }
-import ./colony { Colony }
+import ./colony { Colony, is_same_roster }
 import ./forest { Forest, Seed }
 import ./plants { Plant }
 
@@ -37,6 +38,15 @@ fn dawn_of(colony: Colony) -> Dawn {
 // Returns false, and changes nothing, if the colony refuses the move.
 pub fn Season.make(edit self, move: Move) -> Bool {
   claim result or identical(self, old self)
+  claim if move is :order(caste) {
+    result == (old @colony.refusal(caste) is none)
+      and if result { @colony.ants == old @colony.ants + [Ant(caste, @colony.now)] }
+  } else {
+    @colony.ants == old @colony.ants
+  }
+
+  // A move is saved just as it was made.
+  claim if result { @turns == old @turns + [Turn { hour: @colony.now, move }] }
 
   match move {
     :order(caste) => @colony.order(caste) catch _ { return false }
@@ -48,6 +58,8 @@ pub fn Season.make(edit self, move: Move) -> Bool {
 }
 
 pub fn Season.pass_until(edit self, hour: Hour) {
+  claim @colony.now == max(hour, old @colony.now) and is_same_roster(@colony.ants, old @colony.ants)
+
   while @colony.now < hour {
     @colony.pass_hour()
     if @colony.now % hours_per_day == 0 { @dawns.push(dawn_of(@colony)) }
