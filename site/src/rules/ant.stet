@@ -96,6 +96,11 @@ pub spec fn Ant.place_at(self, hour: Int) -> Place {
   if @finishes(hour) is some(chore) { chore.destination() } else { @place }
 }
 
+// The chore that the ant set out for at this hour, if any.
+pub spec fn Ant.starts(self, hour: Int) -> Chore? {
+  if @task is some(task) and task.started_at == hour { some(task.chore) } else { none }
+}
+
 pub spec fn Ant.has_no_old_task(self, hour: Int) -> Bool {
   if @task is some(task) { task.started_at == hour }
 }

@@ -33,6 +33,9 @@ pub type Colony {
   // The garden has paid for each ant exactly once, and has paid for nothing else.
   claim @garden.wages == @ants.sum(ant => ant.caste.cost)
   claim only_adults_work(@ants, @now)
+  claim every ant in @ants {
+    if ant.task is some(task) { task.started_at <= @now < task.done_at }
+  }
   // Each trip is timed by the puddles that lay on the trails when the ant set out.
   claim trips_meet_the_weather(@ants, @forest)
   // Nobody pays for an ant that can't hatch in time.
@@ -202,6 +205,22 @@ pub fn Colony.pass_hour(edit self) {
   // The garden grows only by the worth of the leaves that gardeners have just finished.
   claim @garden.grown == old @garden.grown + harvest(old @ants, @now)
 
+  // No forager sets out for a plant whose trail isn't open, even one that was rejected this very
+  // hour.
+  claim every ant in @ants {
+    if ant.starts(@now) is some(chore) { @line.leads_to(chore) }
+  }
+
+  // No ant passes over a job that it fits for one whose backlog was shorter all along.
+  claim every ant in @ants {
+    if ant.starts(@now) is some(chore) {
+      every other: Job {
+        not ant.caste.can_do(other)
+          or @line.backlogs().of(other) <= on_offer(chore.job(), @ants, @line, @now)
+      }
+    }
+  }
+
   // No ant is left idle beside work that it could do, even one that hatched this very hour.
   claim every ant in @ants { not is_shirking(ant, @line, @now) }
 
@@ -303,12 +322,37 @@ spec fn only_the_idle_set_out(ants: [Ant], before: [Ant], floods: Floods, now: I
   }
 }
 
+// Each new task is within reach. No job that its ant fits is left with a longer backlog than the
+// chosen job had before any of them chose.
+spec fn choose_well(ants: [Ant], before: [Ant], line: Line, line_before: Line) -> Bool {
+  ants.size == before.size
+    and (every job: Job { line.backlogs().of(job) <= line_before.backlogs().of(job) })
+    and every i, ant in before {
+      if ant.task is none and ants[i].task is some(task) {
+        line.leads_to(task.chore) and every other: Job {
+          not ant.caste.can_do(other)
+            or line.backlogs().of(other) <= line_before.backlogs().of(task.chore.job())
+        }
+      }
+    }
+}
+
+// A job's backlog as it stood before any ant chose at this hour.
+spec fn on_offer(job: Job, ants: [Ant], line: Line, now: Int) -> Int {
+  line.backlogs().of(job) + ants.count(ant => ant.starts(now) is some(chore) and chore.job() == job)
+}
+
 // The ants choose one at a time, and each sees what the others have left. The smallest go first, so
 // that a larger ant never fills in at a job while one that's made for it stands idle.
 fn start_tasks(edit ants: [Ant], edit line: Line, floods: Floods, now: Hour) {
   claim is_same_roster(ants, old ants)
   claim every ant in ants { not is_shirking(ant, line, now) }
   claim only_the_idle_set_out(ants, old ants, floods, now)
+  claim choose_well(ants, old ants, line, old line)
+  claim every job: Job {
+    on_offer(job, ants, line, now) == on_offer(job, old ants, old line, now)
+  }
+
   claim every chore: Chore {
     loads_at(chore, ants, line) == loads_at(chore, old ants, old line)
   }
@@ -328,6 +372,11 @@ fn offer_work(edit ants: [Ant], edit line: Line, largest: Caste, floods: Floods,
   }
 
   claim only_the_idle_set_out(ants, old ants, floods, now)
+  claim choose_well(ants, old ants, line, old line)
+  claim every job: Job {
+    on_offer(job, ants, line, now) == on_offer(job, old ants, old line, now)
+  }
+
   claim every chore: Chore {
     loads_at(chore, ants, line) == loads_at(chore, old ants, old line)
   }

@@ -95,7 +95,20 @@ fn Line.to_carry(self, plant: Plant) -> Size {
   if @trail(plant) == :open { @patch(plant).cut } else { 0 }
 }
 
+// Whether an ant may set out for this chore.
+pub spec fn Line.leads_to(self, chore: Chore) -> Bool {
+  if chore is :cut(plant) | :carry(plant) { @trail(plant) == :open }
+}
+
+spec fn Line.within_reach(self, chore: Chore) -> Int {
+  if @leads_to(chore) { @waiting(chore) } else { 0 }
+}
+
 pub fn Line.backlogs(self) -> Backlogs {
+  claim result.cut == Plant.all.sum(plant => @within_reach(:cut(plant)))
+  claim result.carry == Plant.all.sum(plant => @within_reach(:carry(plant)))
+  claim result.tend == @store.size and result.haul == @waste
+
   Backlogs {
     cut: Plant.all.sum(plant => @to_cut(plant)),
     carry: Plant.all.sum(plant => @to_carry(plant)),
