@@ -1,12 +1,17 @@
 // The whole colony: the two things that a player can do to it, and the passing of an hour.
 import ./ant { Ant, Task, hours_on_foot }
 import ./calendar { Hour, days, flight_hour, hours_per_day }
-import ./castes { Caste, Job, is_right_choice }
+import ./castes { Caste, Job }
 import ./forest { Floods, Forest, Puddle, bitter_plant_count }
 import ./garden { Garden, poison_is_six_days_old }
 import ./line { Chore, Line }
 import ./loads { every_load_is_accounted_for, loads_at, pile_for, the_store_adds_up }
 import ./plants { Plant }
+import ./terms {
+  choose_well, harvest, is_same_roster, is_shirking, keep_to_their_tasks, keeps_roster,
+  keeps_trails, leaves_fed, on_offer, only_adults_work, only_the_idle_set_out, take_from_the_line,
+  trips_meet_the_weather,
+}
 import ./trails { Place, passes }
 
 const starting_fungus = 120
@@ -33,6 +38,7 @@ pub type Colony {
   // The garden has paid for each ant exactly once, and has paid for nothing else.
   claim @garden.wages == @ants.sum(ant => ant.caste.cost)
   claim only_adults_work(@ants, @now)
+  // No task is overdue, or has yet to start.
   claim every ant in @ants {
     if ant.task is some(task) { task.started_at <= @now < task.done_at }
   }
@@ -67,56 +73,6 @@ pub type Colony {
         loads_at(chore, @ants, @line) == loads_at(chore, old @ants, old @line)
       }
   }
-
-spec fn only_adults_work(ants: [Ant], now: Int) -> Bool {
-  every ant in ants { ant.task is none or ant.stage(now) == :adult }
-}
-
-spec fn trips_meet_the_weather(ants: [Ant], forest: Forest) -> Bool {
-  every ant in ants {
-    if ant.task is some(task) { forest.has_weather(task.floods, task.started_at) }
-  }
-}
-
-// An ant keeps its task until the hour that it's due, unless it dies first. It's then at the task's
-// end, and any new task of its starts from there, in this very hour.
-spec fn keep_to_their_tasks(ants: [Ant], before: [Ant], now: Int) -> Bool {
-  ants.size == before.size and every i, ant in before {
-    ants[i].place == ant.place_at(now)
-      and if ant.is_still_busy(now) {
-        ants[i].task == ant.task
-      } else {
-        ants[i].has_no_old_task(now)
-      }
-  }
-}
-
-spec fn harvest(ants: [Ant], now: Int) -> Int {
-  ants.sum(ant => if ant.finishes(now) is some(:tend(plant)) { plant.worth } else { 0 })
-}
-
-// No ant has been lost, and none has had the hour that it hatches changed.
-spec fn keeps_roster(ants: [Ant], before: [Ant]) -> Bool {
-  ants.size >= before.size and every i, ant in before {
-    ants[i].caste == ant.caste and ants[i].ordered_at == ant.ordered_at
-  }
-}
-
-pub spec fn is_same_roster(ants: [Ant], before: [Ant]) -> Bool {
-  ants.size == before.size and keeps_roster(ants, before)
-}
-
-spec fn keeps_trails(line: Line, before: Line) -> Bool {
-  every plant: Plant {
-    line.trail(plant) is :rejected
-      or line.trail(plant) == before.trail(plant)
-      or before.trail(plant) == :unexplored
-  }
-}
-
-spec fn is_shirking(ant: Ant, line: Line, now: Int) -> Bool {
-  ant.is_idle(now) and not is_right_choice(none, ant.caste, line.backlogs())
-}
 
 // The first workers were raised before the season began, and are in the accounts like any others.
 pub fn Colony.found(take forest: Forest) -> Colony {
@@ -177,17 +133,14 @@ pub fn Colony.open_trail(edit self, plant: Plant) -> Bool {
 pub fn Colony.pass_hour(edit self) {
   require @now < flight_hour
   claim @now == old @now + 1
-
   claim @garden.wages == old @garden.wages and is_same_roster(@ants, old @ants)
-
   claim keep_to_their_tasks(@ants, old @ants, @now)
   claim every_load_is_accounted_for(self, old self)
 
   // A leaf goes into the garden in the hour that its gardener finishes, and is digested six days
   // later.
   claim every plant: Plant {
-    @garden.digesting(plant, @now)
-        == (old @ants).count(ant => ant.finishes(@now) == some(:tend(plant)))
+    @garden.digesting(plant, @now) == leaves_fed(plant, old @ants, @now)
       and every hour in @now - 143..@now {
         @garden.digesting(plant, hour) == old @garden.digesting(plant, hour)
       }
@@ -250,24 +203,8 @@ pub fn Colony.pass_hour(edit self) {
 
 fn finish_tasks(edit ants: [Ant], edit line: Line, edit garden: Garden, forest: Forest, now: Hour) {
   proved require garden.was_fed_within(now - 144, now - 1)
-  claim garden.was_fed_within(now - 144, now)
-  claim garden.grown == old garden.grown + harvest(old ants, now)
-  claim every plant: Plant {
-    every hour: Int {
-      garden.digesting(plant, hour)
-        == (old garden).digesting(plant, hour)
-          + if hour == now {
-            (old ants).count(ant => ant.finishes(now) == some(:tend(plant)))
-          } else {
-            0
-          }
-    }
-  }
 
-  claim every plant: Plant {
-    garden.poison_due(plant, now) == (old garden).poison_due(plant, now)
-  }
-
+  // Each ant that has finished or died is free of its task, and has set its load down.
   claim is_same_roster(ants, old ants)
   claim if only_adults_work(old ants, now - 1) { only_adults_work(ants, now) }
   claim every i, ant in old ants {
@@ -284,7 +221,23 @@ fn finish_tasks(edit ants: [Ant], edit line: Line, edit garden: Garden, forest: 
       == (old ants).count(ant => ant.holds(chore) and ant.is_still_busy(now))
   }
 
+  // The garden gets the gardeners' leaves, as of this hour, and nothing else.
+  claim garden.grown == old garden.grown + harvest(old ants, now)
+  claim garden.was_fed_within(now - 144, now)
   claim if (old garden).blames_just(forest.bitter) { garden.blames_just(forest.bitter) }
+  claim every plant: Plant {
+    garden.digesting(plant, now) == leaves_fed(plant, old ants, now)
+  }
+
+  claim every plant: Plant {
+    every hour in now - 144..now {
+      garden.digesting(plant, hour) == (old garden).digesting(plant, hour)
+    }
+  }
+
+  claim every plant: Plant {
+    garden.poison_due(plant, now) == (old garden).poison_due(plant, now)
+  }
 
   for at, edit ant in ants {
     invariant every chore: Chore {
@@ -311,37 +264,6 @@ fn reject_harmful_plants(edit line: Line, garden: Garden) {
   }
 }
 
-spec fn only_the_idle_set_out(ants: [Ant], before: [Ant], floods: Floods, now: Int) -> Bool {
-  ants.size == before.size and every i, ant in before {
-    ants[i].place == ant.place
-      and if ant.task is none {
-        if ants[i].task is some(task) { task.started_at == now and task.floods == floods }
-      } else {
-        ants[i].task == ant.task
-      }
-  }
-}
-
-// Each new task is within reach. No job that its ant fits is left with a longer backlog than the
-// chosen job had before any of them chose.
-spec fn choose_well(ants: [Ant], before: [Ant], line: Line, line_before: Line) -> Bool {
-  ants.size == before.size
-    and (every job: Job { line.backlogs().of(job) <= line_before.backlogs().of(job) })
-    and every i, ant in before {
-      if ant.task is none and ants[i].task is some(task) {
-        line.leads_to(task.chore) and every other: Job {
-          not ant.caste.can_do(other)
-            or line.backlogs().of(other) <= line_before.backlogs().of(task.chore.job())
-        }
-      }
-    }
-}
-
-// A job's backlog as it stood before any ant chose at this hour.
-spec fn on_offer(job: Job, ants: [Ant], line: Line, now: Int) -> Int {
-  line.backlogs().of(job) + ants.count(ant => ant.starts(now) is some(chore) and chore.job() == job)
-}
-
 // The ants choose one at a time, and each sees what the others have left. The smallest go first, so
 // that a larger ant never fills in at a job while one that's made for it stands idle.
 fn start_tasks(edit ants: [Ant], edit line: Line, floods: Floods, now: Hour) {
@@ -349,14 +271,7 @@ fn start_tasks(edit ants: [Ant], edit line: Line, floods: Floods, now: Hour) {
   claim every ant in ants { not is_shirking(ant, line, now) }
   claim only_the_idle_set_out(ants, old ants, floods, now)
   claim choose_well(ants, old ants, line, old line)
-  claim every job: Job {
-    on_offer(job, ants, line, now) == on_offer(job, old ants, old line, now)
-  }
-
-  claim every chore: Chore {
-    loads_at(chore, ants, line) == loads_at(chore, old ants, old line)
-  }
-
+  claim take_from_the_line(ants, old ants, line, old line, now)
   claim if only_adults_work(old ants, now) { only_adults_work(ants, now) }
 
   for caste in [Caste.gardener, :hauler, :carrier, :cutter] {
@@ -373,14 +288,7 @@ fn offer_work(edit ants: [Ant], edit line: Line, largest: Caste, floods: Floods,
 
   claim only_the_idle_set_out(ants, old ants, floods, now)
   claim choose_well(ants, old ants, line, old line)
-  claim every job: Job {
-    on_offer(job, ants, line, now) == on_offer(job, old ants, old line, now)
-  }
-
-  claim every chore: Chore {
-    loads_at(chore, ants, line) == loads_at(chore, old ants, old line)
-  }
-
+  claim take_from_the_line(ants, old ants, line, old line, now)
   claim if only_adults_work(old ants, now) { only_adults_work(ants, now) }
 
   for edit ant in ants {

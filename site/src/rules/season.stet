@@ -4,9 +4,10 @@ import json { Json }
 import ./ant { Ant }
 import ./calendar { Hour, hours_per_day }
 import ./castes { Backlogs, Caste }
-import ./colony { Colony, is_same_roster }
+import ./colony { Colony }
 import ./forest { Forest, Seed }
 import ./plants { Plant }
+import ./terms { is_same_roster }
 
 pub type Move = order(Caste) | open_trail(Plant)
 
