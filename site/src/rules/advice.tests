@@ -74,3 +74,18 @@ fn follow_advice(seed: forest.Seed) -> Int {
 test "a player who follows the advice raises a flight" {
   expect follow_advice(each(1..=12)) >= queens_needed
 }
+
+test "it asks for more ants at the job that's behind, until plenty are on the way" {
+  var colony = colony_on(0, List.filled(4, Caste.cutter))
+  _ = colony.open_trail(:guava)
+  while colony.now < days(32) { colony.pass_hour() }
+  while advise(colony) is :replace(caste) { colony.order(caste) }
+
+  // Three of the five carriers are old, so it takes six brood to add half as many again.
+  while colony.brood(:carrier) < 6 {
+    expect advise(colony) == :relieve(:carry)
+    colony.order(:carrier)
+  }
+
+  expect advise(colony) == :help_is_coming(:carry)
+}

@@ -40,3 +40,11 @@ test "cutters that help to carry are counted as away" {
   carrying = colony.ants.count(ant => ant.caste == :cutter and ant.task?.chore is some(:carry(_)))
   expect carrying == 3 and crew_of(colony, :cutter).away == 3
 }
+
+test "a colony hasn't died out while it has brood, or the fungus for some" {
+  var colony = Colony.found(Forest { seed: 1 })
+  while colony.now < days(63) { colony.pass_hour() }
+  expect workers(colony) == 0 and colony.garden.fungus >= 5 and not has_died_out(colony)
+  while colony.garden.fungus >= 5 { colony.order(:gardener) }
+  expect workers(colony) == 0 and not has_died_out(colony)
+}

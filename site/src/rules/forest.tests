@@ -1,13 +1,17 @@
-test "every forest has two bitter plants, and neither is a familiar one" (seed: Seed) {
-  bitter = Forest.grow(seed).bitter
-  expect bitter.size == 2 and bitter[0] != bitter[1]
-  expect not bitter.has(:hibiscus) and not bitter.has(:cassava)
+test "every forest has two bitter plants, and neither is a familiar one" {
+  for seed in 1..=9999 {
+    bitter = Forest.grow(seed).bitter
+    expect bitter.size == 2 and bitter[0] != bitter[1]
+    expect not bitter.has(:hibiscus) and not bitter.has(:cassava)
+  }
 }
 
-test "every forest has storms, which all fall within the season" (seed: Seed) {
-  puddles = Forest.grow(seed).puddles
-  expect puddles.size >= 4
-  expect puddles.all(puddle => 0 < puddle.from_day < puddle.until_day < 140)
+test "every forest has storms, which all fall within the season" {
+  for seed in 1..=9999 {
+    puddles = Forest.grow(seed).puddles
+    expect puddles.size >= 4
+    expect puddles.all(puddle => 0 < puddle.from_day < puddle.until_day < 140)
+  }
 }
 
 test "a puddle floods its own side, for just its own days" {

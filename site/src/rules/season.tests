@@ -1,4 +1,5 @@
 import ./calendar { flight_hour }
+import ./steward
 
 test "a season that's saved and restored is the same season" (seed: Seed, steps: List<(u8, Move)>) {
   var season = Season(seed)
@@ -26,4 +27,14 @@ test "a week's growth counts the last seven days, whatever was spent" {
   season.pass_until(15 * 24)
   expect season.weekly_growth() == season.colony.garden.fungus + 28 - before
   expect season.weekly_growth() > 0 and season.dawns.size == 16
+}
+
+test "each dawn's note is of the colony as that day began" {
+  var season = Season(1)
+  for day in 0..60 {
+    steward.carry_on(edit season, day * 24)
+    expect season.dawns.size == day + 1
+    expect season.dawns[day]
+      == Dawn { backlogs: season.colony.line.backlogs(), grown: season.colony.garden.grown }
+  }
 }

@@ -1,5 +1,6 @@
+import ./advice { advise }
 import ./census
-import ./colony { queens_needed }
+import ./colony { Standing, queens_needed }
 import ./forest { Forest }
 
 test "the steward raises a flight, and has a living nest to see it off" {
@@ -16,4 +17,42 @@ test "a colony of just one size of worker never affords a flight" {
   }
 
   expect colony.adults(:queen, flight_hour) < 3
+}
+
+// The forests differ only in which plants are bitter, and the steward runs both colonies.
+test "nothing gives a bitter plant away until the garden has digested a strange leaf" {
+  forest = Forest.grow(1)
+  var one = Colony.found(Forest { ..forest, bitter: [:lemon, :guava] })
+  var other = Colony.found(Forest { ..forest, bitter: [:cecropia, :fig] })
+  var first_fed_at: Int? = none
+  while first_fed_at != one.now - 144 {
+    expect standings(one) == standings(other) and advise(one) == advise(other)
+    expect one.ants == other.ants and one.line == other.line
+    expect one.garden.fungus == other.garden.fungus and next_move(one) == next_move(other)
+    if first_fed_at is none and one.ants.any(ant => feeds_a_strange_leaf(ant, one.now + 1)) {
+      first_fed_at = one.now + 1
+    }
+
+    step(edit one)
+    step(edit other)
+  }
+
+  expect standings(one).has(:harmful) and not standings(other).has(:harmful)
+}
+
+fn standings(colony: Colony) -> List<Standing> { Plant.all.map(plant => colony.standing_of(plant)) }
+
+fn feeds_a_strange_leaf(ant: Ant, hour: Int) -> Bool {
+  task = ant.task else return false
+  task.done_at == hour and task.chore is :tend(plant) and not plant.is_familiar()
+}
+
+fn step(edit colony: Colony) {
+  match next_move(colony) {
+    some(:order(caste)) => _ = colony.order(caste) catch _ {}
+    some(:open_trail(plant)) => _ = colony.open_trail(plant)
+    none => {}
+  }
+
+  colony.pass_hour()
 }
