@@ -77,7 +77,7 @@ fn save() {
 
 // Only one tab plays at a time, so that an old one can't save over a newer game.
 fn yield_to_other_tab() {
-  if @is_on_title or @is_over { return }
+  if @is_on_title { return }
   @is_on_title = true
   @is_paused = true
   toasts.show("The game has moved to another tab.")

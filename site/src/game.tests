@@ -1,6 +1,7 @@
 import test_tabs { css, open_tab, wait }
 
 import ./helpers { continue_game, new_game, stewards_save, text_of }
+import ./rules/season { Save }
 
 with test_tabs
 
@@ -43,6 +44,19 @@ test "a tab gives way when the game is played in another" {
   second.click("Order 1 cutter")
   wait(250ms)
   expect first.is_visible("The game has moved to another tab.")
+  first.click("Continue from day 0")
+  expect text_of(first, "#fungus") == "92"
+}
+
+test "a tab that shows a finished season can't replace another tab's colony without asking" {
+  set_time_limit(120s)
+  first = continue_game(Save { seed: 1, turns: [], hour: 139 * 24 })
+  first.click("Skip to the flight")
+  expect first.is_visible("Try this forest again")
+  second = new_game()
+  second.click("Order 1 cutter")
+  wait(250ms)
+  expect not first.is_visible("Try this forest again")
   first.click("Continue from day 0")
   expect text_of(first, "#fungus") == "92"
 }
