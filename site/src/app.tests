@@ -35,6 +35,16 @@ test "an order costs what its card says, and one that can't be paid for is disab
   expect tab.is_disabled("Order 1 carrier") and not tab.is_disabled("Order 1 hauler")
 }
 
+test "each card states its caste's price, delay and life" {
+  expect new_game().texts(css(".terms")) == [
+    "28 fungus · hatches in 21 days · lives 63",
+    "11 fungus · hatches in 18 days · lives 56",
+    "5 fungus · hatches in 14 days · lives 42",
+    "8 fungus · hatches in 14 days · lives 49",
+    "200 fungus · hatches in 28 days",
+  ]
+}
+
 test "a day takes four seconds, less at a higher speed, and none pass in a pause" {
   tab = new_game()
   tab.click("Play")

@@ -36,6 +36,13 @@ test "help pauses the game, and keys order nothing behind it or on the title scr
   expect text_of(tab, "#fungus") == "120"
 }
 
+test "the question mark opens the help" {
+  tab = new_game()
+  expect not tab.is_visible("Back to the nest")
+  tab.press("?")
+  expect tab.is_visible("Back to the nest")
+}
+
 test "random clicks and keys break nothing" {
   set_time_limit(120s)
   tab = new_game()

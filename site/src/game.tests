@@ -1,7 +1,7 @@
 import test_tabs { css, open_tab, wait }
 
 import ./helpers { continue_game, new_game, stewards_save, text_of }
-import ./rules/season { Save }
+import ./rules/season { Save, Turn }
 
 with test_tabs
 
@@ -16,6 +16,35 @@ test "a reload keeps the colony, with its orders and its trails" {
   tab.click("Continue from day 4")
   wait(1s)
   expect text_of(tab, "header dd, aside, #fig") == before
+}
+
+test "a running game is saved at each dawn" {
+  tab = new_game()
+  tab.click("Play")
+  wait(11s)
+  tab.reload()
+  expect tab.is_visible("Continue from day 2")
+}
+
+test "a hidden tab's game doesn't jump ahead when it's shown again" {
+  tab = new_game()
+  tab.click("Play")
+  wait(5s)
+  tab.hide()
+  wait(60s)
+  tab.show()
+  wait(1s)
+  expect text_of(tab, "#day") == "1 of 140"
+}
+
+test "the clock stops at the flight, even at full speed" {
+  set_time_limit(120s)
+  tab = continue_game(Save { seed: 1, turns: [], hour: 139 * 24 + 5 })
+  tab.click("8×")
+  wait(2s)
+  expect text_of(tab, "#day, #verdict") == "140 of 140 | The sky stays empty"
+  tab.reload()
+  expect text_of(tab, "aside button") == "Start a new colony | How to play"
 }
 
 test "the colony waits while the title screen shows, and isn't replaced without asking" {
@@ -89,4 +118,17 @@ test "the best flight is remembered, and a finished season can't be continued" {
   expect text_of(tab, ".goal")
     == "Raise 8 new queens for the flight on day 140. Your best is {queens}."
   expect text_of(tab, "aside button") == "Start a new colony | How to play"
+}
+
+test "the best flight counts only queens that flew, and outlasts a worse season" {
+  set_time_limit(120s)
+  turns = List.filled(2, Turn { hour: 40 * 24, move: :order(:queen) })
+  tab = continue_game(Save { seed: 1, turns, hour: 139 * 24 })
+  tab.click("Title screen")
+  expect text_of(tab, ".goal") == "Raise 8 new queens for the flight on day 140."
+  tab.click("Continue from day 139")
+  tab.click("Skip to the flight")
+  tab.click("Try this forest again")
+  tab.click("Title screen")
+  expect text_of(tab, ".goal") == "Raise 8 new queens for the flight on day 140. Your best is 2."
 }
