@@ -71,7 +71,12 @@ pub fn Ant.stage(self, hour: Int) -> Stage {
   if hour < @hatches_at() { :brood } else if hour < @dies_at() { :adult } else { :dead }
 }
 
-pub fn Ant.is_idle(self, hour: Int) -> Bool { @stage(hour) == :adult and @task is none }
+pub fn Ant.is_idle(self, hour: Int) -> Bool {
+  spec age = hour - @ordered_at - 24 * @caste.brood_days
+  claim result == (@task is none and 0 <= age < 24 * @caste.life_days)
+
+  @stage(hour) == :adult and @task is none
+}
 
 // The chore that the ant is due to have finished by this hour, if any.
 pub spec fn Ant.finishes(self, hour: Int) -> Chore? {

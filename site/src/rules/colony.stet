@@ -76,6 +76,17 @@ pub type Colony {
 
 // The first workers were raised before the season began, and are in the accounts like any others.
 pub fn Colony.found(take forest: Forest) -> Colony {
+  claim identical(result.forest, forest) and result.now == 0 and result.garden.blights.is_empty()
+
+  // No leaf has been cut or eaten yet, so pass_hour's claims tell the whole story of each.
+  claim every chore: Chore {
+    chore is :cut(_) or loads_at(chore, result.ants, result.line) == 0
+  }
+
+  claim every plant: Plant {
+    every hour: Int { result.garden.digesting(plant, hour) == 0 }
+  }
+
   ants = founders(:cutter, 2, :store)
     + founders(:carrier, 5, :store)
     + founders(:gardener, 6, :garden)
