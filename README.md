@@ -22,42 +22,69 @@ These hold for every colony, and every call of the rules that returns.
 
 **Idle ants take the most backed-up job that their size permits.**
 - When an idle ant chooses, it takes a job that it fits, and no other job that it fits has a longer backlog. Taking a load shortens that backlog by one, and no other.
+- A backlog counts every load that's waiting, except for leaves on or under a plant whose trail isn't open.
 - Ants choose on the hour, and afterward none is idle beside work that it could do.
+- An ant keeps its task until the hour that it's due, unless it dies first.
 - No ant ever holds a job that it doesn't fit, and neither brood nor the dead hold any.
 
 **Every ant is paid for once as brood, and hatches after its stated delay.**
 - The wages paid are always exactly the cost of all the ants that there have been, founders included.
-- An order succeeds just when there's fungus for it and time for it to hatch. It takes the price and adds one ant, and a refused order changes nothing.
-- An ant is brood for exactly its caste's delay. Passing time charges no wages, and never adds an ant, loses one or moves its hatching.
-- The fungus is never negative, and all that has grown is in hand, paid out, or lost to mold or blight.
+- An order succeeds just when there's fungus for it and time for it to hatch. It takes the price and adds one ant of that caste, and a refused order changes nothing.
+- An ant is brood for exactly its caste's delay. Nothing loses an ant or moves its hatching, and passing time charges no wages and adds no ant.
+- The fungus is never negative, and all that has grown is in hand, paid out, or lost to mold or blight. It grows only by the worth of the leaves that gardeners finish.
 
 **Foragers reject a plant only after the garden has suffered from it.**
-- A rejected plant is always a bitter one, whose leaves have killed some fungus. Each such loss comes at least six days after its leaf went into the garden.
+- A rejected plant is always a bitter one, whose leaves have killed some fungus.
+- Each such loss comes exactly six days after the hour when a gardener finished the leaf. Every bitter leaf then kills half as much again as it grew, rounded down, unless the fungus runs out.
 - A plant is rejected in the hour that its losses reach 40, and the player can't close or reopen a trail.
-- A load is never taken from a plant whose trail isn't open.
+- No ant sets out to cut or carry from a plant whose trail isn't open.
+- A strange plant that's bitter is never called wholesome, and only a bitter one is called harmful.
 
-**Puddles lengthen trails.** The way from the store to a plant is longer just when its side is flooded, and no puddle shortens any walk.
+**Puddles lengthen trails.**
+- Every trip is timed by the forest's puddles in the hour when its ant set out.
+- A puddle adds 180 paces to each walk that passes it, which takes at least 12 hours more. It changes no other walk.
+- An ant that fills in at another caste's job takes twice as long over its walks.
+
+**Every leaf and every load of waste is accounted for, from the plant to the dump.**
+- A finished load passes on to the next job, and an ant that dies puts its load back. Each leaf that goes into the garden leaves one load of waste.
+- Leaves come only by ripening, at their plant's rate and up to its limit. They're lost only by wilting: each midnight, one in twelve of a pile, or one leaf under a rejected plant.
+- What wilts in the store becomes waste, and waste leaves only when it's hauled to the dump.
+- A player's move touches no load.
+
+### Where the proofs stop
+
+- They're about site/src/rules, up to a season's moves and hours. No claim covers the page, which passes on clicks and shows the figures, or the advice, the steward or restoring a save.
+- They take the game's tables as given: each caste's price, delay and life, which sizes fit which jobs, each plant's side and yield, where each job starts and ends, and the dry distances. They take the forest as given too.
+- They don't say that a call returns. No hour may pass after the flight, which is checked on every call. So are the sums and indexes that the compiler couldn't prove safe. A failed check is a panic, which ends that event on the page.
 
 ## What's only tested
 
-- Which sizes fit which jobs, how backlogs are counted, and how loads pass along the line, ripen and wilt.
-- How long tasks take, including that a longer trail takes longer, and that filling in takes twice as long.
-- That bitter leaves do go on to harm the garden, and how much is lost to them and to mold.
+A slow, plain model in rules/model.tests has its own numbers and shares no functions with the game. It plays whole seasons beside the colony, with the steward's moves, lopsided orders and generated ones, and the two must agree every hour on every ant, pile, trail and loss. That checks the rules above a second way, and with plain examples it covers:
+
+- The tables, and the hours that an ant spends working on its load, which filling in doubles too.
+- Which ant chooses first, which job wins a tie, and which plant or stored leaf an ant takes.
+- How much is lost to mold.
+
+Other tests cover:
+
+- That each of the 9,999 forests has storms, and two bitter plants that aren't the familiar ones.
+- That nothing gives a bitter plant away before its first leaf is digested, in one pair of forests that differ in nothing else.
 - That the game can be won. In forests 1 to 12 the built-in steward wins, and so does a player who just follows the advice.
 - Saving and restoring, including a second tab, full storage and a damaged save.
-- The page. Tests read back the cards, the almanac, the plants' tags and the report, and check pixels of the puddles, the leaves, the brood, the heaps and the flight. The rest of the picture was checked by eye.
+- The page. Tests read back the cards, the almanac, the plants' tags, the news and the report, run the clock, and check pixels of the puddles, the leaves, the brood, the heaps and the flight. The rest of the picture was checked by eye.
 
 ## Choices that the brief left open
 
 - A backlog is the loads that are waiting and that no ant has set out for. For cutting, that's the ripe leaves on plants with open trails.
 - Each worker fits its own job and that of the next size down. In a tie it keeps to its own, and the smallest ants choose first.
+- An ant keeps to the route that it set out on, so a puddle that comes or dries later doesn't change its trip. One that's due to finish in the hour that it dies still delivers.
 - Ants that are already on their way finish their trips after a plant is rejected, and its leaves in the nest still do harm.
 - Poison that finds the garden bare does no harm, so it teaches the foragers nothing.
 - A queen is ordered like any other ant. There's no upkeep, and an order can't be canceled.
-- Only one tab plays at a time. Any other goes back to the title screen.
+- Only one tab plays at a time. When it saves, any other goes back to the title screen, even from a finished season's report.
 
 ## The code
 
-In site/src, rules/ is the whole game as plain values, with its claims. scene/ paints it on the canvas, panels/ has the controls and figures, and game.stet has the state and the clock.
+In site/src, rules/ is the whole game as plain values, with its claims. Its terms.stet and loads.stet never run, and only define what the claims say. scene/ paints it on the canvas, panels/ has the controls and figures, and game.stet has the state and the clock.
 
 The page uses Stet's look, icons, dialogs, toasts and shortcuts, and extra/zoomable for the picture. It leaves out extra/data_table, since the report's accounts are nine fixed labels and amounts, with nothing to sort or filter. It leaves out tooltips too, since the figures and their meanings are on the page or in the help, where a touch screen can reach them.
