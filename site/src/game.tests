@@ -1,4 +1,5 @@
-import test_tabs { css, open_tab, wait }
+import json
+import test_tabs { BrowserTab, css, open_tab, wait }
 
 import ./helpers { continue_game, new_game, stewards_save, text_of }
 import ./rules/season { Save, Turn }
@@ -88,6 +89,19 @@ test "a tab that shows a finished season can't replace another tab's colony with
   expect not first.is_visible("Try this forest again")
   first.click("Continue from day 0")
   expect text_of(first, "#fungus") == "92"
+}
+
+// A tab that's frozen, or in the back/forward cache, isn't told of other tabs' saves.
+fn miss_save(tab: BrowserTab, missed: Save) {
+  tab.store(:local, "progress", json.encode(Progress { season: missed }), is_heard: false)
+}
+
+test "a tab that slept through another's game doesn't save over it" {
+  tab = new_game()
+  miss_save(tab, stewards_save(3, days(50)))
+  tab.click("Order 1 cutter")
+  tab.reload()
+  expect tab.is_visible("Continue from day 50")
 }
 
 test "the game goes on when it can't be saved" {
