@@ -104,6 +104,59 @@ test "a tab that slept through another's game doesn't save over it" {
   expect tab.is_visible("Continue from day 50")
 }
 
+fn stored_season(tab: BrowserTab) -> Save? {
+  json.decode<Progress>(try tab.stored(:local, "progress")).season
+}
+
+type Screen = empty_title | title | paused | running | last_days | report
+
+fn open_at(screen: Screen) -> BrowserTab {
+  tab = match screen {
+    :empty_title => open_tab("/")
+    :title | :paused | :running => new_game()
+    :last_days | :report => continue_game(Save { seed: 1, turns: [], hour: days(139) })
+  }
+
+  tab.set_frame_rate(4)
+  match screen {
+    :title => tab.click("Title screen")
+    :running => tab.click("8×")
+    :report => tab.click("Skip to the flight")
+    else => {}
+  }
+
+  tab
+}
+
+test "whatever would save in a tab that slept, the newer game is kept and offered" {
+  set_time_limit(120s)
+  ways: List<(Screen, List<Text>)> = [
+    (:empty_title, ["Start a new colony"]),
+    (:title, ["Continue from day 0", "Order 1 cutter"]),
+    (:paused, ["Order 5 haulers"]),
+    (:paused, ["Open trail to Fig"]),
+    (:paused, ["Title screen"]),
+    (:running, []),
+    (:running, ["Pause"]),
+    (:running, ["How to play", "Back to the nest"]),
+    (:last_days, ["Skip to the flight"]),
+    (:report, ["Try this forest again"]),
+  ]
+  (screen, clicks) = ways[each(0..ways.size)]
+  tab = open_at(screen)
+  newer = stewards_save(3, days(5))
+  miss_save(tab, newer)
+  for label in clicks { tab.click(label) }
+  wait(1s)
+  expect stored_season(tab) == newer
+
+  // The tab has caught up, so it can save again.
+  tab.click("Continue from day 5")
+  tab.click("Open trail to Fig")
+  turns = newer.turns + [Turn { hour: days(5), move: :open_trail(:fig) }]
+  expect stored_season(tab) == Save { ..newer, turns }
+}
+
 test "the game goes on when it can't be saved" {
   tab = new_game()
   tab.set_storage_full(true)
