@@ -70,7 +70,7 @@ Other tests cover:
 - That each of the 9,999 forests has storms, and two bitter plants that aren't the familiar ones.
 - That nothing gives a bitter plant away before its first leaf is digested, in one pair of forests that differ in nothing else.
 - That the game can be won. In forests 1 to 12 the built-in steward wins, and so does a player who just follows the advice.
-- Saving and restoring, including a second tab, full storage and a damaged save.
+- Saving and restoring, including a second tab, a tab that slept, full storage and a damaged save.
 - The page. Tests read back the cards, the almanac, the plants' tags, the news and the report, run the clock, and check pixels of the puddles, the leaves, the brood, the heaps and the flight. The rest of the picture was checked by eye.
 
 ## Choices that the brief left open
@@ -81,7 +81,7 @@ Other tests cover:
 - Ants that are already on their way finish their trips after a plant is rejected, and its leaves in the nest still do harm.
 - Poison that finds the garden bare does no harm, so it teaches the foragers nothing.
 - A queen is ordered like any other ant. There's no upkeep, and an order can't be canceled.
-- Only one tab plays at a time. When it saves, any other goes back to the title screen, even from a finished season's report.
+- Only one tab plays at a time. When it saves, any other goes back to the title screen, even from a finished season's report. A tab that the browser had put to sleep does so when it next tries to save, and the move that it was saving is dropped.
 
 ## The code
 

@@ -66,11 +66,12 @@ fn open(take opened: Season) {
   @part_of_hour = 0.0
 }
 
+// A tab that was asleep isn't told of other tabs' saves. It finds them here, and gives way.
 fn save() {
-  latest = @season.save()
+  (known, latest) = (@progress.value.season, @season.save())
   queens = if @is_over { census.queens(@season.colony) } else { 0 }
   @progress.change(it => {
-    it.season = latest
+    if it.season == known { it.season = latest }
     it.best_flight = max(it.best_flight, queens)
   })
 }

@@ -166,12 +166,26 @@ test "the game goes on when it can't be saved" {
   expect text_of(tab, "#fungus") == "92"
 }
 
+test "moves that couldn't be saved aren't taken for another tab's, and are saved when there's room" {
+  tab = new_game()
+  tab.set_storage_full(true)
+  tab.click("Order 1 cutter")
+  tab.click("Order 1 carrier")
+  tab.set_storage_full(false)
+  tab.click("Order 1 gardener")
+  tab.reload()
+  tab.click("Continue from day 0")
+  expect text_of(tab, "#fungus") == "76"
+}
+
 test "a save that can't be read leaves a way to start afresh" {
   tab = open_tab("/")
   tab.store(:local, "progress", `{"season": {"seed": 1, "turns": [], "hour": 99999}}`)
   tab.reload()
   tab.click("Start a new colony")
   expect text_of(tab, "#day") == "0 of 140"
+  tab.reload()
+  expect tab.is_visible("Continue from day 0")
 }
 
 test "the best flight is remembered, and a finished season can't be continued" {
