@@ -20,6 +20,22 @@ test "the advice follows the season" {
   expect advise(colony_on(111, List.filled(4, Caste.cutter))) == :died_out
 }
 
+test "a colony that has only queens left, and no fungus, has died out" {
+  var colony = Colony.found(Forest.grow(1))
+  while colony.now < days(40) { colony.pass_hour() }
+  for _ in 0..2 { colony.order(:queen) }
+  while colony.now < days(100) { colony.pass_hour() }
+  expect census.workers(colony) == 0 and colony.garden.fungus < 5
+  expect advise(colony) == :died_out
+}
+
+test "a colony with savings isn't told that it has no fungus, when it's just too late to order" {
+  var colony = Colony.found(Forest.grow(35))
+  while colony.now < days(130) { colony.pass_hour() }
+  expect census.workers(colony) == 0 and colony.garden.fungus == 197
+  expect advise(colony) == :wait_for_flight
+}
+
 test "the last call is only for a colony that can afford a queen" {
   var colony = steward.play(2, days(108)).colony
   while colony.now < days(112) { colony.pass_hour() }
