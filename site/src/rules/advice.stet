@@ -31,6 +31,17 @@ pub type Advice =
   | died_out
 
 pub fn advise(colony: Colony) -> Advice {
+  // A player is told that the colony has died out just when there's no worker, hatched or not, and
+  // too little fungus for any ant.
+  claim (result == :died_out)
+    == (colony.now > 0
+      and (every caste: Caste { colony.garden.fungus < caste.cost })
+      and every ant in colony.ants { ant.caste == :queen or ant.stage(colony.now) == :dead })
+
+  // The last call comes just when it can be answered, and nobody is told to wait while it can.
+  claim (result == :last_call) == (colony.now == 112 * 24 and colony.garden.fungus >= 200)
+  claim if result == :wait_for_flight { colony.now >= 112 * 24 }
+
   if colony.now == 0 { return :begin }
   if census.has_died_out(colony) { return :died_out }
   if colony.now >= last_call_hour {
