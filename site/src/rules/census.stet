@@ -52,8 +52,9 @@ pub fn workers(colony: Colony) -> Int {
 // Hatched or not, these will all fly.
 pub fn queens(colony: Colony) -> Int { colony.ants.count(ant => ant.caste == :queen) }
 
-// With no workers, no brood and no fungus for a single ant, nothing can ever happen again.
+// With no workers, hatched or not, and no fungus for a single ant, no work can ever be done again.
+// Any queens will still fly.
 pub fn has_died_out(colony: Colony) -> Bool {
-  colony.ants.all(ant => ant.stage(colony.now) == :dead)
-    and Caste.all.all(caste => colony.refusal(caste) is not none)
+  colony.ants.all(ant => ant.caste == :queen or ant.stage(colony.now) == :dead)
+    and Caste.all.all(caste => colony.garden.fungus < caste.cost)
 }
