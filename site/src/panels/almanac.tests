@@ -22,6 +22,31 @@ test "the almanac counts an order from the day that it hatches until the day tha
   expect text_of(tab, "#almanac-day") == "On day 22"
 }
 
+// Returns false if Tab doesn't get there.
+fn tab_into_almanac(tab: BrowserTab) -> Bool {
+  for _ in 0..40 {
+    tab.press("tab")
+    if tab.count(css(".strip:focus-within")) == 1 { return true }
+  }
+
+  false
+}
+
+test "the arrow keys choose the almanac's day" {
+  tab = new_game()
+  tab.click("Order 5 carriers")
+  expect tab_into_almanac(tab)
+  for _ in 0..5 { tab.press("left") }
+  expect text_of(tab, "#almanac-day, .count b") == "On day 17 | 2 | 5 | 6 | 3"
+  tab.press("right")
+  expect text_of(tab, "#almanac-day, .count b") == "On day 18 | 2 | 10 | 6 | 3"
+
+  // The shortcuts still work, and the day goes back once the focus has left.
+  tab.press("1")
+  tab.press("tab")
+  expect text_of(tab, "#almanac-day, .count b") == "On day 22 | 3 | 10 | 6 | 3"
+}
+
 test "it draws each caste's hill from its own ants, and each stripe from its own backlog" {
   tab = new_game()
   tab.click("Order 1 cutter")
