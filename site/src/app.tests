@@ -1,6 +1,6 @@
 import test_tabs { becomes_true, css, open_tab, wait }
 
-import ./helpers { continue_game, new_game, text_of }
+import ./helpers { Screen, continue_game, new_game, open_at, text_of }
 import ./rules/castes { Backlogs }
 import ./rules/season { Save }
 import ./rules/steward
@@ -110,4 +110,21 @@ test "a card's bar is as long as its backlog, and its notes count the idle" {
   (track, bar) =
     (tab.bounding_box(css("#cutter .track")), tab.bounding_box(css("#cutter .track div")))
   expect (bar.width / track.width * 30.0).round() == 12.0
+}
+
+// The browser shows a `title` only under a mouse.
+test "no screen keeps a hint for the mouse alone" {
+  set_time_limit(120s)
+  tab = open_at(each(Screen.title, Screen.paused, Screen.report))
+  expect tab.count(css("[title]")) == 0
+}
+
+test "each icon in the top bar says what it does when it has the focus" {
+  tab = new_game()
+  tab.focus("8×")
+  for _ in 0..tab.count(css("header button.icon")) {
+    tab.press("tab")
+    wait(500ms)
+    expect text_of(tab, "[role=tooltip]") == tab.name_of(css("button.icon:focus"))
+  }
 }

@@ -1,7 +1,7 @@
 import json
 import test_tabs { BrowserTab, css, open_tab, wait }
 
-import ./helpers { continue_game, new_game, stewards_save, text_of }
+import ./helpers { Screen, continue_game, new_game, open_at, stewards_save, text_of }
 import ./rules/season { Save, Turn }
 
 with test_tabs
@@ -106,26 +106,6 @@ test "a tab that slept through another's game doesn't save over it" {
 
 fn stored_season(tab: BrowserTab) -> Save? {
   json.decode<Progress>(try tab.stored(:local, "progress")).season
-}
-
-type Screen = empty_title | title | paused | running | last_days | report
-
-fn open_at(screen: Screen) -> BrowserTab {
-  tab = match screen {
-    :empty_title => open_tab("/")
-    :title | :paused | :running => new_game()
-    :last_days | :report => continue_game(Save { seed: 1, turns: [], hour: days(139) })
-  }
-
-  tab.set_frame_rate(4)
-  match screen {
-    :title => tab.click("Title screen")
-    :running => tab.click("8×")
-    :report => tab.click("Skip to the flight")
-    else => {}
-  }
-
-  tab
 }
 
 test "whatever would save in a tab that slept, the newer game is kept and offered" {

@@ -26,3 +26,23 @@ pub fn continue_game(save: Save) -> BrowserTab {
   tab.click("Continue from day {save.hour / 24}")
   tab
 }
+
+pub type Screen = empty_title | title | paused | running | last_days | report
+
+pub fn open_at(screen: Screen) -> BrowserTab {
+  tab = match screen {
+    :empty_title => open_tab("/")
+    :title | :paused | :running => new_game()
+    :last_days | :report => continue_game(Save { seed: 1, turns: [], hour: 139 * 24 })
+  }
+
+  tab.set_frame_rate(4)
+  match screen {
+    :title => tab.click("Title screen")
+    :running => tab.click("8×")
+    :report => tab.click("Skip to the flight")
+    else => {}
+  }
+
+  tab
+}

@@ -47,6 +47,26 @@ test "the arrow keys choose the almanac's day" {
   expect text_of(tab, "#almanac-day, .count b") == "On day 22 | 3 | 10 | 6 | 3"
 }
 
+test "all through the season, the keys show just what the pointer does" {
+  set_time_limit(120s)
+  tab = new_game()
+  tab.click("Order 5 carriers")
+  pointed = List.filled_by(21, week => {
+    point_at_day(tab, (F64(7 * week)).clamp(0.2, 139.8))
+    text_of(tab, "#almanac-day, .count b")
+  })
+
+  tab.hover(css("h1"))
+  expect tab_into_almanac(tab)
+  tab.press("home")
+  for figures in pointed {
+    expect text_of(tab, "#almanac-day, .count b") == figures
+    for _ in 0..7 { tab.press("right") }
+  }
+
+  expect text_of(tab, "#almanac-day") == "On day 140"
+}
+
 test "it draws each caste's hill from its own ants, and each stripe from its own backlog" {
   tab = new_game()
   tab.click("Order 1 cutter")
