@@ -7,7 +7,7 @@ A game in a web page. You run a colony of leafcutter ants, seen in cutaway. Leav
 - **Open trails** to new plants as the colony grows. Two of the four are bitter, and you only find out days after their leaves go in.
 - **Stop growing in time.** The last call for queens is at the start of day 112, and the game pauses there.
 
-A season takes about nine minutes at the slowest speed, and is saved in the browser. A forest's number fixes its weather and its bitter plants, so friends can play the same one. Pinch or double-click the picture for a closer look. The keys 1 to 5 order ants, P pauses, S changes the speed, and ? opens the help.
+A season takes about nine minutes at the slowest speed, and is saved in the browser. A forest's number fixes its weather and its bitter plants, so friends can play the same one. Pinch or double-click the picture for a closer look. The keys 1 to 5 order ants, P pauses, S changes the speed, and ? opens the help. To look at another day in the almanac, point at it, or Tab to the almanac and use the arrow keys.
 
 It's written in Stet, whose pages are experimental, and it has only been tried in Chromium. These commands need Node 22.15 or later, and the page's tests need Chromium.
 
@@ -87,4 +87,4 @@ Other tests cover:
 
 In site/src, rules/ is the whole game as plain values, with its claims. Its terms.stet and loads.stet never run, and only define what the claims say. scene/ paints it on the canvas, panels/ has the controls and figures, and game.stet has the state and the clock.
 
-The page uses Stet's look, icons, dialogs, toasts and shortcuts, and extra/zoomable for the picture. It leaves out extra/data_table, since the report's accounts are nine fixed labels and amounts, with nothing to sort or filter. It leaves out tooltips too, since the figures and their meanings are on the page or in the help, where a touch screen can reach them.
+The page uses Stet's look, icons, dialogs, toasts, tooltips and shortcuts, and extra/zoomable for the picture. It leaves out extra/data_table, since the report's accounts are nine fixed labels and amounts, with nothing to sort or filter.

@@ -2,6 +2,7 @@
 import extra/zoomable { Zoom, Zoomable }
 import widgets/dialog
 import widgets/toasts
+import widgets/tooltips
 
 import ./commands
 import ./game
@@ -30,6 +31,7 @@ view Page() {
     </aside>
     if commands.is_help_open { <Help/> }
     <toasts.ToastList/>
+    <tooltips.Tooltips/>
     <dialog.ConfirmDialog/>
   </main>
 }

@@ -19,6 +19,11 @@ section {
 
 #almanac-day { font-weight: 700 }
 .strip { position: relative; min-width: 0; touch-action: pan-y; cursor: crosshair }
+
+/* The slider is only for the keyboard, and the strip stands in for it. */
+input { position: absolute; inset: 0; width: 100%; height: 100%; opacity: 0; pointer-events: none }
+.strip:has(:focus-visible) { outline: 2px solid var(--leaf); outline-offset: 2px }
+
 svg { width: 100%; height: 100%; shape-rendering: crispEdges }
 
 .puddles > span {

@@ -28,6 +28,15 @@ pub view Almanac() {
       on.pointerdown={@pointed_day = day_at(event)}
       on.pointerleave={@pointed_day = none}
     >
+      <input
+        type="range"
+        aria-label="Almanac's day"
+        min="0"
+        max={flight_day}
+        value={@day}
+        on.input={@pointed_day = value}
+        on.blur={@pointed_day = none}
+      />
       <Puddles/>
       for job in Job.all { <Row job={job}/> }
       <div class="future" style.left="{percent(@today)}%"></div>

@@ -31,7 +31,7 @@ pub view Help() {
         "Two of the four strange plants are bitter. Their leaves blight the garden {poison_days} days after they go in, and only then do the foragers learn to reject them."
       </Topic>
       <Topic title="Puddles">
-        "A puddle sends the ants over a blade of grass, so the same leaves take more carriers. The almanac, under the picture, shows when each one is due."
+        "A puddle sends the ants over a blade of grass, so the same leaves take more carriers. The almanac, under the picture, shows when each one is due. Point at any day there, or use Tab and the arrow keys."
       </Topic>
       <Topic title="Backlogs">
         "Big piles of leaves wilt. Every load of waste beyond {safe_waste} breeds mold, which eats one fungus a day."

@@ -23,7 +23,7 @@ pub view TopBar() {
       <button
         class="icon ghost"
         aria-label="How to play"
-        title="How to play"
+        data-tip="How to play"
         on.click={commands.open_help()}
       >
         <Icon name={icons.circle_question_mark}/>
@@ -31,7 +31,7 @@ pub view TopBar() {
       <button
         class="icon ghost"
         aria-label="Title screen"
-        title="Title screen"
+        data-tip="Title screen"
         on.click={game.show_title()}
       >
         <Icon name={icons.house}/>
