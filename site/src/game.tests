@@ -2,6 +2,7 @@ import json
 import test_tabs { BrowserTab, css, open_tab, wait }
 
 import ./helpers { Screen, continue_game, new_game, open_at, stewards_save, text_of }
+import ./rules/calendar { Hour }
 import ./rules/season { Save, Turn }
 
 with test_tabs
@@ -46,6 +47,23 @@ test "the clock stops at the flight, even at full speed" {
   expect text_of(tab, "#day, #verdict") == "140 of 140 | The sky stays empty"
   tab.reload()
   expect text_of(tab, "aside button") == "Start a new colony | How to play"
+}
+
+// This player has saved all that the garden grew since day 76.
+fn rich_game(hour: Hour) -> BrowserTab {
+  continue_game(Save { ..stewards_save(1, days(76)), hour })
+}
+
+test "a player who reaches for Pause just as the last call stops the clock still gets the queens" {
+  set_time_limit(120s)
+  tab = rich_game(days(111))
+  tab.click("8×")
+  wait(1s)
+  tab.press("p")
+  wait(250ms)
+  tab.press("escape")
+  tab.press("5")
+  expect text_of(tab, "#queen .figure") == "1 of 8"
 }
 
 test "the colony waits while the title screen shows, and isn't replaced without asking" {
