@@ -66,6 +66,34 @@ test "a player who reaches for Pause just as the last call stops the clock still
   expect text_of(tab, "#queen .figure") == "1 of 8"
 }
 
+test "nothing starts the clock at the last call without asking, while a queen can be had" {
+  set_time_limit(120s)
+  tab = rich_game(days(112))
+  savings = text_of(tab, "#fungus")
+  for control in tab.texts(css(".controls button:not(.icon)")) {
+    tab.click(control)
+    wait(500ms)
+    expect tab.is_visible("Go on without them")
+    tab.click("Cancel")
+  }
+
+  for key in ["p", "s"] {
+    tab.press(key)
+    wait(500ms)
+    expect tab.is_visible("Go on without them")
+    tab.press("escape")
+  }
+
+  wait(500ms)
+  expect text_of(tab, "#fungus") == savings and tab.is_enabled("Order 1 queen")
+
+  // Once the savings are spent, there's nothing to ask.
+  while tab.is_enabled("Order 1 queen") { tab.press("5") }
+  tab.click("8×")
+  wait(750ms)
+  expect text_of(tab, "#day, #queen .figure") == "113 of 140 | 12 of 8"
+}
+
 test "the colony waits while the title screen shows, and isn't replaced without asking" {
   set_time_limit(120s)
   tab = new_game()
