@@ -1,6 +1,7 @@
 // The state of the page, and the clock that drives it.
 import json { Json }
 import storage
+import widgets/dialog
 import widgets/toasts
 
 import ./news
@@ -79,6 +80,7 @@ fn save() {
 // Only one tab plays at a time, so that an old one can't save over a newer game.
 fn yield_to_other_tab() {
   if @is_on_title { return }
+  play_at.stop()
   @is_on_title = true
   @is_paused = true
   toasts.show("The game has moved to another tab.")
@@ -98,7 +100,22 @@ pub fn toggle_pause() {
   if @is_paused { play_at(@speed) } else { pause() }
 }
 
-pub fn play_at(chosen: Speed) {
+// The last call stops the clock by itself, so a press that starts it may have been meant to pause.
+pub action play_at(chosen: Speed) {
+  skip if running
+
+  if @is_paused
+      and @season.colony.now == last_call_hour
+      and @season.colony.refusal(:queen) is none {
+    is_sure = await dialog.confirm(
+      "Pass up the last queens?",
+      detail: "You have the fungus for more, and none can be ordered once the clock starts.",
+      accept: "Go on without them",
+      is_destructive: true,
+    )
+    if not is_sure { return }
+  }
+
   @speed = chosen
   @is_paused = @is_over
 }

@@ -94,6 +94,16 @@ test "nothing starts the clock at the last call without asking, while a queen ca
   expect text_of(tab, "#day, #queen .figure") == "113 of 140 | 12 of 8"
 }
 
+test "the last call's question goes when the game moves to another tab" {
+  set_time_limit(120s)
+  tab = rich_game(days(112))
+  tab.click("Play")
+  expect tab.is_visible("Go on without them")
+  tab.store(:local, "progress", json.encode(Progress { season: stewards_save(3, days(5)) }))
+  wait(250ms)
+  expect not tab.is_visible("Go on without them") and tab.is_enabled("Continue from day 5")
+}
+
 test "the colony waits while the title screen shows, and isn't replaced without asking" {
   set_time_limit(120s)
   tab = new_game()

@@ -19,6 +19,7 @@ test "a season stops for the last call, skips to its report, and can be tried ag
 
   tab.click("Order 1 queen")
   tab.click("Play")
+  tab.click("Go on without them")
   wait(250ms)
   expect tab.is_disabled("Order 1 queen")
   tab.click("Skip to the flight")
