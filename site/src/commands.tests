@@ -43,6 +43,12 @@ test "the question mark opens the help" {
   expect tab.is_visible("Back to the nest")
 }
 
+test "the question mark opens the help from the title screen" {
+  tab = open_tab("/")
+  tab.press("?")
+  expect tab.is_visible("Back to the nest")
+}
+
 test "random clicks and keys break nothing" {
   set_time_limit(120s)
   tab = new_game()
