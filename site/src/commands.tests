@@ -1,6 +1,6 @@
 import test_tabs { open_tab, wait }
 
-import ./helpers { new_game, text_of }
+import ./helpers { Screen, new_game, open_at, text_of }
 
 with test_tabs
 
@@ -45,6 +45,17 @@ test "the question mark opens the help" {
 
 test "the question mark opens the help from the title screen" {
   tab = open_tab("/")
+  tab.press("?")
+  expect tab.is_visible("Back to the nest")
+}
+
+test "on every screen, the help's key works, and the game's keys change a save only in a game" {
+  set_time_limit(120s)
+  screen = Screen.all[each(0..Screen.all.size)]
+  tab = open_at(screen)
+  saved = tab.stored(:local, "progress")
+  for key in ["1", "2", "3", "4", "5", "s", "p"] { tab.press(key) }
+  expect (tab.stored(:local, "progress") == saved) == (screen is :empty_title | :title | :report)
   tab.press("?")
   expect tab.is_visible("Back to the nest")
 }
