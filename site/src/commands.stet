@@ -22,8 +22,8 @@ var listener = shortcuts.Listener()
 pub var is_help_open = false
 
 pub fn press(event: KeyEvent) {
-  if game.is_on_title or game.is_over { return }
   action = @listener.press(event, commands) else return
+  if action != :help and (game.is_on_title or game.is_over) { return }
   match action {
     :order(caste) => game.order(caste, 1)
     :toggle_pause => game.toggle_pause()

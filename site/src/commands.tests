@@ -54,7 +54,9 @@ test "on every screen, the help's key works, and the game's keys change a save o
   screen = Screen.all[each(0..Screen.all.size)]
   tab = open_at(screen)
   saved = tab.stored(:local, "progress")
-  for key in ["1", "2", "3", "4", "5", "s", "p"] { tab.press(key) }
+  for key in ["1", "2", "3", "4", "5", "s"] { tab.press(key) }
+  wait(500ms)
+  tab.press("p")
   expect (tab.stored(:local, "progress") == saved) == (screen is :empty_title | :title | :report)
   tab.press("?")
   expect tab.is_visible("Back to the nest")
