@@ -16,6 +16,13 @@ test "a colony can't be started in a forest that doesn't exist" {
   }
 }
 
+test "a forest number that's too big is explained" {
+  tab = open_tab("/")
+  tab.type("Forest number", "12345")
+  tab.press("enter")
+  expect tab.is_visible("Choose a number from 1 to 9999.")
+}
+
 test "a new colony waits, with its founders and its first backlog" {
   tab = new_game()
   wait(5s)
