@@ -23,6 +23,15 @@ test "a forest number that's too big is explained" {
   expect tab.is_visible("Choose a number from 1 to 9999.")
 }
 
+test "whatever is typed for a forest, either a colony can be started or the page says why not" {
+  tab = open_tab("/")
+  for typed in ["", "1", "0", "9999", "10000", " 7 ", "-3", "2.5", "oak", "99999999999999999999"] {
+    tab.type("Forest number", typed)
+    expect tab.is_disabled("Start a new colony")
+      == tab.is_visible("Choose a number from 1 to 9999.")
+  }
+}
+
 test "a new colony waits, with its founders and its first backlog" {
   tab = new_game()
   wait(5s)
