@@ -48,8 +48,12 @@ pub view Title() {
       </button>
       <label>"Forest number" <input inputmode="numeric" value={edit @seed}/></label>
     </form>
-    <small class="muted">
-      "The same number always gives the same weather and the same plants."
+    <small class="muted" aria-live="polite">
+      if @seed is none {
+        "Choose a number from 1 to 9999."
+      } else {
+        "The same number always gives the same weather and the same plants."
+      }
     </small>
     <button on.click={commands.open_help()}>"How to play"</button>
   </section>
