@@ -32,6 +32,7 @@ These hold for every colony, and every call of the rules that returns.
 - An order succeeds just when there's fungus for it and time for it to hatch. It takes the price and adds one ant of that caste, and a refused order changes nothing.
 - An ant is brood for exactly its caste's delay. Nothing loses an ant or moves its hatching, and passing time charges no wages and adds no ant.
 - The fungus is never negative, and all that has grown is in hand, paid out, or lost to mold or blight. It grows only by the worth of the leaves that gardeners finish.
+- Mold comes only at midnight, and eats one fungus for each load of waste beyond 12, unless the fungus runs out.
 
 **Foragers reject a plant only after the garden has suffered from it.**
 - A rejected plant is always a bitter one, whose leaves have killed some fungus.
@@ -63,7 +64,6 @@ A slow, plain model in rules/model.tests has its own numbers and shares no funct
 
 - The tables, and the hours that an ant spends working on its load, which filling in doubles too.
 - Which ant chooses first, which job wins a tie, and which plant or stored leaf an ant takes.
-- How much is lost to mold.
 
 Other tests cover:
 

@@ -8,9 +8,9 @@ import ./line { Chore, Line }
 import ./loads { every_load_is_accounted_for, loads_at, pile_for, the_store_adds_up }
 import ./plants { Plant }
 import ./terms {
-  choose_well, harvest, is_same_roster, is_shirking, keep_to_their_tasks, keeps_roster,
-  keeps_trails, leaves_fed, on_offer, only_adults_work, only_the_idle_set_out, take_from_the_line,
-  trips_meet_the_weather,
+  choose_well, harvest, is_right_mold, is_same_roster, is_shirking, keep_to_their_tasks,
+  keeps_roster, keeps_trails, leaves_fed, on_offer, only_adults_work, only_the_idle_set_out,
+  take_from_the_line, trips_meet_the_weather,
 }
 import ./trails { Place, passes }
 
@@ -169,6 +169,10 @@ pub fn Colony.pass_hour(edit self) {
   // The garden grows only by the worth of the leaves that gardeners have just finished.
   claim @garden.grown == old @garden.grown + harvest(old @ants, @now)
 
+  // Mold comes only at midnight, and eats one fungus for each load of waste beyond 12, unless the
+  // fungus runs out. It never gives any back.
+  claim is_right_mold(@garden, old @garden, on_offer(:haul, @ants, @line, @now), @now)
+
   // No forager sets out for a plant whose trail isn't open, even one that was rejected this very
   // hour.
   claim every ant in @ants {
@@ -201,11 +205,22 @@ pub fn Colony.pass_hour(edit self) {
   spec piled = @line
   @line.ripen(@now)
   @garden.digest(@now)
+  spec digested = @garden
+  prove every plant: Plant {
+    harm = @garden.harm_from(plant) - old @garden.harm_from(plant)
+    poison = (old @garden).poison_due(plant, @now)
+    0 <= harm <= poison and (harm == poison or @garden.fungus == 0)
+  }
+
+  prove @garden.lost_to_mold == old @garden.lost_to_mold
   if @now % hours_per_day == 0 {
     @line.wilt()
     @garden.suffer_mold(@line.waste)
   }
 
+  prove @garden.blights == digested.blights and @garden.fungus <= digested.fungus
+  prove every plant: Plant { @garden.harm_from(plant) == digested.harm_from(plant) }
+  prove is_right_mold(@garden, old @garden, @line.waste, @now)
   reject_harmful_plants(edit @line, @garden)
   spec settled = @line
   start_tasks(edit @ants, edit @line, @forest.floods(@now), @now)
@@ -278,6 +293,8 @@ fn reject_harmful_plants(edit line: Line, garden: Garden) {
 // The ants choose one at a time, and each sees what the others have left. The smallest go first, so
 // that a larger ant never fills in at a job while one that's made for it stands idle.
 fn start_tasks(edit ants: [Ant], edit line: Line, floods: Floods, now: Hour) {
+  proved require every ant in ants { ant.starts(now) is none }
+  claim on_offer(:haul, ants, line, now) == old line.waste
   claim is_same_roster(ants, old ants)
   claim every ant in ants { not is_shirking(ant, line, now) }
   claim only_the_idle_set_out(ants, old ants, floods, now)

@@ -2,6 +2,7 @@
 import ./ant { Ant }
 import ./castes { Job, is_right_choice }
 import ./forest { Floods, Forest }
+import ./garden { Garden }
 import ./line { Chore, Line }
 import ./loads { loads_at }
 import ./plants { Plant }
@@ -37,6 +38,13 @@ pub spec fn leaves_fed(plant: Plant, ants: [Ant], now: Int) -> Int {
 // The worth of all the leaves that the gardeners finish at this hour.
 pub spec fn harvest(ants: [Ant], now: Int) -> Int {
   ants.sum(ant => if ant.finishes(now) is some(:tend(plant)) { plant.worth } else { 0 })
+}
+
+// Whether the garden has lost just what it should to mold in this hour, with this much waste.
+pub spec fn is_right_mold(garden: Garden, before: Garden, waste: Int, now: Int) -> Bool {
+  loss = garden.lost_to_mold - before.lost_to_mold
+  due = if now % 24 == 0 and waste > 12 { waste - 12 } else { 0 }
+  0 <= loss <= due and (loss == due or garden.fungus == 0)
 }
 
 // No ant has been lost, and none has had the hour that it hatches changed.
