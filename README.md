@@ -30,7 +30,7 @@ These hold for every colony, and every call of the rules that returns.
 **Every ant is paid for once as brood, and hatches after its stated delay.**
 - The wages paid are always exactly the cost of all the ants that there have been, founders included.
 - An order succeeds just when there's fungus for it and time for it to hatch. It takes the price and adds one ant of that caste, and a refused order changes nothing.
-- An ant is brood for exactly its caste's delay. Nothing loses an ant or moves its hatching, and passing time charges no wages and adds no ant.
+- An ant is brood for exactly its caste's delay, from the hour that it's paid for. Nothing loses an ant or moves its hatching, and passing time charges no wages and adds no ant.
 - The fungus is never negative, and all that has grown is in hand, paid out, or lost to mold or blight. It grows only by the worth of the leaves that gardeners finish.
 - Mold comes only at midnight, and eats one fungus for each load of waste beyond 12, unless the fungus runs out.
 
@@ -39,7 +39,7 @@ These hold for every colony, and every call of the rules that returns.
 - Each such loss comes exactly six days after the hour when a gardener finished the leaf. Every bitter leaf then kills half as much again as it grew, rounded down, unless the fungus runs out.
 - A plant is rejected in the hour that its losses reach 40, and the player can't close or reopen a trail.
 - No ant sets out to cut or carry from a plant whose trail isn't open.
-- A strange plant that's bitter is never called wholesome, and only a bitter one is called harmful.
+- A strange plant that's bitter is never called wholesome, and only a bitter one is called harmful. One that has done any harm is called harmful or rejected, once it has a trail.
 
 **Puddles lengthen trails.**
 - Every trip is timed by the forest's puddles in the hour when its ant set out.

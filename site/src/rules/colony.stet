@@ -50,6 +50,10 @@ pub type Colony {
   claim every plant: Plant {
     if @line.trail(plant) == :rejected { @garden.harm_from(plant) > 0 }
   }
+  // Nothing else closes a trail, and none stays open once its plant has cost 40 fungus.
+  claim every plant: Plant {
+    (@line.trail(plant) == :rejected) == (@garden.harm_from(plant) >= 40)
+  }
   // No leaf stays undigested for six days.
   claim @garden.was_fed_within(@now - 143, @now)
   // Only a bitter plant is ever blamed, so the colony never loses a wholesome one.
@@ -72,6 +76,10 @@ pub type Colony {
       and every chore: Chore {
         loads_at(chore, @ants, @line) == loads_at(chore, old @ants, old @line)
       }
+  }
+  // A new ant's delay starts in the hour that it's paid for, whichever move adds it.
+  claim every method {
+    every i in old @ants.size..@ants.size { @ants[i].ordered_at == @now }
   }
 
 // The first workers were raised before the season began, and are in the accounts like any others.
@@ -332,6 +340,10 @@ pub fn Colony.standing_of(self, plant: Plant) -> Standing {
     @forest.bitter.has(plant) and @garden.harm_from(plant) > 0
   }
 
+  // Harm is never kept from the player.
+  claim (result == :untried) == (@line.trail(plant) == :unexplored)
+  claim (result == :rejected) == (@line.trail(plant) == :rejected)
+  claim (result == :harmful) == (@line.trail(plant) == :open and @garden.harm_from(plant) > 0)
   claim if result == :wholesome { plant.is_familiar() or not @forest.bitter.has(plant) }
 
   match @line.trail(plant) {
