@@ -46,6 +46,15 @@ pub fn Season.make(edit self, move: Move) -> Bool {
     @colony.ants == old @colony.ants
   }
 
+  // A trail that has never been tried can always be opened, and a move opens no other.
+  claim if move is :open_trail(plant) { result == (old @colony.line.trail(plant) == :unexplored) }
+  claim every plant: Plant {
+    @colony.line.trail(plant)
+      == if result and move == :open_trail(plant) { :open } else { old @colony.line.trail(plant) }
+  }
+
+  claim @colony.now == old @colony.now
+
   // A move is saved just as it was made.
   claim if result { @turns == old @turns + [Turn { hour: @colony.now, move }] }
 
@@ -60,6 +69,13 @@ pub fn Season.make(edit self, move: Move) -> Bool {
 
 pub fn Season.pass_until(edit self, hour: Hour) {
   claim @colony.now == max(hour, old @colony.now) and is_same_roster(@colony.ants, old @colony.ants)
+
+  // Time makes no move for the player, and forgets none.
+  claim @turns == old @turns
+  claim every plant: Plant {
+    @colony.line.trail(plant) == old @colony.line.trail(plant)
+      or @colony.line.trail(plant) == :rejected
+  }
 
   while @colony.now < hour {
     @colony.pass_hour()
