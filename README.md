@@ -16,6 +16,16 @@ It's written in Stet, whose pages are experimental, and it has only been tried i
     stet test           # runs the tests
     stet release        # writes the site to site/dist
 
+## Open questions for the owner
+
+The brief doesn't settle these, so each is as it was built.
+
+1. **Should a bare garden escape blight?** Poison kills only the fungus that's in hand, so a player who spends it as it grows can profit from a bitter plant. In forest 1, spending every hour, the lemon grew 768 fungus and killed 175, and wasn't rejected until day 41. Mold can be dodged in the same way. The alternative is for the rest of a loss to come out of later growth, which would make the game harder.
+2. **Should a puddle slow the ants that are already out?** A trip is timed when it starts, so those ants walk through the water, and others climb over a puddle that has dried. In the steward's forests 1 to 20, about one in five of the leaves that came past a puddle wasn't slowed. The alternative is to time each walk by the weather as it begins.
+3. **Should the last four weeks count?** Nothing after day 112 changes the score, and the queens fly even if every worker is dead, though the advice says to keep the nest going. The alternative is for a flight to need a living nest.
+4. **Should a slip of the hand be undone?** An order can't be canceled. A held number key orders again and again, and a double click on "Start a new colony" can land on the hauler's button, which takes its place. The alternative is to refund an order in the hour that it was made.
+5. **Should a save outlast a change to the game's numbers?** A save is a list of moves, and restoring skips any that's refused, without a word. So a release with other prices or timings would turn saved games into different colonies. The alternative is to put a version in the save, and tell the player.
+
 ## The rules, and what's proved
 
 These hold for every colony, and every call of the rules that returns.
@@ -37,9 +47,9 @@ These hold for every colony, and every call of the rules that returns.
 **Foragers reject a plant only after the garden has suffered from it.**
 - A rejected plant is always a bitter one, whose leaves have killed some fungus.
 - Each such loss comes exactly six days after the hour when a gardener finished the leaf. Every bitter leaf then kills half as much again as it grew, rounded down, unless the fungus runs out.
-- A plant is rejected in the hour that its losses reach 40, and the player can't close or reopen a trail.
+- A plant is rejected in the hour that its losses reach 40, and the player can't close or reopen a trail. Only the player opens one, and any that's untried can be opened.
 - No ant sets out to cut or carry from a plant whose trail isn't open.
-- A strange plant that's bitter is never called wholesome, and only a bitter one is called harmful. One that has done any harm is called harmful or rejected, once it has a trail.
+- A strange plant that's bitter is never called wholesome, and only a bitter one is called harmful. A plant with an open trail is called harmful as soon as it has killed any fungus.
 
 **Puddles lengthen trails.**
 - Every trip is timed by the forest's puddles in the hour when its ant set out.
@@ -52,9 +62,13 @@ These hold for every colony, and every call of the rules that returns.
 - What wilts in the store becomes waste, and waste leaves only when it's hauled to the dump.
 - A player's move touches no load.
 
+**The advice is right about when to give up.**
+- Once the clock has started, it says that the colony has died out just when there's no worker, hatched or not, and too little fungus for any ant.
+- It gives the last call just when day 112 begins with fungus for a queen, and never says to wait for the flight before then.
+
 ### Where the proofs stop
 
-- They're about site/src/rules, up to a season's moves and hours. No claim covers the page, which passes on clicks and shows the figures, or the advice, the steward or restoring a save.
+- They're about site/src/rules, up to a season's moves and hours. No claim covers the page, which passes on clicks and shows the figures, or the rest of the advice, the steward, or writing and restoring a save.
 - They take the game's tables as given: each caste's price, delay and life, which sizes fit which jobs, each plant's side and yield, where each job starts and ends, and the dry distances. They take the forest as given too.
 - They don't say that a call returns. No hour may pass after the flight, which is checked on every call. So are the sums and indexes that the compiler couldn't prove safe. A failed check is a panic, which ends that event on the page.
 
@@ -71,7 +85,7 @@ Other tests cover:
 - That nothing gives a bitter plant away before its first leaf is digested, in one pair of forests that differ in nothing else.
 - That the game can be won. In forests 1 to 12 the built-in steward wins, and so does a player who just follows the advice.
 - Saving and restoring, including a second tab, a tab that slept, full storage and a damaged save.
-- The page. Tests read back the cards, the almanac, the plants' tags, the news and the report, run the clock, and check pixels of the puddles, the leaves, the brood, the heaps and the flight. The rest of the picture was checked by eye.
+- The page. Tests try the keys on every screen, read back the cards, the almanac, the plants' tags, the news and the report, run the clock, and check pixels of the puddles, the leaves, the brood, the heaps and the flight. The rest of the picture was checked by eye.
 
 ## Choices that the brief left open
 

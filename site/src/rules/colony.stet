@@ -213,6 +213,9 @@ pub fn Colony.pass_hour(edit self) {
   spec piled = @line
   @line.ripen(@now)
   @garden.digest(@now)
+
+  // The poison's harm is settled here, and the mold's below, since the prover can't do both at
+  // once.
   spec digested = @garden
   prove every plant: Plant {
     harm = @garden.harm_from(plant) - old @garden.harm_from(plant)
