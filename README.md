@@ -47,7 +47,7 @@ These hold for every colony, and every call of the rules that returns.
 **Foragers reject a plant only after the garden has suffered from it.**
 - A rejected plant is always a bitter one, whose leaves have killed some fungus.
 - Each such loss comes exactly six days after the hour when a gardener finished the leaf. Every bitter leaf then kills half as much again as it grew, rounded down, unless the fungus runs out.
-- A plant is rejected in the hour that its losses reach 40, and the player can't close or reopen a trail. Only the player opens one, and any that's untried can be opened.
+- A plant is rejected in the hour that its losses reach 40, and the player can't close or reopen a trail. It takes a move to open one, and any that's untried can be opened.
 - No ant sets out to cut or carry from a plant whose trail isn't open.
 - A strange plant that's bitter is never called wholesome, and only a bitter one is called harmful. A plant with an open trail is called harmful as soon as it has killed any fungus.
 
