@@ -3,7 +3,7 @@ import test_tabs { BrowserTab, css, open_tab }
 
 import ./rules/calendar { Hour }
 import ./rules/forest { Forest, Seed }
-import ./rules/season { Save, Turn }
+import ./rules/season { Save, Season, Turn }
 import ./rules/steward
 
 // Few frames make a long game quick to test. At this rate each is 1.5 hours of the slowest game.
@@ -18,6 +18,19 @@ pub fn new_game(forest: Str = "1") -> BrowserTab {
 pub fn text_of(tab: BrowserTab, selector: Str) -> Text { tab.texts(css(selector)).join(" | ") }
 
 pub fn stewards_save(seed: Seed, until: Hour) -> Save { steward.play(seed, until).save() }
+
+// This player opens the lemon, which is bitter in forest 1, and spends all that it can on gardeners
+// in every hour.
+pub fn spendthrifts_season(until: Hour) -> Season {
+  var season = Season(1)
+  _ = season.make(:open_trail(:lemon))
+  for hour in 0..=until {
+    season.pass_until(hour)
+    while season.make(:order(:gardener)) {}
+  }
+
+  season
+}
 
 pub fn continue_game(save: Save) -> BrowserTab {
   tab = open_tab("/")

@@ -1,3 +1,4 @@
+import ../helpers { spendthrifts_season }
 import ./castes { Backlogs }
 import ./steward
 
@@ -84,6 +85,27 @@ test "each blight comes 144 hours after a gardener was seen to finish a leaf of 
   }
 
   expect struck_at.size >= 4 and struck_at == finished_at.map(hour => hour + 144)
+}
+
+test "spending every hour doesn't make a bitter plant pay, or put off its rejection" {
+  expect spendthrifts_season(342).colony.garden.fungus == 3
+  expect spendthrifts_season(343).colony.garden.lost_to(:lemon) == 24
+  expect spendthrifts_season(364).colony.line.trail(:lemon) == :open
+  expect spendthrifts_season(365).colony.line.trail(:lemon) == :rejected
+
+  // Its 24 leaves grew 192.
+  garden = spendthrifts_season(days(60)).colony.garden
+  expect garden.blights.size == 24 and garden.lost_to(:lemon) == 288
+}
+
+test "a player who spends nothing loses as much to the lemon" {
+  var colony = Colony.found(Forest.grow(1))
+  _ = colony.open_trail(:lemon)
+  while colony.line.trail(:lemon) == :open { colony.pass_hour() }
+  expect colony.now == 365
+  pass_hours(edit colony, days(60) - 365)
+  garden = colony.garden
+  expect (garden.lost_to(:lemon), garden.lost_to_mold, garden.fungus) == (288, 83, 149)
 }
 
 test "a wholesome plant is never rejected" {
