@@ -166,12 +166,11 @@ pub fn Colony.pass_hour(edit self) {
   }
 
   // The only harm comes from the bitter leaves that went in exactly six days ago, and each of them
-  // kills half as much again as it grew, unless the fungus runs out.
+  // costs half as much again as it grew, however little fungus there is.
   claim every plant: Plant {
     harm = @garden.harm_from(plant) - old @garden.harm_from(plant)
     leaves = if @forest.bitter.has(plant) { (old @garden).digesting(plant, @now - 144) } else { 0 }
-    poison = leaves * (plant.worth * 3 / 2)
-    0 <= harm <= poison and (harm == poison or @garden.fungus == 0)
+    harm == leaves * (plant.worth * 3 / 2)
   }
 
   // The garden grows only by the worth of the leaves that gardeners have just finished.

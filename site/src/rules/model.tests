@@ -46,6 +46,8 @@ data Model {
   rejected: List<Plant> = [],
   harm: [Int; 6] = [0; 6],
   fungus: Int = 120,
+  blight_to_come: Int = 0,
+  most_to_come: Int = 0,
   mold: Int = 0,
   wilted: Int = 0,
 }
@@ -101,10 +103,13 @@ fn Model.pass_hour(edit self) {
 
   for (plant, hour) in copy @eaten {
     if hour + 144 == @now and @forest.bitter.has(plant) {
-      @harm[Int(plant)] += @kill(crop_of(plant).worth * 3 / 2)
+      @harm[Int(plant)] += crop_of(plant).worth * 3 / 2
+      @blight_to_come += crop_of(plant).worth * 3 / 2
     }
   }
 
+  @blight_to_come -= @kill(@blight_to_come)
+  @most_to_come = max(@most_to_come, @blight_to_come)
   if @now % 24 == 0 { @pass_midnight() }
   @rejected = Plant.all.filter(plant => @harm[Int(plant)] >= 40)
   for caste in [Caste.gardener, :hauler, :carrier, :cutter] {
@@ -294,8 +299,7 @@ test "lopsided colonies agree with the model, through wilting, mold and a bare g
 
   expect models.any(model => model.wilted > 0) and models.any(model => model.mold > 0)
 
-  // In forest 1 the cecropia is bitter, and each of its leaves kills 15 fungus if it can.
-  expect models.any(model => model.harm[Int(Plant.cecropia)] % 15 != 0)
+  expect models.any(model => model.most_to_come > 0)
 }
 
 test "any season agrees with the model" (seed: Seed, steps: List<(u8, Move)>) {
@@ -306,6 +310,14 @@ test "any season agrees with the model" (seed: Seed, steps: List<(u8, Move)>) {
   }
 
   _ = play_both(seed, turns)
+}
+
+test "a player who spends every hour agrees with the model, in any forest" (
+  seed: Seed,
+  caste: Caste,
+) {
+  trails = Plant.all.map(plant => Turn { hour: 0, move: :open_trail(plant) })
+  _ = play_both(seed, trails + List.filled_by(1000, hour => Turn { hour, move: :order(caste) }))
 }
 
 // This was a generated case.
