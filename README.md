@@ -20,7 +20,6 @@ It's written in Stet, whose pages are experimental, and it has only been tried i
 
 The brief doesn't settle these, so each is as it was built.
 
-1. **Should a bare garden escape blight?** Poison kills only the fungus that's in hand, so a player who spends it as it grows can profit from a bitter plant. In forest 1, spending every hour, the lemon grew 768 fungus and killed 175, and wasn't rejected until day 41. Mold can be dodged in the same way. The alternative is for the rest of a loss to come out of later growth, which would make the game harder.
 2. **Should a puddle slow the ants that are already out?** A trip is timed when it starts, so those ants walk through the water, and others climb over a puddle that has dried. In the steward's forests 1 to 20, about one in five of the leaves that came past a puddle wasn't slowed. The alternative is to time each walk by the weather as it begins.
 3. **Should the last four weeks count?** Nothing after day 112 changes the score, and the queens fly even if every worker is dead, though the advice says to keep the nest going. The alternative is for a flight to need a living nest.
 4. **Should a slip of the hand be undone?** An order can't be canceled. A held number key orders again and again, and a double click on "Start a new colony" can land on the hauler's button, which takes its place. The alternative is to refund an order in the hour that it was made.
@@ -41,15 +40,16 @@ These hold for every colony, and every call of the rules that returns.
 - The wages paid are always exactly the cost of all the ants that there have been, founders included.
 - An order succeeds just when there's fungus for it and time for it to hatch. It takes the price and adds one ant of that caste, and a refused order changes nothing.
 - An ant is brood for exactly its caste's delay, from the hour that it's paid for. Nothing loses an ant or moves its hatching, and passing time charges no wages and adds no ant.
-- The fungus is never negative, and all that has grown is in hand, paid out, or lost to mold or blight. It grows only by the worth of the leaves that gardeners finish.
-- Mold comes only at midnight, and eats one fungus for each load of waste beyond 12, unless the fungus runs out.
+- The fungus is never negative, and all that has grown is in hand, paid out, or eaten by mold or blight. It grows only by the worth of the leaves that gardeners finish.
+- Mold comes only at midnight, and eats one fungus for each load of waste beyond 12, unless the fungus runs out. It eats only what's in hand, and never carries over.
 
 **Foragers reject a plant only after the garden has suffered from it.**
-- A rejected plant is always a bitter one, whose leaves have killed some fungus.
-- Each such loss comes exactly six days after the hour when a gardener finished the leaf. Every bitter leaf then kills half as much again as it grew, rounded down, unless the fungus runs out.
+- A rejected plant is always a bitter one, whose leaves have struck the garden.
+- Each such loss comes exactly six days after the hour when a gardener finished the leaf. Every bitter leaf then costs half as much again as it grew, rounded down, however and whenever the player spends. All of that counts against its plant at once.
+- What the garden can't cover is blight to come, which eats new fungus as it grows. While there's any, there's nothing to spend, and no move changes it.
 - A plant is rejected in the hour that its losses reach 40, and the player can't close or reopen a trail. It takes a move to open one, and any that's untried can be opened.
 - No ant sets out to cut or carry from a plant whose trail isn't open.
-- A strange plant that's bitter is never called wholesome, and only a bitter one is called harmful. A plant with an open trail is called harmful as soon as it has killed any fungus.
+- A strange plant that's bitter is never called wholesome, and only a bitter one is called harmful. A plant with an open trail is called harmful as soon as one of its leaves has struck.
 
 **Puddles lengthen trails.**
 - Every trip is timed by the forest's puddles in the hour when its ant set out.
@@ -93,7 +93,7 @@ Other tests cover:
 - Each worker fits its own job and that of the next size down. In a tie it keeps to its own, and the smallest ants choose first.
 - An ant keeps to the route that it set out on, so a puddle that comes or dries later doesn't change its trip. One that's due to finish in the hour that it dies still delivers.
 - Ants that are already on their way finish their trips after a plant is rejected, and its leaves in the nest still do harm.
-- Poison that finds the garden bare does no harm, so it teaches the foragers nothing.
+- The season ends at the flight, so a bitter leaf that goes in after day 134 begins never strikes.
 - A queen is ordered like any other ant. There's no upkeep, and an order can't be canceled.
 - Only one tab plays at a time. When it saves, any other goes back to the title screen, even from a finished season's report. A tab that the browser had put to sleep does so when it next tries to save, and the move that it was saving is dropped.
 

@@ -217,9 +217,7 @@ pub fn Colony.pass_hour(edit self) {
   // once.
   spec digested = @garden
   prove every plant: Plant {
-    harm = @garden.harm_from(plant) - old @garden.harm_from(plant)
-    poison = (old @garden).poison_due(plant, @now)
-    0 <= harm <= poison and (harm == poison or @garden.fungus == 0)
+    @garden.harm_from(plant) == old @garden.harm_from(plant) + (old @garden).poison_due(plant, @now)
   }
 
   prove @garden.lost_to_mold == old @garden.lost_to_mold
@@ -228,7 +226,7 @@ pub fn Colony.pass_hour(edit self) {
     @garden.suffer_mold(@line.waste)
   }
 
-  prove @garden.blights == digested.blights and @garden.fungus <= digested.fungus
+  prove @garden.blights == digested.blights
   prove every plant: Plant { @garden.harm_from(plant) == digested.harm_from(plant) }
   prove is_right_mold(@garden, old @garden, @line.waste, @now)
   reject_harmful_plants(edit @line, @garden)

@@ -11,21 +11,27 @@ pub const safe_waste = 12
 // A leaf that has gone into the garden, and has yet to show whether it's bitter.
 data Meal { plant: Plant, is_bitter: Bool, fed_at: Hour }
 
-// The harm that one bitter leaf did.
+// The whole harm of one bitter leaf, whether or not the garden could cover it at once.
 pub data Blight { plant: Plant, fed_at: Hour, struck_at: Hour, loss: Int }
 
+// `blight_to_come` is the harm that has struck, but has yet to find any fungus to eat.
 pub type Garden {
   pub readonly fungus: Int,
   pub readonly grown: Int,
   pub readonly wages: Int = 0,
   pub readonly lost_to_mold: Int = 0,
   pub readonly blights: List<Blight> = [],
+  pub readonly blight_to_come: Int = 0,
   pub readonly found_wholesome: List<Plant> = [],
   meals: List<Meal> = [],
 }
   claim @fungus >= 0
-  // All that has grown is still there, or was paid for brood, or was lost to mold or blight.
-  claim @grown == @fungus + @wages + @lost_to_mold + @blights.sum(blight => blight.loss)
+  // While there's blight to come, there's nothing to spend.
+  claim @blight_to_come == 0 or @fungus == 0
+  claim 0 <= @blight_to_come <= @blights.sum(blight => blight.loss)
+  // All that has grown is still there, or was paid for brood, or was eaten by mold or blight.
+  claim @grown
+    == @fungus + @wages + @lost_to_mold + @blights.sum(blight => blight.loss) - @blight_to_come
   // A blight is a real loss, and comes days after its leaf did.
   claim every blight in @blights {
     blight.loss > 0 and blight.struck_at >= blight.fed_at + 6 * 24
@@ -54,7 +60,7 @@ pub spec fn Garden.was_fed_within(self, first: Int, last: Int) -> Bool {
   every meal in @meals { first <= meal.fed_at <= last }
 }
 
-// The harm that a plant's leaves will do at this hour, if there's enough fungus for them to kill.
+// The harm that a plant's leaves will do at this hour.
 pub spec fn Garden.poison_due(self, plant: Plant, now: Int) -> Int {
   @meals.sum(meal => if meal.plant == plant and meal.is_bitter and meal.fed_at + 144 <= now {
     plant.worth * 3 / 2
@@ -68,6 +74,7 @@ pub spec fn Garden.has_only_paid(self, before: Garden) -> Bool {
   @grown == before.grown
     and @lost_to_mold == before.lost_to_mold
     and @blights == before.blights
+    and @blight_to_come == before.blight_to_come
     and @found_wholesome == before.found_wholesome
     and @meals == before.meals
 }
@@ -79,22 +86,24 @@ pub fn Garden.pay(edit self, cost: Int) {
   @wages += cost
 }
 
-// A bitter leaf grows fungus like any other, so nothing gives it away at first.
+// A bitter leaf grows fungus like any other, so nothing gives it away at first. Any blight to come
+// eats the new fungus before it can be spent.
 pub fn Garden.feed(edit self, plant: Plant, is_bitter: Bool, now: Hour) {
   proved require every meal in @meals { meal.fed_at <= now }
 
-  @fungus += plant.worth
+  eaten = min(plant.worth, @blight_to_come)
+  @blight_to_come -= eaten
+  @fungus += plant.worth - eaten
   @grown += plant.worth
   @meals.push(Meal { plant, is_bitter, fed_at: now })
 }
 
-// Once it's digested, a bitter leaf kills half as much again as it grew, or all that there is.
+// Once it's digested, a bitter leaf costs half as much again as it grew. What the garden can't
+// cover is blight to come.
 pub fn Garden.digest(edit self, now: Hour) {
   claim @meals == old @meals.filter(meal => now < meal.fed_at + 144)
   claim every plant: Plant {
-    harm = @harm_from(plant) - old @harm_from(plant)
-    0 <= harm <= old @poison_due(plant, now)
-      and (harm == old @poison_due(plant, now) or @fungus == 0)
+    @harm_from(plant) == old @harm_from(plant) + old @poison_due(plant, now)
   }
 
   claim every plants: List<Plant> {
@@ -105,9 +114,8 @@ pub fn Garden.digest(edit self, now: Hour) {
     invariant @meals.filter(meal => now < meal.fed_at + 144)
       == old @meals.filter(meal => now < meal.fed_at + 144)
     invariant every plant: Plant {
-      harm = @harm_from(plant) - old @harm_from(plant)
-      spent = old @poison_due(plant, now) - @poison_due(plant, now)
-      0 <= harm <= spent and (harm == spent or @fungus == 0)
+      @harm_from(plant) + @poison_due(plant, now)
+        == old @harm_from(plant) + old @poison_due(plant, now)
     }
 
     Meal { plant, is_bitter, fed_at } = @meals.remove(0)
@@ -116,11 +124,11 @@ pub fn Garden.digest(edit self, now: Hour) {
       continue
     }
 
-    loss = min(plant.worth * 3 / 2, @fungus)
-    if loss > 0 {
-      @fungus -= loss
-      @blights.push(Blight { plant, fed_at, struck_at: now, loss })
-    }
+    loss = plant.worth * 3 / 2
+    eaten = min(loss, @fungus)
+    @fungus -= eaten
+    @blight_to_come += loss - eaten
+    @blights.push(Blight { plant, fed_at, struck_at: now, loss })
   }
 }
 
@@ -142,7 +150,12 @@ pub fn Garden.lost_to(self, plant: Plant) -> Int {
   @blights.sum(blight => if blight.plant == plant { blight.loss } else { 0 })
 }
 
-pub fn Garden.lost_to_blight(self) -> Int { @blights.sum(blight => blight.loss) }
+// What blight has really eaten, which leaves out any that's still to come.
+pub fn Garden.lost_to_blight(self) -> Int {
+  claim result >= 0 and @grown == @fungus + @wages + @lost_to_mold + result
+
+  @blights.sum(blight => blight.loss) - @blight_to_come
+}
 
 // If no meal is overdue, the poison that's due is that of the leaves from exactly six days ago.
 pub proof fn poison_is_six_days_old(garden: Garden, bitter: [Plant], now: Int) {

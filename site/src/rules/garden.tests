@@ -19,12 +19,30 @@ test "a wholesome leaf never does harm" {
   expect garden.fungus == 9 and garden.blights.is_empty()
 }
 
-test "poison that finds the garden bare does no harm" {
+// Two lemon leaves have struck a garden that held 3.
+fn blighted_garden() -> Garden {
   var garden = Garden(0)
-  garden.feed(:lemon, true, 0)
-  garden.pay(8)
+  for _ in 0..2 { garden.feed(:lemon, true, 0) }
+  garden.pay(13)
   garden.digest(144)
-  expect garden.fungus == 0 and garden.blights.is_empty() and garden.found_wholesome.is_empty()
+  garden
+}
+
+test "harm that the garden can't cover counts at once, and eats new fungus as it grows" {
+  var garden = blighted_garden()
+  expect garden.lost_to(:lemon) == 24 and garden.found_wholesome.is_empty()
+  expect (garden.fungus, garden.blight_to_come, garden.lost_to_blight()) == (0, 21, 3)
+  garden.feed(:fig, false, 145)
+  expect (garden.fungus, garden.blight_to_come, garden.lost_to_blight()) == (0, 9, 15)
+  garden.feed(:fig, false, 146)
+  expect (garden.fungus, garden.blight_to_come, garden.lost_to_blight()) == (3, 0, 24)
+  expect garden.lost_to(:lemon) == 24
+}
+
+test "mold that finds the garden bare eats nothing, and adds nothing to the blight to come" {
+  var garden = blighted_garden()
+  garden.suffer_mold(20)
+  expect (garden.fungus, garden.blight_to_come, garden.lost_to_mold) == (0, 21, 0)
 }
 
 test "each load of waste beyond twelve costs one fungus a day, while there is any" {

@@ -264,6 +264,7 @@ fn compare(colony: Colony, model: Model) {
     == model.waiting.filter(load => load is :tend(_))
   expect (colony.line.waste, colony.line.wilted) == (model.pile(:haul), model.wilted)
   expect (colony.garden.fungus, colony.garden.lost_to_mold) == (model.fungus, model.mold)
+  expect colony.garden.blight_to_come == model.blight_to_come
 }
 
 // Plays a whole season in both, with the turns in order of their hours.

@@ -40,11 +40,14 @@ pub spec fn harvest(ants: [Ant], now: Int) -> Int {
   ants.sum(ant => if ant.finishes(now) is some(:tend(plant)) { plant.worth } else { 0 })
 }
 
-// Whether the garden has lost just what it should to mold in this hour, with this much waste.
+// Whether the garden has lost just what it should to mold in this hour, with this much waste. Mold
+// eats only what's in hand, so it never adds to the blight to come.
 pub spec fn is_right_mold(garden: Garden, before: Garden, waste: Int, now: Int) -> Bool {
   loss = garden.lost_to_mold - before.lost_to_mold
   due = if now % 24 == 0 and waste > 12 { waste - 12 } else { 0 }
-  0 <= loss <= due and (loss == due or garden.fungus == 0)
+  0 <= loss <= due
+    and (loss == due or garden.fungus == 0)
+    and (loss == 0 or garden.blight_to_come == 0)
 }
 
 // No ant has been lost, and none has had the hour that it hatches changed.
