@@ -55,6 +55,6 @@ aside { grid-area: side; min-width: 0; max-height: max(36rem, 100dvh - 4.4rem) }
   .game.on-title { padding-top: .5rem }
   .stage { display: contents }
   .picture :has(> [aria-label="Zoom in"]) { top: 27cqw; scale: .7; transform-origin: left }
-  .toasts { --toasts-inset: 6.2rem auto auto .5rem }
+  .toasts { --toasts-inset: 6.7rem auto auto .5rem }
   aside { max-height: none }
 }

@@ -32,8 +32,8 @@ pub fn spendthrifts_season(until: Hour) -> Season {
   season
 }
 
-pub fn continue_game(save: Save) -> BrowserTab {
-  tab = open_tab("/")
+pub fn continue_game(save: Save, browser: Str = "tab") -> BrowserTab {
+  tab = open_tab("/", browser: browser)
   tab.set_frame_rate(4)
   tab.store(:local, "progress", "\{\"season\": {json.encode(save)}}")
   tab.click("Continue from day {save.hour / 24}")

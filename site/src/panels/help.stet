@@ -30,6 +30,9 @@ pub view Help() {
       <Topic title="Bitter leaves">
         "Two of the four strange plants are bitter. Their leaves blight the garden {poison_days} days after they go in, and only then do the foragers learn to reject them."
       </Topic>
+      <Topic title="Blight to come">
+        "A bitter leaf always costs half as much again as it grew. If the garden can't cover that at once, blight eats the rest as new fungus grows, and you have nothing to spend until it's done."
+      </Topic>
       <Topic title="Puddles">
         "A puddle sends the ants over a blade of grass, so the same leaves take more carriers. The almanac, under the picture, shows when each one is due. Point at any day there, or use Tab and the arrow keys."
       </Topic>

@@ -1,6 +1,7 @@
 import test_tabs { css, wait }
 
 import ../helpers { continue_game, stewards_save, text_of }
+import ../rules/plants { Plant }
 import ../rules/season { Save, Turn }
 
 with test_tabs
@@ -55,4 +56,16 @@ test "the report's blight is the sum of what the plants' tags say" {
   losses =
     tab.texts(css(".rejected span")).filter_map(tag => tag.replace("Rejected: −", "").to_int())
   expect losses.size == 2 and tab.texts(css(".report dd"))[6] == losses.sum().with_commas()
+}
+
+test "a season that ends with blight to come reports only what it ate, and still adds up" {
+  turns = [Plant.lemon, :cecropia].map(plant => Turn { hour: 0, move: :open_trail(plant) })
+  tab = continue_game(Save { seed: 1, turns, hour: 139 * 24 })
+  tab.click("Skip to the flight")
+  losses =
+    tab.texts(css(".rejected span")).filter_map(tag => tag.replace("Rejected: −", "").to_int())
+  expect losses.sum() == 528 and text_of(tab, "#blight") == "Blight will eat the next 48"
+  amounts = tab.texts(css(".report dd")).filter_map(amount => amount.replace(",", "").to_int())
+  expect amounts[6] == 528 - 48 and amounts[8] == 0
+  expect amounts[0] == amounts[1..].sum()
 }

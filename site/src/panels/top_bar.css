@@ -14,7 +14,19 @@ dd {
 }
 
 #day { min-width: 6.8rem }
-.fungus dd { color: var(--leaf) }
+.fungus { position: relative; display: grid; grid-template-rows: auto auto; grid-auto-flow: column }
+#fungus { color: var(--leaf) }
+
+#blight {
+  grid-row: span 2;
+  align-self: center;
+  width: 6rem;
+  margin-left: .6rem;
+  font-size: .75rem;
+  white-space: normal;
+  color: #f0b0ff;
+}
+
 .controls { display: flex; align-items: center; gap: .4rem }
 .play { width: 5.8rem }
 
@@ -26,4 +38,8 @@ dd {
 @media (width < 860px) {
   header { position: sticky; top: 0; z-index: 2; padding: .4rem 0; background: var(--background) }
   dl, .controls { flex: 1; justify-content: space-between; gap: .4rem }
+
+  /* The blight has a line kept for it, so that the buttons below don't move as it comes and goes. */
+  dl { padding-bottom: .5rem }
+  #blight { position: absolute; top: 100%; width: max-content; margin: 0 }
 }

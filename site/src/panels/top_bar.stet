@@ -7,12 +7,17 @@ import ../rules/calendar { day_of, flight_day }
 import ../rules/census
 
 pub view TopBar() {
+  live blight_to_come = game.season.colony.garden.blight_to_come
+
   <header>
     <h1>"The Fungus Pays the Wages"</h1>
     <dl>
       <div class="fungus">
         <dt>"Fungus"</dt>
         <dd id="fungus">{game.season.colony.garden.fungus.with_commas()}</dd>
+        if @blight_to_come > 0 {
+          <dd id="blight">"Blight will eat the next {@blight_to_come.with_commas()}"</dd>
+        }
       </div>
       <div><dt>"Grown this week"</dt><dd id="growth">"{game.season.weekly_growth()}"</dd></div>
       <div><dt>"Workers"</dt><dd id="workers">"{census.workers(game.season.colony)}"</dd></div>

@@ -54,3 +54,11 @@ test "each load of waste beyond twelve costs one fungus a day, while there is an
   garden.suffer_mold(99)
   expect garden.fungus == 0 and garden.lost_to_mold == 10
 }
+
+test "blight that's still to come isn't yet lost" {
+  var garden = Garden(290)
+  for _ in 0..73 { garden.feed(:lemon, true, 0) }
+  garden.digest(144)
+  expect (garden.lost_to(:lemon), garden.blight_to_come) == (876, 2)
+  expect (garden.grown, garden.lost_to_blight(), garden.fungus) == (874, 874, 0)
+}

@@ -1,0 +1,57 @@
+import test_tabs { BrowserTab, css, wait }
+
+import ../helpers { continue_game, spendthrifts_season, text_of }
+import ../rules/calendar { Hour }
+
+with test_tabs
+
+fn spendthrifts_game(hour: Hour) -> BrowserTab { continue_game(spendthrifts_season(hour).save()) }
+
+test "the blight to come is shown beside the fungus, for just as long as there is any" {
+  set_time_limit(120s)
+  (hour, shown) = each(
+    (342, "3 | On trial"),
+    (343, "0 | Blight will eat the next 21 | Harmful: −24"),
+    (361, "0 | Blight will eat the next 13 | Harmful: −24"),
+    (365, "0 | Blight will eat the next 29 | Rejected: −48"),
+  )
+  expect text_of(spendthrifts_game(hour), ".fungus dd, #lemon span") == shown
+}
+
+test "once the blight has eaten its fill, only the plant's tag remembers it" {
+  tab = spendthrifts_game(60 * 24)
+  expect text_of(tab, "#blight, #lemon span") == "Rejected: −288"
+}
+
+test "blight that strikes a running game is in the news, stops every order, and is saved" {
+  tab = spendthrifts_game(342)
+  tab.click("Play")
+  wait(500ms)
+  tab.click("Pause")
+  expect tab.is_visible("Blight! It comes from lemon leaves that went in 6 days ago.")
+  expect tab.count(css(".orders button:disabled")) == 9
+  for key in ["1", "2", "3", "4", "5"] { tab.press(key) }
+  tab.reload()
+  tab.click("Continue from day 14")
+  expect text_of(tab, ".fungus dd") == "0 | Blight will eat the next 21"
+}
+
+test "the blight to come fits a phone or a laptop, covers no control, and moves none" {
+  set_time_limit(120s)
+  before = spendthrifts_game(342)
+  after = continue_game(spendthrifts_season(343).save(), browser: "other")
+  for width in [360, 700, 860, 1200, 1366] {
+    before.resize(width, 740)
+    after.resize(width, 740)
+    expect not after.overflows_horizontally(css("html"))
+    expect after.bounding_boxes(css("button")) == before.bounding_boxes(css("button"))
+    (line, play) = (after.bounding_box(css("#blight")), after.bounding_box(css(".play")))
+    expect line.y + line.height <= play.y or line.x + line.width <= play.x
+  }
+}
+
+test "the help explains the blight to come" {
+  tab = spendthrifts_game(343)
+  tab.click("How to play")
+  expect tab.has_text(css(".help"), "blight eats the rest as new fungus grows")
+}
