@@ -51,6 +51,24 @@ test "an order costs what its card says, and one that can't be paid for is disab
   expect tab.is_disabled("Order 1 carrier") and not tab.is_disabled("Order 1 hauler")
 }
 
+test "a second click on Start orders nothing, though two quick clicks on a card order two" {
+  tab = open_tab("/")
+  tab.set_frame_rate(4)
+  tab.resize(1366, 768)
+  tab.point_at("Start a new colony", 215.0, 38.0)
+  for _ in 0..2 {
+    tab.pointer_down()
+    tab.pointer_up()
+    wait(100ms)
+  }
+
+  expect tab.is_focused("Order 5 haulers")
+  expect text_of(tab, "#fungus, .brood") == "120"
+  wait(900ms)
+  tab.double_click("Order 1 hauler")
+  expect text_of(tab, "#fungus, .brood") == "104 | 2 brood, next in 14d"
+}
+
 test "each card states its caste's price, delay and life" {
   expect new_game().texts(css(".terms")) == [
     "28 fungus · hatches in 21 days · lives 63",
