@@ -193,6 +193,51 @@ test "whatever would save in a tab that slept, the newer game is kept and offere
   expect stored_season(tab) == Save { ..newer, turns }
 }
 
+// The labels of the buttons that can be pressed, apart from those that would hide the others.
+fn buttons_of(tab: BrowserTab) -> List<Text> {
+  labels = tab.screen().split('[').list()[1..].map(rest => Text(rest.cut(']').0.cut(':').0))
+  hiders: List<Text> = ["How to play", "Title screen", "Zoom in"]
+  labels.filter(label => not label.contains(", ") and not hiders.has(label))
+}
+
+test "however a colony comes up, no click or tap makes a move in its first half second" {
+  set_time_limit(120s)
+  ways: List<(Screen, List<Text>)> = [
+    (:empty_title, ["Start a new colony"]),
+    (:title, ["Start a new colony", "Abandon it"]),
+    (:title, ["Continue from day 0"]),
+    (:last_days, ["Title screen", "Continue from day 139"]),
+    (:report, ["Try this forest again"]),
+  ]
+  (screen, clicks) = ways[each(0..ways.size)]
+  is_phone = each(false, true)
+  tab = open_at(screen)
+  if is_phone { tab.resize(360, 740) } else { tab.resize(1366, 768) }
+  for label in clicks { tab.click(label) }
+  saved = stored_season(tab)
+  wait(490ms)
+  buttons = buttons_of(tab)
+  expect buttons.has("Open trail to Fig")
+  for label in buttons {
+    if is_phone { tab.tap(label) } else { tab.click(label) }
+    expect stored_season(tab) == saved
+  }
+
+  wait(20ms)
+  if is_phone { tab.tap("Open trail to Fig") } else { tab.click("Open trail to Fig") }
+  expect text_of(tab, "#fig span") == "On trial"
+}
+
+test "keys work as soon as a colony comes up, and so do the clock's buttons" {
+  tab = open_tab("/")
+  tab.click("Start a new colony")
+  tab.press("3")
+  tab.press_in("Order 1 hauler", "enter")
+  tab.press_in("Open trail to Fig", "space")
+  tab.click("Play")
+  expect text_of(tab, "#fungus, .play, #fig span") == "107 | Pause | On trial"
+}
+
 test "the game goes on when it can't be saved" {
   tab = new_game()
   tab.set_storage_full(true)
