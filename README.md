@@ -22,7 +22,6 @@ The brief doesn't settle these, so each is as it was built.
 
 2. **Should a puddle slow the ants that are already out?** A trip is timed when it starts, so those ants walk through the water, and others climb over a puddle that has dried. In the steward's forests 1 to 20, about one in five of the leaves that came past a puddle wasn't slowed. The alternative is to time each walk by the weather as it begins.
 3. **Should the last four weeks count?** Nothing after day 112 changes the score, and the queens fly even if every worker is dead, though the advice says to keep the nest going. The alternative is for a flight to need a living nest.
-4. **Should a slip of the hand be undone?** An order can't be canceled. A held number key orders again and again, and a double click on "Start a new colony" can land on the hauler's button, which takes its place. The alternative is to refund an order in the hour that it was made.
 5. **Should a save outlast a change to the game's numbers?** A save is a list of moves, and restoring skips any that's refused, without a word. So a release with other prices or timings would turn saved games into different colonies. The alternative is to put a version in the save, and tell the player.
 
 ## The rules, and what's proved
@@ -95,6 +94,7 @@ Other tests cover:
 - Ants that are already on their way finish their trips after a plant is rejected, and its leaves in the nest still do harm.
 - The season ends at the flight, so a bitter leaf that goes in after day 134 begins never strikes.
 - A queen is ordered like any other ant. There's no upkeep, and an order can't be canceled.
+- For the first half second after a colony comes up, a click or tap makes no order and opens no trail. Nor does it skip to the flight, since the steward would then do both. Keys work at once.
 - Only one tab plays at a time. When it saves, any other goes back to the title screen, even from a finished season's report. A tab that the browser had put to sleep does so when it next tries to save, and the move that it was saving is dropped.
 
 ## The code

@@ -1,4 +1,5 @@
 // The state of the page, and the clock that drives it.
+import browser
 import json { Json }
 import storage
 import widgets/dialog
@@ -33,6 +34,10 @@ pub var is_paused = true
 // The picture moves smoothly through each hour, though the rules only see whole ones.
 pub var part_of_hour = 0.0
 
+// These are in milliseconds, on the clock that stamps events.
+const settling_time = 500.0
+var opened_at = 0.0
+
 data Progress { season: Save? = none, best_flight: Int = 0 }
 Progress is Json
 
@@ -65,6 +70,13 @@ fn open(take opened: Season) {
   @speed = :stroll
   @is_paused = true
   @part_of_hour = 0.0
+  @opened_at = window.performance.now()
+}
+
+// A click or tap just after the colony comes up was meant for the button that brought it up. A key
+// that presses a button sends a click too, but with a count of 0.
+pub fn is_slip(click: PointerEvent) -> Bool {
+  click.click_count > 0 and click.time_stamp < @opened_at + settling_time
 }
 
 // A tab that was asleep isn't told of other tabs' saves. It finds them here, and gives way.

@@ -1,7 +1,9 @@
 import json
 import test_tabs { BrowserTab, css, open_tab, wait }
 
-import ./helpers { Screen, continue_game, new_game, open_at, stewards_save, text_of }
+import ./helpers {
+  Screen, bring_up_colony, continue_game, new_game, open_at, stewards_save, text_of,
+}
 import ./rules/calendar { Hour }
 import ./rules/season { Save, Turn }
 
@@ -126,7 +128,7 @@ test "a tab gives way when the game is played in another" {
   first = new_game()
   second = open_tab("/")
   second.set_frame_rate(4)
-  second.click("Continue from day 0")
+  bring_up_colony(second, "Continue from day 0")
   second.click("Order 1 cutter")
   wait(250ms)
   expect first.is_visible("The game has moved to another tab.")
@@ -182,12 +184,16 @@ test "whatever would save in a tab that slept, the newer game is kept and offere
   tab = open_at(screen)
   newer = stewards_save(3, days(5))
   miss_save(tab, newer)
-  for label in clicks { tab.click(label) }
-  wait(1s)
+  for label in clicks {
+    tab.click(label)
+    wait(500ms)
+  }
+
+  wait(500ms)
   expect stored_season(tab) == newer
 
   // The tab has caught up, so it can save again.
-  tab.click("Continue from day 5")
+  bring_up_colony(tab, "Continue from day 5")
   tab.click("Open trail to Fig")
   turns = newer.turns + [Turn { hour: days(5), move: :open_trail(:fig) }]
   expect stored_season(tab) == Save { ..newer, turns }
@@ -195,9 +201,10 @@ test "whatever would save in a tab that slept, the newer game is kept and offere
 
 // The labels of the buttons that can be pressed, apart from those that would hide the others.
 fn buttons_of(tab: BrowserTab) -> List<Text> {
-  labels = tab.screen().split('[').list()[1..].map(rest => Text(rest.cut(']').0.cut(':').0))
+  buttons = tab.screen().split('[').list()[1..].map(rest => Text(rest.cut(']').0))
+  labels = buttons.filter(it => not it.ends_with(", disabled")).map(it => Text(it.cut(':').0))
   hiders: List<Text> = ["How to play", "Title screen", "Zoom in"]
-  labels.filter(label => not label.contains(", ") and not hiders.has(label))
+  labels.filter(label => not label.ends_with(", on") and not hiders.has(label))
 }
 
 test "however a colony comes up, no click or tap makes a move in its first half second" {
@@ -288,7 +295,7 @@ test "the best flight counts only queens that flew, and outlasts a worse season"
   tab = continue_game(Save { seed: 1, turns, hour: 139 * 24 })
   tab.click("Title screen")
   expect text_of(tab, ".goal") == "Raise 8 new queens for the flight on day 140."
-  tab.click("Continue from day 139")
+  bring_up_colony(tab, "Continue from day 139")
   tab.click("Skip to the flight")
   tab.click("Try this forest again")
   tab.click("Title screen")

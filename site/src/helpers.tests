@@ -1,17 +1,23 @@
 import json
-import test_tabs { BrowserTab, css, open_tab }
+import test_tabs { BrowserTab, css, open_tab, wait }
 
 import ./rules/calendar { Hour }
 import ./rules/forest { Forest, Seed }
 import ./rules/season { Save, Season, Turn }
 import ./rules/steward
 
+// A colony takes no orders by click for its first half second.
+pub fn bring_up_colony(tab: BrowserTab, button: Str) {
+  tab.click(button)
+  wait(500ms)
+}
+
 // Few frames make a long game quick to test. At this rate each is 1.5 hours of the slowest game.
 pub fn new_game(forest: Str = "1") -> BrowserTab {
   tab = open_tab("/")
   tab.set_frame_rate(4)
   tab.type("Forest number", forest)
-  tab.click("Start a new colony")
+  bring_up_colony(tab, "Start a new colony")
   tab
 }
 
@@ -36,7 +42,7 @@ pub fn continue_game(save: Save, browser: Str = "tab") -> BrowserTab {
   tab = open_tab("/", browser: browser)
   tab.set_frame_rate(4)
   tab.store(:local, "progress", "\{\"season\": {json.encode(save)}}")
-  tab.click("Continue from day {save.hour / 24}")
+  bring_up_colony(tab, "Continue from day {save.hour / 24}")
   tab
 }
 

@@ -14,7 +14,9 @@ pub view Adviser() {
     <Icon name={icons.lightbulb}/>
     <p id="advice">{wording(@advice)}</p>
     if @advice is :wait_for_flight | :died_out {
-      <button class="primary small" on.click={game.skip_to_flight()}>"Skip to the flight"</button>
+      <button class="primary small" on.click={if not game.is_slip(event) { game.skip_to_flight() }}>
+        "Skip to the flight"
+      </button>
     }
   </div>
 }

@@ -54,7 +54,7 @@ view Heading(caste: Caste, count: Int, batches: List<Size>) {
       <button
         aria-label="Order {batch.with_noun(noun, "{noun}s")}"
         disabled={game.season.colony.refusal(caste, count: batch) is not none}
-        on.click={game.order(caste, batch)}
+        on.click={if not game.is_slip(event) { game.order(caste, batch) }}
       >
         "+{batch}"
       </button>

@@ -27,7 +27,7 @@ view Tag(plant: Plant) {
       :untried => <button
         aria-label="Open trail to {plant.title}"
         disabled={game.is_over}
-        on.click={game.open_trail(plant)}
+        on.click={if not game.is_slip(event) { game.open_trail(plant) }}
       >
         "Open trail"
       </button>
