@@ -1,4 +1,4 @@
-import test_tabs { open_tab, wait }
+import test_tabs { BrowserTab, open_tab, wait }
 
 import ./helpers { Screen, new_game, open_at, text_of }
 
@@ -21,6 +21,23 @@ test "keys play, hurry and pause the game" {
   tab.press("p")
   wait(4s)
   expect text_of(tab, "#day") == "4 of 140"
+}
+
+fn hold(tab: BrowserTab, key: Str, repeats: Int) {
+  tab.key_down(key)
+  for _ in 0..repeats { tab.key_repeat(key) }
+  tab.key_up(key)
+}
+
+test "a held shortcut acts once, and each new press acts again" {
+  tab = new_game()
+  hold(tab, "3", 30)
+  expect text_of(tab, "#fungus, .brood") == "115 | 1 brood, next in 14d"
+  for _ in 0..2 { tab.press("3") }
+  expect text_of(tab, "#fungus") == "105"
+  hold(tab, "p", 1)
+  wait(5s)
+  expect text_of(tab, "#day, .play") == "1 of 140 | Pause"
 }
 
 test "help pauses the game, and keys order nothing behind it or on the title screen" {
