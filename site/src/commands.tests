@@ -1,6 +1,7 @@
 import test_tabs { BrowserTab, open_tab, wait }
 
-import ./helpers { Screen, new_game, open_at, text_of }
+import ./helpers { Screen, continue_game, new_game, open_at, text_of }
+import ./rules/season { Save }
 
 with test_tabs
 
@@ -38,6 +39,30 @@ test "a held shortcut acts once, and each new press acts again" {
   hold(tab, "p", 1)
   wait(5s)
   expect text_of(tab, "#day, .play") == "1 of 140 | Pause"
+}
+
+// Each key is held in one colony, and pressed once in its twin. Both can afford two of any ant.
+test "holding any shortcut, or a key on an order's button, does just what one press does" {
+  set_time_limit(120s)
+  save = Save { seed: 1, turns: [], hour: 40 * 24 }
+  (held, pressed) = (continue_game(save), continue_game(save, browser: "twin"))
+  on_button = each(false, true)
+  keys: List<Text> = if on_button {
+    ["enter", "space"]
+  } else {
+    commands.reversed().map(it => it.keys)
+  }
+
+  for key in keys {
+    if on_button {
+      for tab in [held, pressed] { tab.focus("Order 1 gardener") }
+    }
+
+    hold(held, key, 1)
+    pressed.press(key)
+    expect held.screen() == pressed.screen()
+    for tab in [held, pressed] { tab.press("escape") }
+  }
 }
 
 test "help pauses the game, and keys order nothing behind it or on the title screen" {
