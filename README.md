@@ -7,7 +7,7 @@ A game in a web page. You run a colony of leafcutter ants, seen in cutaway. Leav
 - **Open trails** to new plants as the colony grows. Two of the four are bitter, and you only find out days after their leaves go in. Blight that the garden can't cover is shown beside the fungus, and eats what grows next.
 - **Stop growing in time.** The last call for queens is at the start of day 112, and the game pauses there. It asks before it goes on, if you can still afford one.
 
-A season takes about nine minutes at the slowest speed, and is saved in the browser. A forest's number fixes its weather and its bitter plants, so friends can play the same one. Pinch or double-click the picture for a closer look. The keys 1 to 5 order ants, P pauses, S changes the speed, and ? opens the help. To look at another day in the almanac, point at it, or Tab to the almanac and use the arrow keys.
+A season takes about nine minutes at the slowest speed, and is saved in the browser. A forest's number fixes its weather and its bitter plants, so friends can play the same one. Pinch or double-click the picture for a closer look. The keys 1 to 5 order ants, P pauses, S changes the speed, and ? opens the help. A held key acts once. To look at another day in the almanac, point at it, or Tab to the almanac and use the arrow keys.
 
 It's written in Stet, whose pages are experimental, and it has only been tried in Chromium. These commands need Node 22.15 or later, and the page's tests need Chromium.
 

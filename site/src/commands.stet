@@ -23,6 +23,9 @@ pub var is_help_open = false
 
 pub fn press(event: KeyEvent) {
   action = @listener.press(event, commands) else return
+
+  // A held key acts once. The listener still sees its repeats, to keep them from the browser.
+  if event.repeat { return }
   if action != :help and (game.is_on_title or game.is_over) { return }
   match action {
     :order(caste) => game.order(caste, 1)
