@@ -276,6 +276,39 @@ test "a save that can't be read leaves a way to start afresh" {
   expect tab.is_visible("Continue from day 0")
 }
 
+const other_version =
+  "Your saved colony is from another version of the game, and can't be continued."
+
+fn open_with(stored: Str) -> BrowserTab {
+  tab = open_tab("/")
+  tab.store(:local, "progress", stored)
+  tab.reload()
+  tab
+}
+
+// This is what the game stored before saves had versions.
+fn unversioned_progress(hour: Hour) -> Text {
+  turns = `[{"hour":0,"move":{"open_trail":"lemon"}},{"hour":0,"move":{"order":"gardener"}}]`
+  "\{\"season\":\{\"seed\":1,\"turns\":{turns},\"hour\":{hour}},\"best_flight\":12}"
+}
+
+test "a save with no version can't be continued, and a new colony takes its place unasked" {
+  tab = open_with(unversioned_progress(480))
+  expect text_of(tab, "aside button") == "Start a new colony | How to play"
+  expect tab.is_visible(other_version) and text_of(tab, ".goal").ends_with("Your best is 12.")
+  tab.click("Start a new colony")
+  expect text_of(tab, "#day") == "0 of 140"
+  tab.reload()
+  expect tab.is_visible("Continue from day 0") and not tab.is_visible(other_version)
+  expect text_of(tab, ".goal").ends_with("Your best is 12.")
+}
+
+test "nothing is said of a finished season that has no version" {
+  tab = open_with(unversioned_progress(140 * 24))
+  expect text_of(tab, "aside button") == "Start a new colony | How to play"
+  expect not tab.is_visible(other_version) and text_of(tab, ".goal").ends_with("Your best is 12.")
+}
+
 test "the best flight is remembered, and a finished season can't be continued" {
   set_time_limit(120s)
   saved = stewards_save(2, days(113))
