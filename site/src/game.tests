@@ -309,6 +309,40 @@ test "nothing is said of a finished season that has no version" {
   expect not tab.is_visible(other_version) and text_of(tab, ".goal").ends_with("Your best is 12.")
 }
 
+test "whatever an unfinished save holds, it's either this version's and offered, or explained" {
+  set_time_limit(120s)
+  damaged = "Your saved colony is damaged, and can't be continued."
+  ours = json.encode(stewards_save(1, days(5)))
+  version = json.parse(ours).at("version").int()
+  (stamp, later) = ("\"version\":{version}", "\"version\":{version + 1}")
+  cases: List<(Text, Text)> = [
+    (ours, "Continue from day 5"),
+    (ours.replace(stamp, later), other_version),
+    (ours.replace(stamp, "\"version\":{version - 1}"), other_version),
+    (ours.replace("{stamp},", ""), other_version),
+    (ours.replace(stamp, later).replace("cutter", "soldier"), other_version),
+    (ours.replace(stamp, later).replace(`"hour":120`, `"hour":5000`), other_version),
+    ("\{{later}}", other_version),
+    (ours.replace("cutter", "soldier"), damaged),
+    ("[]", damaged),
+  ]
+  tab = open_tab("/")
+  for (season, told) in cases {
+    tab.store(:local, "progress", "\{\"season\":{season},\"best_flight\":12}")
+    tab.reload()
+    expect text_of(tab, "#lost, .title > .primary") == told
+    if season == ours { continue }
+    tab.click("Start a new colony")
+    tab.reload()
+    expect text_of(tab, "#lost, .title > .primary") == "Continue from day 0"
+    expect text_of(tab, ".goal").ends_with("Your best is 12.")
+  }
+
+  tab.store(:local, "progress", ours[..20])
+  tab.reload()
+  expect text_of(tab, "#lost, .title > .primary") == damaged
+}
+
 test "the best flight is remembered, and a finished season can't be continued" {
   set_time_limit(120s)
   saved = stewards_save(2, days(113))

@@ -1,0 +1,84 @@
+// A save is only its moves, so any edit to what they replay to needs a new version of the rules.
+import codec
+import json
+import sha256 { Sha256 }
+
+import ./calendar { flight_hour }
+import ./castes { Caste, Job }
+import ./forest { Forest, Seed }
+import ./plants { Plant }
+import ./season { Season }
+
+// There's a row for each version. Never edit one: raise `rules_version` in season.stet, and add a
+// row with the fingerprint that the failing test shows.
+const fingerprints: List<(Int, Text)> = []
+
+test "saves replay as they did when this version of the rules was recorded" {
+  set_time_limit(120s)
+  version = json.parse(json.encode(Season(1).save())).at("version").int()
+  expect fingerprints.last() == (version, fingerprint())
+  expect fingerprints.map(row => row.0) == List.filled_by(version, i => i + 1)
+}
+
+// This covers every forest, and whole seasons in which each strange plant is sometimes bitter and
+// sometimes not. Their moves are fixed here, since a change to the steward changes no save.
+fn fingerprint() -> Text {
+  var hash = Sha256()
+  for seed in 1..=9999 {
+    forest = Forest.grow(seed)
+    for plant in forest.bitter { hash.add(plant.name) }
+    for it in forest.puddles { hash.add("{it.side.name} {it.from_day} {it.until_day};") }
+  }
+
+  even: List<Caste> = [
+    :cutter, :carrier, :gardener, :hauler, :carrier, :gardener, :carrier, :gardener, :hauler,
+  ]
+  for seed in 1..=6 { add_season(edit hash, seed, even) }
+  for job in Job.all {
+    add_season(edit hash, 2, even + List.filled(9, job.specialist))
+  }
+
+  add_season(edit hash, 1, [:queen])
+  codec.hex(hash.digest())[..16]
+}
+
+// The player opens a trail every two weeks. It orders the castes of `mix` in turn, as fast as it
+// can, but for a spell of saving for queens. It tries to order at the start of each late day, which
+// finds the last hour for each caste.
+fn add_season(edit hash: Sha256, seed: Seed, mix: [Caste]) {
+  var season = Season(seed), ordered = 0
+  for hour in 0..flight_hour {
+    if hour % 336 == 0 {
+      _ = season.make(:open_trail(Plant.all[(seed + hour / 336) % 6]))
+    }
+
+    if hour < 80 * 24 and season.make(:order(mix[ordered % mix.size])) { ordered += 1 }
+    if hour >= 112 * 24 and hour % 24 <= 1 {
+      for caste in Caste.all { _ = season.make(:order(caste)) }
+    }
+
+    season.pass_until(hour + 1)
+    if season.colony.now % 24 == 0 { hash.add(state_of(season)) }
+  }
+
+  hash.add(json.encode(season.save()))
+  hash.add(state_of(Season.restore(season.save())))
+}
+
+fn state_of(season: Season) -> Text {
+  colony = season.colony
+  (garden, line) = (colony.garden, colony.line)
+  var state = "{garden.fungus} {garden.grown} {garden.lost_to_mold} {garden.blight_to_come};"
+  state.add("{line.waste} {line.store.map(leaf => leaf.name).join(" ")};")
+  for plant in Plant.all {
+    patch = line.patch(plant)
+    state.add("{colony.standing_of(plant).name} {patch.ripe} {patch.cut} {garden.lost_to(plant)};")
+  }
+
+  for ant in colony.ants {
+    state.add("{ant.caste.name} {ant.hatches_at()} {ant.dies_at()};")
+    if ant.task is some(task) { state.add("{task.chore.job().name} {task.done_at};") }
+  }
+
+  state
+}
