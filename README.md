@@ -22,7 +22,6 @@ The brief doesn't settle these, so each is as it was built.
 
 2. **Should a puddle slow the ants that are already out?** A trip is timed when it starts, so those ants walk through the water, and others climb over a puddle that has dried. In the steward's forests 1 to 20, about one in five of the leaves that came past a puddle wasn't slowed. The alternative is to time each walk by the weather as it begins.
 3. **Should the last four weeks count?** Nothing after day 112 changes the score, and the queens fly even if every worker is dead, though the advice says to keep the nest going. The alternative is for a flight to need a living nest.
-5. **Should a save outlast a change to the game's numbers?** A save is a list of moves, and restoring skips any that's refused, without a word. So a release with other prices or timings would turn saved games into different colonies. The alternative is to put a version in the save, and tell the player.
 
 ## The rules, and what's proved
 
@@ -65,9 +64,13 @@ These hold for every colony, and every call of the rules that returns.
 - Once the clock has started, it says that the colony has died out just when there's no worker, hatched or not, and too little fungus for any ant.
 - It gives the last call just when day 112 begins with fungus for a queen, and never says to wait for the flight before then.
 
+**A save from another version of the rules is never offered.**
+- Of the unfinished saves that can be read, Continue is for just those that name this version. Any other is reported as being from another version.
+- That no other is ever replayed is checked on every call.
+
 ### Where the proofs stop
 
-- They're about site/src/rules, up to a season's moves and hours. No claim covers the page, which passes on clicks and shows the figures, or the rest of the advice, the steward, or writing and restoring a save.
+- They're about site/src/rules, up to a season's moves and hours, and the choice of which save to offer. No claim covers the page, which passes on clicks and shows the figures, or the rest of the advice, the steward, or writing, reading and restoring a save.
 - They take the game's tables as given: each caste's price, delay and life, which sizes fit which jobs, each plant's side and yield, where each job starts and ends, and the dry distances. They take the forest as given too.
 - They don't say that a call returns. No hour may pass after the flight, which is checked on every call. So are the sums and indexes that the compiler couldn't prove safe. A failed check is a panic, which ends that event on the page.
 
@@ -83,7 +86,8 @@ Other tests cover:
 - That each of the 9,999 forests has storms, and two bitter plants that aren't the familiar ones.
 - That nothing gives a bitter plant away before its first leaf is digested, in one pair of forests that differ in nothing else.
 - That the game can be won. In forests 1 to 12 the built-in steward wins, and so does a player who just follows the advice.
-- Saving and restoring, including a second tab, a tab that slept, full storage and a damaged save.
+- Saving and restoring, including a second tab, a tab that slept, full storage, a damaged save and other versions' saves, which keep the best flight.
+- That the version is raised when it should be. rules/versions.tests has a fingerprint of every forest and of eleven whole seasons, and fails if an edit changes any of them. Then raise `rules_version` in rules/season.stet, and add the new fingerprint.
 - The page. Tests try the keys on every screen, read back the cards, the almanac, the plants' tags, the news and the report, run the clock, and check pixels of the puddles, the leaves, the brood, the heaps and the flight. The rest of the picture was checked by eye.
 
 ## Choices that the brief left open
@@ -95,10 +99,11 @@ Other tests cover:
 - The season ends at the flight, so a bitter leaf that goes in after day 134 begins never strikes.
 - A queen is ordered like any other ant. There's no upkeep, and an order can't be canceled.
 - For the first half second after a colony comes up, a click or tap makes no order and opens no trail. Nor does it skip to the flight, since the steward would then do both. Keys work at once.
+- If a save of this version can't be read, or the stored text isn't JSON, the title screen says that the colony is damaged.
 - Only one tab plays at a time. When it saves, any other goes back to the title screen, even from a finished season's report. A tab that the browser had put to sleep does so when it next tries to save, and the move that it was saving is dropped.
 
 ## The code
 
-In site/src, rules/ is the whole game as plain values, with its claims. Its terms.stet and loads.stet never run, and only define what the claims say. scene/ paints it on the canvas, panels/ has the controls and figures, and game.stet has the state and the clock.
+In site/src, rules/ is the whole game as plain values, with its claims. Its terms.stet and loads.stet never run, and only define what the claims say. scene/ paints it on the canvas, panels/ has the controls and figures, game.stet has the state and the clock, and progress.stet has what the browser keeps.
 
 The page uses Stet's look, icons, dialogs, toasts, tooltips and shortcuts, and extra/zoomable for the picture. It leaves out extra/data_table, since the report's accounts are nine fixed labels and amounts, with nothing to sort or filter.

@@ -1,7 +1,6 @@
 import test_tabs { BrowserTab, open_tab, wait }
 
-import ./helpers { Screen, continue_game, new_game, open_at, text_of }
-import ./rules/season { Save }
+import ./helpers { Screen, continue_game, new_game, open_at, save_at, text_of }
 
 with test_tabs
 
@@ -44,7 +43,7 @@ test "a held shortcut acts once, and each new press acts again" {
 // Each key is held in one colony, and pressed once in its twin. Both can afford two of any ant.
 test "holding any shortcut, or a key on an order's button, does just what one press does" {
   set_time_limit(120s)
-  save = Save { seed: 1, turns: [], hour: 40 * 24 }
+  save = save_at(40 * 24)
   (held, pressed) = (continue_game(save), continue_game(save, browser: "twin"))
   on_button = each(false, true)
   keys: List<Text> = if on_button {

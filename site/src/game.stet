@@ -1,18 +1,18 @@
 // The state of the page, and the clock that drives it.
 import browser
-import json { Json }
 import storage
 import widgets/dialog
 import widgets/toasts
 
 import ./news
+import ./progress { LastSeason, Progress, read_progress }
 import ./rules/calendar { days, flight_hour, hours_per_day }
 import ./rules/castes { Caste }
 import ./rules/census
 import ./rules/colony { Colony, last_call_hour }
 import ./rules/forest { Forest, Seed }
 import ./rules/plants { Plant }
-import ./rules/season { Save, Season }
+import ./rules/season { Season }
 import ./rules/steward
 
 pub table Speed | label: Str | hours_per_second: F64 {
@@ -38,15 +38,17 @@ pub var part_of_hour = 0.0
 const settling_time = 500.0
 var opened_at = 0.0
 
-data Progress { season: Save? = none, best_flight: Int = 0 }
-Progress is Json
+live progress = storage.slot(
+  "progress",
+  Progress {},
+  from_text: read_progress,
+  on.outside_change: yield_to_other_tab(),
+)
 
-live progress = storage.slot("progress", Progress {}, on.outside_change: yield_to_other_tab())
-
-pub live unfinished = if @progress.value.season is some(last) and last.hour < flight_hour {
-  some(last)
+pub live last_season = if @progress.is_unreadable {
+  LastSeason.damaged
 } else {
-  none
+  @progress.value.last_season()
 }
 
 pub live best_flight = @progress.value.best_flight
@@ -61,7 +63,7 @@ pub fn start(seed: Seed) {
 }
 
 pub fn resume() {
-  if @unfinished is some(last) { open(Season.restore(last)) }
+  if @last_season is :unfinished(last) { open(Season.restore(last)) }
 }
 
 fn open(take opened: Season) {
@@ -84,7 +86,7 @@ fn save() {
   (known, latest) = (@progress.value.season, @season.save())
   queens = if @is_over { census.queens(@season.colony) } else { 0 }
   @progress.change(it => {
-    if it.season == known { it.season = latest }
+    if it.season == known { (it.season, it.unread) = (latest, none) }
     it.best_flight = max(it.best_flight, queens)
   })
 }

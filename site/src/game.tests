@@ -2,7 +2,7 @@ import json
 import test_tabs { BrowserTab, css, open_tab, wait }
 
 import ./helpers {
-  Screen, bring_up_colony, continue_game, new_game, open_at, stewards_save, text_of,
+  Screen, bring_up_colony, continue_game, new_game, open_at, save_at, stewards_save, text_of,
 }
 import ./rules/calendar { Hour }
 import ./rules/season { Save, Turn }
@@ -43,7 +43,7 @@ test "a hidden tab's game doesn't jump ahead when it's shown again" {
 
 test "the clock stops at the flight, even at full speed" {
   set_time_limit(120s)
-  tab = continue_game(Save { seed: 1, turns: [], hour: 139 * 24 + 5 })
+  tab = continue_game(save_at(139 * 24 + 5))
   tab.click("8×")
   wait(2s)
   expect text_of(tab, "#day, #verdict") == "140 of 140 | The sky stays empty"
@@ -138,7 +138,7 @@ test "a tab gives way when the game is played in another" {
 
 test "a tab that shows a finished season can't replace another tab's colony without asking" {
   set_time_limit(120s)
-  first = continue_game(Save { seed: 1, turns: [], hour: 139 * 24 })
+  first = continue_game(save_at(139 * 24))
   first.click("Skip to the flight")
   expect first.is_visible("Try this forest again")
   second = new_game()
@@ -324,14 +324,14 @@ test "whatever an unfinished save holds, it's either this version's and offered,
     (ours.replace(stamp, later).replace(`"hour":120`, `"hour":5000`), other_version),
     ("\{{later}}", other_version),
     (ours.replace("cutter", "soldier"), damaged),
-    ("[]", damaged),
+    ("[]", other_version),
   ]
   tab = open_tab("/")
-  for (season, told) in cases {
-    tab.store(:local, "progress", "\{\"season\":{season},\"best_flight\":12}")
+  for (save, told) in cases {
+    tab.store(:local, "progress", "\{\"season\":{save},\"best_flight\":12}")
     tab.reload()
     expect text_of(tab, "#lost, .title > .primary") == told
-    if season == ours { continue }
+    if save == ours { continue }
     tab.click("Start a new colony")
     tab.reload()
     expect text_of(tab, "#lost, .title > .primary") == "Continue from day 0"
@@ -359,7 +359,7 @@ test "the best flight is remembered, and a finished season can't be continued" {
 test "the best flight counts only queens that flew, and outlasts a worse season" {
   set_time_limit(120s)
   turns = List.filled(2, Turn { hour: 40 * 24, move: :order(:queen) })
-  tab = continue_game(Save { seed: 1, turns, hour: 139 * 24 })
+  tab = continue_game(save_at(139 * 24, turns: turns))
   tab.click("Title screen")
   expect text_of(tab, ".goal") == "Raise 8 new queens for the flight on day 140."
   bring_up_colony(tab, "Continue from day 139")

@@ -3,7 +3,7 @@ import test_tabs { BrowserTab, css, open_tab, wait }
 
 import ./rules/calendar { Hour }
 import ./rules/forest { Forest, Seed }
-import ./rules/season { Save, Season, Turn }
+import ./rules/season { Save, Season, Turn, rules_version }
 import ./rules/steward
 
 // A colony takes no orders by click for its first half second.
@@ -22,6 +22,10 @@ pub fn new_game(forest: Str = "1") -> BrowserTab {
 }
 
 pub fn text_of(tab: BrowserTab, selector: Str) -> Text { tab.texts(css(selector)).join(" | ") }
+
+pub fn save_at(hour: Hour, turns: List<Turn> = []) -> Save {
+  Save { version: rules_version, seed: 1, turns, hour }
+}
 
 pub fn stewards_save(seed: Seed, until: Hour) -> Save { steward.play(seed, until).save() }
 
@@ -52,7 +56,7 @@ pub fn open_at(screen: Screen) -> BrowserTab {
   tab = match screen {
     :empty_title => open_tab("/")
     :title | :paused | :running => new_game()
-    :last_days | :report => continue_game(Save { seed: 1, turns: [], hour: 139 * 24 })
+    :last_days | :report => continue_game(save_at(139 * 24))
   }
 
   tab.set_frame_rate(4)

@@ -1,6 +1,6 @@
 import test_tabs { css, wait }
 
-import ../helpers { continue_game, stewards_save, text_of }
+import ../helpers { continue_game, save_at, stewards_save, text_of }
 import ../rules/plants { Plant }
 import ../rules/season { Save, Turn }
 
@@ -38,7 +38,7 @@ test "a season stops for the last call, skips to its report, and can be tried ag
 
 test "a colony that has died out needn't wait, and its accounts add up" {
   turns = List.filled(4, Turn { hour: 0, move: :order(:cutter) })
-  tab = continue_game(Save { seed: 1, turns, hour: 105 * 24 })
+  tab = continue_game(save_at(105 * 24, turns: turns))
   expect text_of(tab, "#advice").starts_with("The last worker has died")
   tab.click("Skip to the flight")
   expect text_of(tab, "#verdict") == "The sky stays empty" and tab.is_disabled("Open trail to Fig")
@@ -60,7 +60,7 @@ test "the report's blight is the sum of what the plants' tags say" {
 
 test "a season that ends with blight to come reports only what it ate, and still adds up" {
   turns = [Plant.lemon, :cecropia].map(plant => Turn { hour: 0, move: :open_trail(plant) })
-  tab = continue_game(Save { seed: 1, turns, hour: 139 * 24 })
+  tab = continue_game(save_at(139 * 24, turns: turns))
   tab.click("Skip to the flight")
   losses =
     tab.texts(css(".rejected span")).filter_map(tag => tag.replace("Rejected: −", "").to_int())

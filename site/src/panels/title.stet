@@ -12,7 +12,7 @@ pub view Title() {
 
   fn start() {
     chosen = @seed else return
-    if game.unfinished is not none {
+    if game.last_season is :unfinished(_) {
       is_sure = await dialog.confirm(
         "Abandon your colony?",
         detail: "A new colony takes the place of the one that's saved.",
@@ -37,13 +37,18 @@ pub view Title() {
       "Raise {queens_needed} new queens for the flight on day {flight_day}."
       if game.best_flight > 0 { " Your best is {game.best_flight}." }
     </p>
-    if game.unfinished is some(save) {
-      <button class="primary" on.click={game.resume()}>
+    match game.last_season {
+      :unfinished(save) => <button class="primary" on.click={game.resume()}>
         "Continue from day {day_of(save.hour)}"
       </button>
+      :other_version => <p id="lost">
+        "Your saved colony is from another version of the game, and can't be continued."
+      </p>
+      :damaged => <p id="lost">"Your saved colony is damaged, and can't be continued."</p>
+      :nothing => {}
     }
     <form on.submit={await start()}>
-      <button class.primary={game.unfinished is none} disabled={@seed is none}>
+      <button class.primary={game.last_season is not :unfinished(_)} disabled={@seed is none}>
         "Start a new colony"
       </button>
       <label>"Forest number" <input inputmode="numeric" value={edit @seed}/></label>

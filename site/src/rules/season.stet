@@ -13,9 +13,13 @@ pub type Move = order(Caste) | open_trail(Plant)
 
 pub data Turn { hour: Hour, move: Move }
 
+// Raise this with any edit that changes what a save replays to. versions.tests fails until you do.
+pub const rules_version = 1
+
 // This is all that's saved. The colony is rebuilt by playing the turns again, so even a save that
-// was edited by hand can't give a colony that breaks the rules.
-pub data Save { seed: Seed, turns: List<Turn>, hour: Hour }
+// was edited by hand can't give a colony that breaks the rules. `version` is that of the
+// rules that it was played by, and the earliest saves have none.
+pub data Save { version: Int? = none, seed: Seed, turns: List<Turn>, hour: Hour }
 pub Save is Json
 
 // How things stood as a day began.
@@ -84,10 +88,13 @@ pub fn Season.pass_until(edit self, hour: Hour) {
 }
 
 pub fn Season.save(self) -> Save {
-  Save { seed: @colony.forest.seed, turns: @turns, hour: @colony.now }
+  Save { version: rules_version, seed: @colony.forest.seed, turns: @turns, hour: @colony.now }
 }
 
 pub fn Season.restore(save: Save) -> Season {
+  // Under other rules, the same moves would give another colony.
+  require save.version == rules_version
+
   var season = Season(save.seed)
   for turn in save.turns {
     season.pass_until(turn.hour)

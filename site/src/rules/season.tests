@@ -14,7 +14,7 @@ test "a season that's saved and restored is the same season" (seed: Seed, steps:
 
 test "a save that orders what the garden can't pay for gets nothing for it" {
   turns = List.filled(9, Turn { hour: 0, move: :order(:cutter) })
-  colony = Season.restore(Save { seed: 1, turns, hour: 0 }).colony
+  colony = Season.restore(Save { version: rules_version, seed: 1, turns, hour: 0 }).colony
   expect colony.brood(:cutter) == 4 and colony.garden.fungus == 8
 }
 

@@ -11,7 +11,7 @@ import ./season { Season }
 
 // There's a row for each version. Never edit one: raise `rules_version` in season.stet, and add a
 // row with the fingerprint that the failing test shows.
-const fingerprints: List<(Int, Text)> = []
+const fingerprints: List<(Int, Text)> = [(1, "fba9c45e5355827a")]
 
 test "saves replay as they did when this version of the rules was recorded" {
   set_time_limit(120s)

@@ -1,6 +1,6 @@
 import test_tabs { BrowserTab, TestColor, css, wait }
 
-import ../helpers { continue_game, new_game, stewards_save, text_of }
+import ../helpers { continue_game, new_game, save_at, stewards_save, text_of }
 import ../rules/castes { Backlogs }
 import ../rules/season { Save, Season, Turn }
 import ./geometry { Point }
@@ -20,7 +20,7 @@ fn is_water(color: TestColor) -> Bool { color.a == 255 and color.b > color.r + 6
 fn is_leaf(color: TestColor) -> Bool { color.a == 255 and color.g > color.b + 40 }
 
 test "a puddle is drawn on just the side that's flooded" {
-  tab = continue_game(Save { seed: 1, turns: [], hour: 30 * 24 })
+  tab = continue_game(save_at(30 * 24))
   expect is_water(color_at(tab, hollow_of(:east).moved(0.0, 11.0)))
   expect not is_water(color_at(tab, hollow_of(:west).moved(0.0, 11.0)))
 }
@@ -35,7 +35,7 @@ test "an order lays an egg in the nursery" {
 
 test "the gallery holds one egg for each queen that has been ordered" {
   turns = List.filled(2, Turn { hour: 40 * 24, move: :order(:queen) })
-  tab = continue_game(Save { seed: 1, turns, hour: 40 * 24 })
+  tab = continue_game(save_at(40 * 24, turns: turns))
   expect text_of(tab, "#queen .figure") == "2 of 8"
   expect color_at(tab, perch(1).moved(0.0, -7.0)).a == 255
   expect color_at(tab, perch(2).moved(0.0, -7.0)).a == 0
@@ -44,7 +44,7 @@ test "the gallery holds one egg for each queen that has been ordered" {
 // The workers are all dead by now, so none walks in front of the heaps.
 test "the heaps of leaves and waste are as big as their backlogs" {
   turns = List.filled(4, Turn { hour: 0, move: :order(:cutter) })
-  save = Save { seed: 1, turns, hour: 100 * 24 }
+  save = save_at(100 * 24, turns: turns)
   Backlogs { tend, haul, .. } = Season.restore(save).colony.line.backlogs()
   tab = continue_game(save)
   expect text_of(tab, "#gardener .figure, #hauler .figure") == "{tend} waiting | {haul} waiting"
@@ -76,7 +76,7 @@ test "a plant loses its outermost leaves as they're cut" {
 test "the queens that were raised leave the gallery for the sky" {
   set_time_limit(120s)
   turns = List.filled(2, Turn { hour: 40 * 24, move: :order(:queen) })
-  tab = continue_game(Save { seed: 1, turns, hour: 139 * 24 })
+  tab = continue_game(save_at(139 * 24, turns: turns))
   (second_queen, sky) = (perch(1).moved(-6.0, -8.0), Point { x: 600.0, y: 10.0 })
   expect color_at(tab, sky).a == 0
   tab.click("Skip to the flight")
