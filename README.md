@@ -16,13 +16,6 @@ It's written in Stet, whose pages are experimental, and it has only been tried i
     stet test           # runs the tests
     stet release        # writes the site to site/dist
 
-## Open questions for the owner
-
-The brief doesn't settle these, so each is as it was built.
-
-2. **Should a puddle slow the ants that are already out?** A trip is timed when it starts, so those ants walk through the water, and others climb over a puddle that has dried. In the steward's forests 1 to 20, about one in five of the leaves that came past a puddle wasn't slowed. The alternative is to time each walk by the weather as it begins.
-3. **Should the last four weeks count?** Nothing after day 112 changes the score, and the queens fly even if every worker is dead, though the advice says to keep the nest going. The alternative is for a flight to need a living nest.
-
 ## The rules, and what's proved
 
 These hold for every colony, and every call of the rules that returns.
@@ -88,7 +81,8 @@ Other tests cover:
 - That the game can be won. In forests 1 to 12 the built-in steward wins, and so does a player who just follows the advice.
 - Saving and restoring, including a second tab, a tab that slept, full storage, a damaged save and other versions' saves, which keep the best flight.
 - That the version is raised when it should be. rules/versions.tests has a fingerprint of every forest and of eleven whole seasons, and fails if an edit changes any of them. Then raise `rules_version` in rules/season.stet, and add the new fingerprint.
-- The page. Tests try the keys on every screen, read back the cards, the almanac, the plants' tags, the news and the report, run the clock, and check pixels of the puddles, the leaves, the brood, the heaps and the flight. The rest of the picture was checked by eye.
+- Slips of the hand: every button in a colony's first half second, by click and by tap, and every shortcut held down.
+- The page. Tests try the keys on every screen, read back the blight to come, the cards, the almanac, the plants' tags, the news and the report, run the clock, and check pixels of the puddles, the leaves, the brood, the heaps and the flight. The rest of the picture was checked by eye.
 
 ## Choices that the brief left open
 
@@ -97,6 +91,7 @@ Other tests cover:
 - An ant keeps to the route that it set out on, so a puddle that comes or dries later doesn't change its trip. One that's due to finish in the hour that it dies still delivers.
 - Ants that are already on their way finish their trips after a plant is rejected, and its leaves in the nest still do harm.
 - The season ends at the flight, so a bitter leaf that goes in after day 134 begins never strikes.
+- Nothing after the last call changes the flight, and the queens fly even if every worker is dead.
 - A queen is ordered like any other ant. There's no upkeep, and an order can't be canceled.
 - For the first half second after a colony comes up, a click or tap makes no order and opens no trail. Nor does it skip to the flight, since the steward would then do both. Keys work at once.
 - If a save of this version can't be read, or the stored text isn't JSON, the title screen says that the colony is damaged.

@@ -33,7 +33,7 @@ fn wording(advice: Advice) -> Text {
     :save_for_queens => "It's too late for a bigger colony to pay off. Spend on queens, until the last call on day {day_of(last_call_hour)}."
     :last_call =>
       "Last call! A queen ordered now hatches just in time. Spend what you have before you go on."
-    :wait_for_flight => "No more queens can be raised in time. Keep the nest going until the flight, or let the steward do it."
+    :wait_for_flight => "No more queens can be raised in time, so the size of the flight is settled. Play on, or skip to it."
     :died_out => "The last worker has died, and there's no fungus left to raise another."
   }
 }
