@@ -4,7 +4,8 @@ A game in a web page. You run a colony of leafcutter ants, seen in cutaway. Leav
 
 - **Order brood** from the cards. Each size of ant costs fungus, takes two to four weeks to hatch, and dies of old age.
 - **Watch the backlogs.** A job that's short of ants piles up, and the almanac shows the hatchings, deaths and puddles to come.
-- **Open trails** to new plants as the colony grows. Two of the four are bitter, and you only find out days after their leaves go in. Blight that the garden can't cover is shown beside the fungus, and eats what grows next.
+- **Sample strange plants.** Two of the four are bitter, and you only find out days after their leaves go in. A sample risks just three leaves.
+- **Open trails** to new plants as the colony grows. A trail is for good. Blight that the garden can't cover is shown beside the fungus, and eats what grows next.
 - **Stop growing in time.** The last call for queens is at the start of day 112, and the game pauses there. It asks before it goes on, if you can still afford one.
 
 A season takes about nine minutes at the slowest speed, and is saved in the browser. A forest's number fixes its weather and its bitter plants, so friends can play the same one. Pinch or double-click the picture for a closer look. The keys 1 to 5 order ants, P pauses, S changes the speed, and ? opens the help. A held key acts once. To look at another day in the almanac, point at it, or Tab to the almanac and use the arrow keys.
@@ -15,6 +16,16 @@ It's written in Stet, whose pages are experimental, and it has only been tried i
     stet prove          # proves the rules
     stet test           # runs the tests
     stet release        # writes the site to site/dist
+
+## Samples
+
+- A sample is free, and fetches three leaves of an untried plant. Each plant can be sampled once, and no other can be until that one has its verdict or its trail is opened. A sample can't be called off.
+- Its leaves count in the backlogs, and an ant that takes up cutting or carrying goes for them first, the earlier sample's before the later's. Otherwise they're ordinary leaves, and bitter ones do their whole harm. One that wilts, or whose cutter dies, is wanted again, even after the verdict.
+- The verdict comes six days after the first leaf goes into the garden. A sample never opens the trail. Opening it ends the sample, and any harm so far still counts.
+- Once two strange plants have proved wholesome, any that's untried must be bitter, and once two have done harm, it must be wholesome. It can then be opened, but not sampled.
+- The advice and the steward take samples, and only open plants that are known to be wholesome.
+- Until a plant's trail is opened, no more than three of its leaves have gone in or are on their way, and none unless it was sampled.
+- Nothing in a season tells you more about a plant than the leaves digested so far can prove.
 
 ## The rules, and what's proved
 
