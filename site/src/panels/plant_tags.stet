@@ -1,6 +1,7 @@
 // A tag under each plant, which says what it yields and what the colony has learned about it.
 import ../game
 import ../rules/calendar { hours_per_day }
+import ../rules/line { sample_size }
 import ../rules/plants { Plant }
 import ../scene/layout
 
@@ -13,6 +14,7 @@ pub view PlantTags() {
 view Tag(plant: Plant) {
   live standing = game.season.colony.standing_of(plant)
   live loss = game.season.colony.garden.lost_to(plant)
+  live leaves_in = game.season.colony.garden.leaves_from(plant)
 
   leaves_per_day = F64(hours_per_day) / F64(plant.ripen_hours)
 
@@ -31,6 +33,7 @@ view Tag(plant: Plant) {
       >
         "Open trail"
       </button>
+      :sampling => <span>"Sample: {@leaves_in} of {sample_size} in"</span>
       :on_trial => <span>"On trial"</span>
       :wholesome => <span>"Wholesome"</span>
       :harmful => <span>"Harmful: −{@loss}"</span>

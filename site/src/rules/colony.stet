@@ -1,4 +1,4 @@
-// The whole colony: the two things that a player can do to it, and the passing of an hour.
+// The whole colony: the three things that a player can do to it, and the passing of an hour.
 import ./ant { Ant, Task, hours_on_foot }
 import ./calendar { Hour, days, flight_hour, hours_per_day }
 import ./castes { Caste, Job }
@@ -149,6 +149,20 @@ pub fn Colony.open_trail(edit self, plant: Plant) -> Bool {
   true
 }
 
+pub fn Colony.awaits_verdict(self) -> Bool {
+  Plant.all.any(plant => @standing_of(plant) == :sampling)
+}
+
+pub fn Colony.can_sample(self, plant: Plant) -> Bool {
+  @standing_of(plant) == :untried and not @awaits_verdict()
+}
+
+pub fn Colony.sample(edit self, plant: Plant) -> Bool {
+  if not @can_sample(plant) { return false }
+  @line.start_sample(plant)
+  true
+}
+
 pub fn Colony.pass_hour(edit self) {
   require @now < flight_hour
   claim @now == old @now + 1
@@ -180,8 +194,8 @@ pub fn Colony.pass_hour(edit self) {
   // fungus runs out. It never gives any back.
   claim is_right_mold(@garden, old @garden, on_offer(:haul, @ants, @line, @now), @now)
 
-  // No forager sets out for a plant whose trail isn't open, even one that was rejected this very
-  // hour.
+  // No forager sets out for a plant whose trail isn't open, except for a sample. None sets out for
+  // one that has been rejected, even this very hour.
   claim every ant in @ants {
     if ant.starts(@now) is some(chore) { @line.leads_to(chore) }
   }
@@ -332,8 +346,9 @@ fn offer_work(edit ants: [Ant], edit line: Line, largest: Caste, floods: Floods,
   }
 }
 
-// What the colony knows of a plant, which is all that the player is told.
-pub type Standing = untried | on_trial | wholesome | harmful | rejected
+// What the colony knows of a plant, which is all that the player is told. A plant is `sampling`
+// from its sample until its verdict.
+pub type Standing = untried | sampling | on_trial | wholesome | harmful | rejected
 
 pub fn Colony.standing_of(self, plant: Plant) -> Standing {
   claim if result is :harmful | :rejected {
@@ -341,16 +356,17 @@ pub fn Colony.standing_of(self, plant: Plant) -> Standing {
   }
 
   // Harm is never kept from the player.
-  claim (result == :untried) == (@line.trail(plant) == :unexplored)
+  claim (result == :untried) == (@line.trail(plant) == :unexplored and not @line.sampled.has(plant))
   claim (result == :rejected) == (@line.trail(plant) == :rejected)
-  claim (result == :harmful) == (@line.trail(plant) == :open and @garden.harm_from(plant) > 0)
+  claim (result == :harmful) == (@line.trail(plant) != :rejected and @garden.harm_from(plant) > 0)
   claim if result == :wholesome { plant.is_familiar() or not @forest.bitter.has(plant) }
 
   match @line.trail(plant) {
-    :unexplored => :untried
+    :unexplored if not @line.sampled.has(plant) => :untried
     :rejected => :rejected
-    :open if @garden.lost_to(plant) > 0 => :harmful
-    :open if plant.is_familiar() or @garden.found_wholesome.has(plant) => :wholesome
+    _ if @garden.lost_to(plant) > 0 => :harmful
+    _ if plant.is_familiar() or @garden.found_wholesome.has(plant) => :wholesome
+    :unexplored => :sampling
     :open => :on_trial
   }
 }

@@ -24,6 +24,7 @@ pub type Garden {
   pub readonly blight_to_come: Int = 0,
   pub readonly found_wholesome: List<Plant> = [],
   meals: List<Meal> = [],
+  leaves_by_plant: [Size; 6] = [0; 6],
 }
   claim @fungus >= 0
   // While there's blight to come, there's nothing to spend.
@@ -77,7 +78,11 @@ pub spec fn Garden.has_only_paid(self, before: Garden) -> Bool {
     and @blight_to_come == before.blight_to_come
     and @found_wholesome == before.found_wholesome
     and @meals == before.meals
+    and @leaves_by_plant == before.leaves_by_plant
 }
+
+// How many of a plant's leaves have ever gone in.
+pub fn Garden.leaves_from(self, plant: Plant) -> Size { @leaves_by_plant[Int(plant)] }
 
 pub fn Garden.pay(edit self, cost: Int) {
   require 0 <= cost <= @fungus
@@ -95,6 +100,7 @@ pub fn Garden.feed(edit self, plant: Plant, is_bitter: Bool, now: Hour) {
   @blight_to_come -= eaten
   @fungus += plant.worth - eaten
   @grown += plant.worth
+  @leaves_by_plant[Int(plant)] += 1
   @meals.push(Meal { plant, is_bitter, fed_at: now })
 }
 

@@ -7,10 +7,13 @@ import ./trails { Place }
 // Each day, one in this many of the cut leaves in a pile wilts.
 pub const wilt_ratio = 12
 
+pub const sample_size = 3
+
 pub type Trail = unexplored | open | rejected
 
-// One plant, with the leaves that are ripe on it and those that lie cut beneath it.
-pub data Patch { ripe: Size = 0, cut: Size = 0 }
+// One plant, with the leaves that are ripe on it and those that lie cut beneath it. While it's
+// being sampled, `wanted` is how many more leaves the cutters have to set out for.
+pub data Patch { ripe: Size = 0, cut: Size = 0, wanted: Size = 0 }
 
 // One load's passage through one job.
 pub type Chore = cut(Plant) | carry(Plant) | tend(Plant) | haul
@@ -52,9 +55,11 @@ pub spec fn Chore.next(self) -> Chore? {
 }
 
 // The trails and patches are in the order of Plant's cases. The store has its oldest leaf first.
+// `sampled` has every plant that has ever been sampled, the earliest first.
 pub type Line {
   trails: [Trail; 6],
   patches: [Patch; 6],
+  pub readonly sampled: List<Plant> = [],
   pub readonly store: List<Plant> = [],
   pub readonly waste: Size = 0,
   pub readonly wilted: Size = 0,
@@ -86,21 +91,42 @@ pub spec fn Line.waiting(self, chore: Chore) -> Int {
 
 pub fn Line.set_trail(edit self, plant: Plant, trail: Trail) { @trails[Int(plant)] = trail }
 
-// Foragers see only the leaves at the end of an open trail.
+pub fn Line.start_sample(edit self, plant: Plant) {
+  @sampled.push(plant)
+  @patches[Int(plant)].wanted = sample_size
+}
+
+// Whether this plant's leaves are a sample's. That outlasts the verdict, and ends when the trail is
+// opened or the plant is rejected.
+pub fn Line.is_sampling(self, plant: Plant) -> Bool {
+  @trail(plant) == :unexplored and @sampled.has(plant)
+}
+
+// A sample makes up for each leaf that it loses.
+fn Line.want_again(edit self, plant: Plant, lost: Size) {
+  if @is_sampling(plant) { @patches[Int(plant)].wanted += lost }
+}
+
+// Foragers see only the leaves at the end of an open trail, and those of a sample.
 fn Line.to_cut(self, plant: Plant) -> Size {
-  if @trail(plant) == :open { @patch(plant).ripe } else { 0 }
+  Patch { ripe, wanted, .. } = @patch(plant)
+  if @trail(plant) == :open { ripe } else if @is_sampling(plant) { min(wanted, ripe) } else { 0 }
 }
 
 fn Line.to_carry(self, plant: Plant) -> Size {
-  if @trail(plant) == :open { @patch(plant).cut } else { 0 }
+  if @trail(plant) == :open or @is_sampling(plant) { @patch(plant).cut } else { 0 }
 }
 
 // Whether an ant may set out for this chore.
 pub spec fn Line.leads_to(self, chore: Chore) -> Bool {
-  if chore is :cut(plant) | :carry(plant) { @trail(plant) == :open }
+  if chore is :cut(plant) | :carry(plant) { @trail(plant) == :open or @is_sampling(plant) }
 }
 
 spec fn Line.within_reach(self, chore: Chore) -> Int {
+  if chore is :cut(plant) and @is_sampling(plant) {
+    return min(@patch(plant).wanted, @waiting(chore))
+  }
+
   if @leads_to(chore) { @waiting(chore) } else { 0 }
 }
 
@@ -122,8 +148,8 @@ pub fn Line.take_load(edit self, job: Job, place: Place) -> Chore {
   require @backlogs().of(job) > 0
   claim result.job() == job
 
-  // No forager sets out for a plant that's been rejected, or that has no trail.
-  claim if result.source() is :plant(plant) { @trail(plant) == :open }
+  // No forager sets out for a plant that's been rejected, or that has neither a trail nor a sample.
+  claim if result.source() is :plant(plant) { @trail(plant) == :open or @is_sampling(plant) }
   claim every other: Job {
     @backlogs().of(other) == old @backlogs().of(other) - (if other == job { 1 } else { 0 })
   }
@@ -136,10 +162,11 @@ pub fn Line.take_load(edit self, job: Job, place: Place) -> Chore {
     :cut => {
       plant = @plant_to_cut(place)
       @patches[Int(plant)].ripe -= 1
+      if @is_sampling(plant) { @patches[Int(plant)].wanted -= 1 }
       :cut(plant)
     }
     :carry => {
-      plant = Plant.all.max_by(plant => @to_carry(plant)) else panic("there are plants")
+      plant = @plant_to_carry()
       @patches[Int(plant)].cut -= 1
       :carry(plant)
     }
@@ -151,10 +178,20 @@ pub fn Line.take_load(edit self, job: Job, place: Place) -> Chore {
   }
 }
 
-// A cutter stays on its plant while that has ripe leaves, and then goes to the one that has most.
+// Unless a sample wants a leaf, a cutter stays on its plant while that has ripe leaves, and then
+// goes to the one that has most.
 fn Line.plant_to_cut(self, place: Place) -> Plant {
+  sample = @sampled.first_where(plant => @is_sampling(plant) and @to_cut(plant) > 0)
+  if sample is some(plant) { return plant }
   if place is :plant(plant) and @to_cut(plant) > 0 { return plant }
   Plant.all.max_by(plant => @to_cut(plant)) else panic("there are plants")
+}
+
+// A carrier goes for a sample's leaf, or else to the biggest pile.
+fn Line.plant_to_carry(self) -> Plant {
+  sample = @sampled.first_where(plant => @is_sampling(plant) and @to_carry(plant) > 0)
+  if sample is some(plant) { return plant }
+  Plant.all.max_by(plant => @to_carry(plant)) else panic("there are plants")
 }
 
 // Hands a finished load on to the next job.
@@ -176,7 +213,10 @@ pub fn Line.put_back(edit self, chore: Chore) {
   claim every other: Chore { @waiting(other) == old @waiting(other) + Int(chore == other) }
 
   match chore {
-    :cut(plant) => @patches[Int(plant)].ripe += 1
+    :cut(plant) => {
+      @patches[Int(plant)].ripe += 1
+      @want_again(plant, 1)
+    }
     :carry(plant) => @patches[Int(plant)].cut += 1
     :tend(plant) => @store.insert(0, plant)
     :haul => @waste += 1
@@ -215,15 +255,16 @@ pub fn Line.wilt(edit self) {
   claim every plant: Plant { @waiting(:tend(plant)) <= old @waiting(:tend(plant)) }
   claim @waste == old @waste + old @store.size / 12
 
+  spoiled = @store.size / wilt_ratio
   for plant in Plant.all {
     is_abandoned = @trail(plant) == :rejected
     edit patch = @patches[Int(plant)]
     rotted = if is_abandoned { min(patch.cut, 1) } else { patch.cut / wilt_ratio }
     patch.cut -= rotted
     @wilted += rotted
+    @want_again(plant, rotted + @store[..spoiled].count(leaf => leaf == plant))
   }
 
-  spoiled = @store.size / wilt_ratio
   @store.remove_range(0, spoiled)
   @waste += spoiled
   @wilted += spoiled

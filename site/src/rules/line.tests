@@ -53,3 +53,33 @@ test "big piles wilt, and what wilts in the store becomes waste" {
   expect line.backlogs() == Backlogs { cut: 14, carry: 22, tend: 23, haul: 2 }
   expect line.wilted == 3
 }
+
+test "samples' leaves are cut and carried before any other, the earlier sample's first" {
+  var line = Line()
+  for plant in [Plant.fig, :guava] { line.start_sample(plant) }
+  expect line.backlogs() == Backlogs { cut: 20 }
+  plants = List.filled(3, Plant.fig) + List.filled(3, Plant.guava) + List.filled(5, Plant.cassava)
+  for plant in plants { expect line.take_load(:cut, :plant(:cassava)) == :cut(plant) }
+  for plant in plants.reversed() { line.pass_on(:cut(plant)) }
+  expect line.backlogs() == Backlogs { cut: 9, carry: 11 }
+  for plant in plants { expect line.take_load(:carry, :store) == :carry(plant) }
+}
+
+test "a sample's leaf is wanted again if its cutter dies, but not if its carrier does" {
+  var line = Line()
+  line.start_sample(:fig)
+  line.put_back(line.take_load(:cut, :store))
+  expect line.backlogs() == Backlogs { cut: 17 }
+  line.pass_on(line.take_load(:cut, :store))
+  line.put_back(line.take_load(:carry, :store))
+  expect line.backlogs() == Backlogs { cut: 16, carry: 1 }
+}
+
+test "a sample's leaves lose their priority when its trail is opened" {
+  var line = Line()
+  line.start_sample(:fig)
+  line.pass_on(line.take_load(:cut, :store))
+  line.set_trail(:fig, :open)
+  for _ in 0..2 { line.pass_on(line.take_load(:cut, :plant(:cassava))) }
+  expect line.take_load(:carry, :store) == :carry(:cassava)
+}

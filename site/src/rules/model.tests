@@ -35,7 +35,7 @@ table crop_of(plant: Plant) -> Crop {
 data Worker { caste: Caste, age: Int, place: Place, load: Chore? = none, hours_left: Int = 0 }
 
 // `waiting` has one entry for each load that no ant has, and `eaten` has each leaf that has gone
-// into the garden, with its hour.
+// into the garden, with its hour. `samples` has the sampled plants that haven't been opened.
 data Model {
   forest: Forest,
   now: Int = 0,
@@ -43,6 +43,7 @@ data Model {
   waiting: List<Chore> = [],
   eaten: List<(Plant, Int)> = [],
   tried: List<Plant> = [:hibiscus, :cassava],
+  samples: List<Plant> = [],
   rejected: List<Plant> = [],
   harm: [Int; 6] = [0; 6],
   fungus: Int = 120,
@@ -76,6 +77,31 @@ fn Model.trail(self, plant: Plant) -> Trail {
 
 fn Model.pile(self, chore: Chore) -> Int { @waiting.count(other => other == chore) }
 
+fn Model.has_verdict(self, plant: Plant) -> Bool {
+  @eaten.any(((leaf, hour)) => leaf == plant and hour + 144 <= @now)
+}
+
+// A plant's leaves that have gone into the garden, or are on their way.
+fn Model.fetched(self, plant: Plant) -> Int {
+  loads = [Chore.cut(plant), :carry(plant), :tend(plant)]
+  @eaten.count(meal => meal.0 == plant)
+    + @workers.count(worker => worker.load is some(load) and loads.has(load))
+    + @pile(:carry(plant))
+    + @pile(:tend(plant))
+}
+
+// The loads that are in a backlog, with the samples' first.
+fn Model.in_reach(self) -> List<Chore> {
+  var loads = List<Chore>()
+  for plant in @samples {
+    if @rejected.has(plant) { continue }
+    for _ in @fetched(plant)..3 { loads.push(:cut(plant)) }
+    for _ in 0..@pile(:carry(plant)) { loads.push(:carry(plant)) }
+  }
+
+  loads + @waiting.filter(load => route_of(load).from is not :plant(_) or @is_open(load))
+}
+
 fn Model.make(edit self, move: Move) -> Bool {
   match move {
     :order(caste) => {
@@ -85,8 +111,14 @@ fn Model.make(edit self, move: Move) -> Bool {
       @workers.push(Worker { caste, age: -24 * brood_days, place: :nursery })
     }
     :open_trail(plant) => {
-      if @tried.has(plant) { return false }
+      if @trail(plant) != :unexplored { return false }
       @tried.push(plant)
+      @samples.retain(other => other != plant)
+    }
+    :sample(plant) => {
+      if @tried.has(plant) or @samples.has(plant) { return false }
+      if not @samples.all(other => @has_verdict(other)) { return false }
+      @samples.push(plant)
     }
   }
 
@@ -178,11 +210,12 @@ fn Model.pass_midnight(edit self) {
 fn Model.choose(edit self, i: Int) {
   Worker { caste, place, .. } = @workers[i]
   jobs = terms_of(caste).jobs
-  in_reach = @waiting.filter(load => route_of(load).from is not :plant(_) or @is_open(load))
+  in_reach = @in_reach()
   backlogs = jobs.map(job => in_reach.filter(load => route_of(load).job == job))
   backlog = backlogs.first_where(one => backlogs.all(other => other.size <= one.size)) else return
   first = backlog.first() else return
   chosen = match first {
+    :cut(plant) | :carry(plant) if @samples.has(plant) => first
     :cut(_) if place is :plant(plant) and backlog.has(:cut(plant)) => Chore.cut(plant)
     :cut(_) => @biggest_pile(backlog, Plant.all.map(plant => Chore.cut(plant)))
     :carry(_) => @biggest_pile(backlog, Plant.all.map(plant => Chore.carry(plant)))
@@ -258,6 +291,15 @@ fn compare(colony: Colony, model: Model) {
     expect colony.line.patch(plant).cut == model.pile(:carry(plant))
     expect colony.line.trail(plant) == model.trail(plant)
     expect colony.garden.lost_to(plant) == model.harm[Int(plant)]
+    if not model.tried.has(plant) {
+      expect colony.garden.leaves_from(plant) == model.eaten.count(meal => meal.0 == plant)
+      expect model.fetched(plant) <= if model.samples.has(plant) { 3 } else { 0 }
+    }
+  }
+
+  (backlogs, in_reach) = (colony.line.backlogs(), model.in_reach())
+  for job in Job.all {
+    expect backlogs.of(job) == in_reach.count(load => route_of(load).job == job)
   }
 
   expect colony.line.store.map(leaf => Chore.tend(leaf))
@@ -319,6 +361,30 @@ test "a player who spends every hour agrees with the model, in any forest" (
 ) {
   trails = Plant.all.map(plant => Turn { hour: 0, move: :open_trail(plant) })
   _ = play_both(seed, trails + List.filled_by(1000, hour => Turn { hour, move: :order(caste) }))
+}
+
+// It asks for a sample in every hour, so each is taken as soon as it can be. Its orders make piles
+// that wilt, and its cutters die on the way.
+test "a player who keeps sampling agrees with the model" (
+  seed: Seed,
+  caste: Caste,
+  start: u8,
+  opened: Plant,
+  delay: u8,
+) {
+  var turns = List<Turn>()
+  for hour in 0..2400 {
+    if hour % 100 == 0 { turns.push(Turn { hour, move: :order(caste) }) }
+    if hour == 6 * Int(start) + 3 * Int(delay) {
+      turns.push(Turn { hour, move: :open_trail(opened) })
+    }
+
+    if hour >= 6 * Int(start) {
+      turns.push(Turn { hour, move: :sample(Plant.all[(hour + seed) % 6]) })
+    }
+  }
+
+  _ = play_both(seed, turns)
 }
 
 // This was a generated case.

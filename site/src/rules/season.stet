@@ -9,7 +9,7 @@ import ./forest { Forest, Seed }
 import ./plants { Plant }
 import ./terms { is_same_roster }
 
-pub type Move = order(Caste) | open_trail(Plant)
+pub type Move = order(Caste) | open_trail(Plant) | sample(Plant)
 
 pub data Turn { hour: Hour, move: Move }
 
@@ -65,6 +65,7 @@ pub fn Season.make(edit self, move: Move) -> Bool {
   match move {
     :order(caste) => @colony.order(caste) catch _ { return false }
     :open_trail(plant) => if not @colony.open_trail(plant) { return false }
+    :sample(plant) => if not @colony.sample(plant) { return false }
   }
 
   @turns.push(Turn { hour: @colony.now, move })

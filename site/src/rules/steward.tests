@@ -51,6 +51,7 @@ fn step(edit colony: Colony) {
   match next_move(colony) {
     some(:order(caste)) => _ = colony.order(caste) catch _ {}
     some(:open_trail(plant)) => _ = colony.open_trail(plant)
+    some(:sample(plant)) => _ = colony.sample(plant)
     none => {}
   }
 
