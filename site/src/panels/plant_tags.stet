@@ -26,18 +26,23 @@ view Tag(plant: Plant) {
     <b>{plant.title}</b>
     <small>"{leaves_per_day.to_fixed(1)} a day, worth {plant.worth}"</small>
     match @standing {
-      :untried => <button
+      :untried => {}
+      :must_be_bitter => <span>"Must be bitter"</span>
+      :must_be_wholesome => <span>"Must be wholesome"</span>
+      :sampling => <span>"Sample: {@leaves_in} of {sample_size} in"</span>
+      :on_trial => <span>"On trial"</span>
+      :wholesome => <span>"Wholesome"</span>
+      :harmful => <span>"Harmful: −{@loss}"</span>
+      :rejected => <span>"Rejected: −{@loss}"</span>
+    }
+    if game.season.colony.line.trail(plant) == :unexplored {
+      <button
         aria-label="Open trail to {plant.title}"
         disabled={game.is_over}
         on.click={if not game.is_slip(event) { game.open_trail(plant) }}
       >
         "Open trail"
       </button>
-      :sampling => <span>"Sample: {@leaves_in} of {sample_size} in"</span>
-      :on_trial => <span>"On trial"</span>
-      :wholesome => <span>"Wholesome"</span>
-      :harmful => <span>"Harmful: −{@loss}"</span>
-      :rejected => <span>"Rejected: −{@loss}"</span>
     }
   </li>
 }

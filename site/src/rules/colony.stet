@@ -2,7 +2,7 @@
 import ./ant { Ant, Task, hours_on_foot }
 import ./calendar { Hour, days, flight_hour, hours_per_day }
 import ./castes { Caste, Job }
-import ./forest { Floods, Forest, Puddle, bitter_plant_count }
+import ./forest { Floods, Forest, Puddle, bitter_plant_count, wholesome_plant_count }
 import ./garden { Garden, poison_is_six_days_old }
 import ./line { Chore, Line }
 import ./loads { every_load_is_accounted_for, loads_at, pile_for, the_store_adds_up }
@@ -347,8 +347,17 @@ fn offer_work(edit ants: [Ant], edit line: Line, largest: Caste, floods: Floods,
 }
 
 // What the colony knows of a plant, which is all that the player is told. A plant is `sampling`
-// from its sample until its verdict.
-pub type Standing = untried | sampling | on_trial | wholesome | harmful | rejected
+// from its sample until its verdict. One that must be bitter or wholesome hasn't been tried, but
+// the others have left no doubt about it.
+pub type Standing =
+  | untried
+  | must_be_bitter
+  | must_be_wholesome
+  | sampling
+  | on_trial
+  | wholesome
+  | harmful
+  | rejected
 
 pub fn Colony.standing_of(self, plant: Plant) -> Standing {
   claim if result is :harmful | :rejected {
@@ -356,19 +365,29 @@ pub fn Colony.standing_of(self, plant: Plant) -> Standing {
   }
 
   // Harm is never kept from the player.
-  claim (result == :untried) == (@line.trail(plant) == :unexplored and not @line.sampled.has(plant))
+  claim (result is :untried | :must_be_bitter | :must_be_wholesome)
+    == (@line.trail(plant) == :unexplored and not @line.sampled.has(plant))
   claim (result == :rejected) == (@line.trail(plant) == :rejected)
   claim (result == :harmful) == (@line.trail(plant) != :rejected and @garden.harm_from(plant) > 0)
   claim if result == :wholesome { plant.is_familiar() or not @forest.bitter.has(plant) }
 
   match @line.trail(plant) {
-    :unexplored if not @line.sampled.has(plant) => :untried
+    :unexplored if not @line.sampled.has(plant) => @standing_of_the_untried()
     :rejected => :rejected
     _ if @garden.lost_to(plant) > 0 => :harmful
     _ if plant.is_familiar() or @garden.found_wholesome.has(plant) => :wholesome
     :unexplored => :sampling
     :open => :on_trial
   }
+}
+
+// Two of the four strange plants are bitter, so two verdicts of one kind settle the rest.
+fn Colony.standing_of_the_untried(self) -> Standing {
+  wholesome =
+    Plant.all.count(plant => not plant.is_familiar() and @garden.found_wholesome.has(plant))
+  harmful = Plant.all.count(plant => @garden.lost_to(plant) > 0)
+  if wholesome >= wholesome_plant_count { return :must_be_bitter }
+  if harmful >= bitter_plant_count { :must_be_wholesome } else { :untried }
 }
 
 // Once four trails are open, any other plant must be a bitter one, or one of these is.

@@ -4,7 +4,11 @@ import random
 import ./calendar { days, flight_day }
 import ./plants { Plant, Side }
 
+// These count only the strange plants.
 pub const bitter_plant_count = 2
+
+pub const wholesome_plant_count =
+  Plant.all.count(plant => not plant.is_familiar()) - bitter_plant_count
 
 pub type Seed = Int where 1 <= it <= 9999, "Choose a number from 1 to 9999."
 

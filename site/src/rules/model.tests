@@ -118,6 +118,9 @@ fn Model.make(edit self, move: Move) -> Bool {
     :sample(plant) => {
       if @tried.has(plant) or @samples.has(plant) { return false }
       if not @samples.all(other => @has_verdict(other)) { return false }
+      known = [Plant.cecropia, :guava, :lemon, :fig].filter(other => @has_verdict(other))
+      bitter = known.count(other => @harm[Int(other)] > 0)
+      if bitter == 2 or known.size - bitter == 2 { return false }
       @samples.push(plant)
     }
   }

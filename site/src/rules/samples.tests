@@ -114,3 +114,38 @@ test "a sample's leaf that wilts is wanted again, after the verdict and after a 
   expect deliveries(edit season, :guava, days(70)) == [1305]
   expect season.colony.garden.leaves_from(:guava) == 3 and season.colony.garden.fungus == 514
 }
+
+fn standings(season: Season, plants: [Plant]) -> List<Standing> {
+  plants.map(plant => season.colony.standing_of(plant))
+}
+
+test "once two strange plants have proved wholesome, the others must be bitter" {
+  var season = sampling(:fig)
+  season.pass_until(391)
+  expect season.make(:sample(:guava))
+  season.pass_until(724)
+  expect standings(season, [:guava, :lemon, :cecropia]) == [:sampling, :untried, :untried]
+  season.pass_until(725)
+  expect standings(season, [:guava, :lemon, :cecropia])
+    == [:wholesome, :must_be_bitter, :must_be_bitter]
+  expect not season.make(:sample(:lemon)) and season.make(:open_trail(:lemon))
+}
+
+test "once two plants have done harm, the others must be wholesome" {
+  var season = sampling(:lemon)
+  season.pass_until(343)
+  expect season.make(:sample(:cecropia))
+  season.pass_until(702)
+  expect standings(season, [:fig, :guava]) == [:untried, :untried]
+  expect verdicts(edit season, :cecropia, 703) == [(703, :harmful, 15)]
+  expect standings(season, [:fig, :guava]) == [:must_be_wholesome, :must_be_wholesome]
+  expect not season.make(:sample(:fig)) and season.make(:open_trail(:fig))
+}
+
+test "a verdict by trail counts just as one by sample does" {
+  var season = Season(1)
+  expect season.make(:open_trail(:fig)) and season.make(:sample(:guava))
+  expect season.colony.standing_of(:lemon) == :untried
+  season.pass_until(days(40))
+  expect standings(season, [:fig, :guava, :lemon]) == [:wholesome, :wholesome, :must_be_bitter]
+}

@@ -7,11 +7,15 @@ import ./calendar { flight_hour }
 import ./castes { Caste, Job }
 import ./forest { Forest, Seed }
 import ./plants { Plant }
-import ./season { Season }
+import ./season { Season, rules_version }
 
 // There's a row for each version. Never edit one: raise `rules_version` in season.stet, and add a
 // row with the fingerprint that the failing test shows.
 const fingerprints: List<(Int, Text)> = [(1, "fba9c45e5355827a")]
+
+// Samples came later in version 1, and changed no season that has none. So their seasons have rows
+// of their own, which are kept in the same way.
+const sample_fingerprints: List<(Int, Text)> = [(1, "031b60c4c7e2c309")]
 
 test "saves replay as they did when this version of the rules was recorded" {
   set_time_limit(120s)
@@ -19,6 +23,18 @@ test "saves replay as they did when this version of the rules was recorded" {
   expect fingerprints.last() == (version, fingerprint())
   expect fingerprints.map(row => row.0) == List.filled_by(version, i => i + 1)
 }
+
+test "saves with samples replay as they did when this version of the rules was recorded" {
+  set_time_limit(120s)
+  var hash = Sha256()
+  for seed in 1..=6 { add_season(edit hash, seed, even, takes_samples: true) }
+  add_season(edit hash, 2, even + List.filled(9, Caste.carrier), takes_samples: true)
+  expect sample_fingerprints.last() == (rules_version, Text(codec.hex(hash.digest())[..16]))
+}
+
+const even: List<Caste> = [
+  :cutter, :carrier, :gardener, :hauler, :carrier, :gardener, :carrier, :gardener, :hauler,
+]
 
 // This covers every forest, and whole seasons in which each strange plant is sometimes bitter and
 // sometimes not. Their moves are fixed here, since a change to the steward changes no save.
@@ -30,9 +46,6 @@ fn fingerprint() -> Text {
     for it in forest.puddles { hash.add("{it.side.name} {it.from_day} {it.until_day};") }
   }
 
-  even: List<Caste> = [
-    :cutter, :carrier, :gardener, :hauler, :carrier, :gardener, :carrier, :gardener, :hauler,
-  ]
   for seed in 1..=6 { add_season(edit hash, seed, even) }
   for job in Job.all {
     add_season(edit hash, 2, even + List.filled(9, job.specialist))
@@ -44,11 +57,16 @@ fn fingerprint() -> Text {
 
 // The player opens a trail every two weeks. It orders the castes of `mix` in turn, as fast as it
 // can, but for a spell of saving for queens. It tries to order at the start of each late day, which
-// finds the last hour for each caste.
-fn add_season(edit hash: Sha256, seed: Seed, mix: [Caste]) {
+// finds the last hour for each caste. One that takes samples asks for one every day, and opens no
+// trail for six weeks.
+fn add_season(edit hash: Sha256, seed: Seed, mix: [Caste], takes_samples: Bool = false) {
   var season = Season(seed), ordered = 0
   for hour in 0..flight_hour {
-    if hour % 336 == 0 {
+    if takes_samples and hour % 24 == 0 {
+      _ = season.make(:sample(Plant.all[(seed + hour / 24) % 6]))
+    }
+
+    if hour % 336 == 0 and (hour >= 3 * 336 or not takes_samples) {
       _ = season.make(:open_trail(Plant.all[(seed + hour / 336) % 6]))
     }
 
@@ -72,7 +90,12 @@ fn state_of(season: Season) -> Text {
   state.add("{line.waste} {line.store.map(leaf => leaf.name).join(" ")};")
   for plant in Plant.all {
     patch = line.patch(plant)
-    state.add("{colony.standing_of(plant).name} {patch.ripe} {patch.cut} {garden.lost_to(plant)};")
+
+    // What an untried plant must be follows from the others' standings, and is newer than
+    // version 1.
+    var standing = colony.standing_of(plant)
+    if standing is :must_be_bitter | :must_be_wholesome { standing = :untried }
+    state.add("{standing.name} {patch.ripe} {patch.cut} {garden.lost_to(plant)};")
   }
 
   for ant in colony.ants {
