@@ -38,7 +38,7 @@ aside { grid-area: side; min-width: 0; max-height: max(36rem, 100dvh - 4.4rem) }
 .scene canvas { position: absolute; inset: 0; width: 100%; height: 100% }
 
 /* The zoom buttons lie on the bare soil above the nursery, where they hide nothing. */
-.picture :has(> [aria-label="Zoom in"]) { inset: 33.5cqw auto auto .5rem; opacity: .75 }
+.picture :has(> [aria-label="Zoom in"]) { inset: 35cqw auto auto .5rem; opacity: .75 }
 
 .toasts { --toasts-inset: 4.6rem auto auto max(.5rem, 50vw - 22.5rem) }
 .portrait { width: 3rem; height: 2rem }
@@ -54,7 +54,12 @@ aside { grid-area: side; min-width: 0; max-height: max(36rem, 100dvh - 4.4rem) }
 
   .game.on-title { padding-top: .5rem }
   .stage { display: contents }
-  .picture :has(> [aria-label="Zoom in"]) { top: 27cqw; scale: .7; transform-origin: left }
+  .picture :has(> [aria-label="Zoom in"]) { scale: .7; transform-origin: left }
   .toasts { --toasts-inset: 6.7rem auto auto .5rem }
   aside { max-height: none }
+
+  /* They can go higher only while the plants' tags are below the picture. */
+  @container (width < 680px) {
+    .picture :has(> [aria-label="Zoom in"]) { top: 27cqw }
+  }
 }

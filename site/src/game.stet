@@ -145,6 +145,10 @@ pub fn open_trail(plant: Plant) {
   if @season.make(:open_trail(plant)) { save() }
 }
 
+pub fn sample(plant: Plant) {
+  if @season.make(:sample(plant)) { save() }
+}
+
 pub fn skip_to_flight() {
   steward.carry_on(edit @season, flight_hour)
   stop_clock()

@@ -173,6 +173,7 @@ test "whatever would save in a tab that slept, the newer game is kept and offere
     (:title, ["Continue from day 0", "Order 1 cutter"]),
     (:paused, ["Order 5 haulers"]),
     (:paused, ["Open trail to Fig"]),
+    (:paused, ["Sample Fig"]),
     (:paused, ["Title screen"]),
     (:running, []),
     (:running, ["Pause"]),
@@ -224,7 +225,7 @@ test "however a colony comes up, no click or tap makes a move in its first half 
   saved = stored_season(tab)
   wait(490ms)
   buttons = buttons_of(tab)
-  expect buttons.has("Open trail to Fig")
+  expect buttons.has("Open trail to Fig") and buttons.has("Sample Fig")
   for label in buttons {
     if is_phone { tab.tap(label) } else { tab.click(label) }
     expect stored_season(tab) == saved

@@ -1,12 +1,11 @@
 ul { margin: 0; padding: 0; list-style: none }
 
 li {
-  display: grid;
-  justify-items: center;
-  align-content: start;
+  column-gap: .25em;
   margin: 0;
   font-size: .78rem;
   line-height: 1.2;
+  text-align: center;
   white-space: nowrap;
   color: #fbeedb;
 }
@@ -16,8 +15,6 @@ small { font-size: .88em; color: #dcc4a4 }
 button {
   min-height: 0;
   height: auto;
-  margin-top: .15em;
-  padding: .25em .7em;
   font-size: 1em;
   font-weight: 700;
   color: #16240c;
@@ -26,22 +23,41 @@ button {
 }
 
 button:enabled:hover { background: #d7f9b8 }
-span { font-weight: 600 }
-.on_trial span { color: #ffe08a }
-.wholesome span { color: var(--leaf) }
-.harmful span, .rejected span { color: #f0b0ff }
+.sample { background: #ffe08a }
+.sample:enabled:hover { background: #fff0c2 }
+span { font-weight: 600; white-space: normal; text-wrap: balance }
+.sampling span, .on_trial span { color: #ffe08a }
+.wholesome span, .must_be_wholesome span { color: var(--leaf) }
+.harmful span, .rejected span, .must_be_bitter span { color: #f0b0ff }
 
 /* On a large picture the tags lie in the topsoil, and on a small one they go below it. */
 @container (width >= 680px) {
-  li {
+  /* Each has a column of its own under its plant, and the middle one is left for the entrance. */
+  ul {
     position: absolute;
-    top: 39%;
-    translate: -50%;
-    font-size: clamp(.68rem, 1.36cqw, .95rem);
-    text-shadow: 0 0 4px #2b1a0e;
+    inset: 39% 0 auto;
+    display: grid;
+    grid-template-columns: 14.5% 14.5% min-content 1fr min-content 14.5% 14.5%;
+    column-gap: 2px;
+    align-items: start;
+    pointer-events: none;
   }
 
-  button { text-shadow: none }
+  li {
+    display: flex;
+    flex-wrap: wrap;
+    justify-content: center;
+    font-size: clamp(.68rem, 1.36cqw, .95rem);
+    text-shadow: 0 0 4px #2b1a0e;
+    pointer-events: auto;
+  }
+
+  #cassava { grid-column: 5 }
+  b, small, span { width: 100% }
+  button { margin-top: .15em; padding: .25em .35em; text-shadow: none }
+
+  /* The count is as tall as the Sample button that it replaces, so "Open trail" can't land there. */
+  .sampling span { margin-top: .15em; padding-block: .25em }
 
   /* They would no longer be under their plants. */
   :global(.zoomed) ul { display: none }
@@ -49,6 +65,24 @@ span { font-weight: 600 }
 
 @container (width < 680px) {
   ul { display: grid; grid-template-columns: repeat(3, 1fr); gap: .3rem; margin-top: .4rem }
-  li { padding: .35rem 0; border-radius: var(--radius); background: var(--card) }
-  button { padding-block: .5em }
+
+  li {
+    display: grid;
+    grid-template-columns: 1fr 1fr;
+    align-content: start;
+    align-items: center;
+    padding: .35rem .25rem;
+    border-radius: var(--radius);
+    background: var(--card);
+  }
+
+  /* A tag's words take the place of its Sample button, so that no other button moves. */
+  .strange { grid-template-rows: auto auto 2.4em }
+  b, small, span:last-child { grid-column: span 2 }
+  button { padding: .5em 0 }
+}
+
+/* Three columns would leave no room for two buttons side by side. */
+@container (width < 520px) {
+  ul { grid-template-columns: repeat(2, 1fr) }
 }

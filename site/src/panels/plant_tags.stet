@@ -3,7 +3,6 @@ import ../game
 import ../rules/calendar { hours_per_day }
 import ../rules/line { sample_size }
 import ../rules/plants { Plant }
-import ../scene/layout
 
 pub view PlantTags() {
   <ul aria-label="Plants">
@@ -18,15 +17,18 @@ view Tag(plant: Plant) {
 
   leaves_per_day = F64(hours_per_day) / F64(plant.ripen_hours)
 
-  <li
-    id={plant.name}
-    class={@standing.name}
-    style.left="{layout.foot_of(plant).x / layout.width * 100.0}%"
-  >
+  <li id={plant.name} class={@standing.name} class.strange={not plant.is_familiar()}>
     <b>{plant.title}</b>
     <small>"{leaves_per_day.to_fixed(1)} a day, worth {plant.worth}"</small>
     match @standing {
-      :untried => {}
+      :untried => <button
+        class="sample"
+        aria-label="Sample {plant.title}"
+        disabled={game.is_over or not game.season.colony.can_sample(plant)}
+        on.click={if not game.is_slip(event) { game.sample(plant) }}
+      >
+        "Sample"
+      </button>
       :must_be_bitter => <span>"Must be bitter"</span>
       :must_be_wholesome => <span>"Must be wholesome"</span>
       :sampling => <span>"Sample: {@leaves_in} of {sample_size} in"</span>
