@@ -108,12 +108,12 @@ fn Line.want_again(edit self, plant: Plant, lost: Size) {
 }
 
 // Foragers see only the leaves at the end of an open trail, and those of a sample.
-fn Line.to_cut(self, plant: Plant) -> Size {
+pub fn Line.to_cut(self, plant: Plant) -> Size {
   Patch { ripe, wanted, .. } = @patch(plant)
   if @trail(plant) == :open { ripe } else if @is_sampling(plant) { min(wanted, ripe) } else { 0 }
 }
 
-fn Line.to_carry(self, plant: Plant) -> Size {
+pub fn Line.to_carry(self, plant: Plant) -> Size {
   if @trail(plant) == :open or @is_sampling(plant) { @patch(plant).cut } else { 0 }
 }
 

@@ -6,11 +6,11 @@ import ../colors { caste_color }
 import ../rules/ant { Ant }
 import ../rules/castes { Caste }
 import ../rules/colony { Colony }
-import ../rules/line { Chore }
+import ../rules/line { Chore, Line }
 import ./brush { Pen, dot, oval, write }
 import ./foliage { paint_piece }
 import ./geometry { Point, point, progress }
-import ./pose { Pose, pose_of }
+import ./pose { Pose, load_spot, pose_of }
 import ./layout
 
 pub const waste_color = "#a08f78"
@@ -20,6 +20,7 @@ pub fn paint_workers(pen: Pen, colony: Colony, hour: F64, seconds: F64) {
   for index, ant in colony.ants {
     if ant.caste == :queen or ant.stage(colony.now) != :adult { continue }
     pose = pose_of(ant, index, hour)
+    has_sample = is_on_a_sample(ant, colony.line)
 
     // An old ant fades over its last two days.
     dies_at = F64(ant.dies_at())
@@ -29,11 +30,17 @@ pub fn paint_workers(pen: Pen, colony: Colony, hour: F64, seconds: F64) {
       ant.caste,
       pose,
       (if pose.activity == :resting { seconds } else { hour }) + F64(index),
+      has_sample: has_sample,
     )
     if pose.activity == :resting { paint_snore(pen, pose.at, seconds + F64(index)) }
     pen.global_alpha = 1
-    paint_falling_leaf(pen, ant, pose, hour)
+    paint_loose_leaf(pen, ant, index, pose, hour, has_sample)
   }
+}
+
+fn is_on_a_sample(ant: Ant, line: Line) -> Bool {
+  task = ant.task else return false
+  task.chore is :cut(plant) | :carry(plant) | :tend(plant) and line.is_sampling(plant)
 }
 
 // An idle ant has a "z" over it. It's drawn in strokes, since setting a font for each one is slow.
@@ -46,15 +53,20 @@ fn paint_snore(pen: Pen, ant: Point, beat: F64) {
   pen.stroke()
 }
 
-// A leaf flutters down to the pile in the last hours of its cutting.
-fn paint_falling_leaf(pen: Pen, ant: Ant, pose: Pose, hour: F64) {
+// A leaf flutters down to the pile in the last hours of its cutting. Any other is out of sight
+// while its ant goes to fetch it, unless it's a sample's, which the player is following.
+fn paint_loose_leaf(pen: Pen, ant: Ant, index: Int, pose: Pose, hour: F64, is_sample: Bool) {
   task = ant.task else return
-  :cut(plant) = task.chore else return
   fallen = progress(hour, F64(task.done_at) - 7.0, F64(task.done_at))
-  if fallen <= 0.0 { return }
-  swing = (fallen * 3.0 * pi).sin()
-  at = pose.at.toward(layout.pile_of(plant).moved(0.0, -5.0), fallen).moved(10.0 * swing, 0.0)
-  paint_piece(pen, at, plant, swing, size: 6.5)
+  if task.chore is :cut(plant) and fallen > 0.0 {
+    swing = (fallen * 3.0 * pi).sin()
+    at = pose.at.toward(layout.pile_of(plant).moved(0.0, -5.0), fallen).moved(10.0 * swing, 0.0)
+    paint_piece(pen, at, plant, is_sample, swing, size: 6.5)
+  } else if is_sample
+      and pose.load is none
+      and task.chore is :cut(plant) | :carry(plant) | :tend(plant) {
+    paint_piece(pen, load_spot(task.chore, index).moved(0.0, -5.0), plant, true, 0.0, size: 6.5)
+  }
 }
 
 // The ant is drawn facing right with its feet at the origin, and the pen is turned to suit.
@@ -66,6 +78,7 @@ pub fn paint_ant(
   beat: F64,
   scale: F64 = 1.0,
   has_wings: Bool = false,
+  has_sample: Bool = false,
 ) {
   (dx, dy) = (pose.ahead.x - pose.at.x, pose.ahead.y - pose.at.y)
   size = scale * (0.3 + F64(caste.head) * 0.036)
@@ -75,7 +88,7 @@ pub fn paint_ant(
   pen.scale(size, if dx < 0.0 { -size } else { size })
   nod = if pose.activity == :chewing { (beat * 2.2).sin() * 1.1 } else { 0.0 }
   paint_limbs(pen, caste, if pose.activity == :walking { beat * 3.4 } else { 0.6 }, beat, nod)
-  if pose.load is some(load) { paint_load(pen, load, beat, nod) }
+  if pose.load is some(load) { paint_load(pen, load, has_sample, beat, nod) }
   paint_body(pen, caste, nod)
   if has_wings {
     paint_wings(pen, if pose.activity == :walking { beat * 9.0 } else { 0.0 })
@@ -125,11 +138,11 @@ fn paint_body(pen: Pen, caste: Caste, nod: F64) {
   dot(pen, point(5.0 + head, -8.8 + nod), 0.9, outline)
 }
 
-fn paint_load(pen: Pen, load: Chore, beat: F64, nod: F64) {
+fn paint_load(pen: Pen, load: Chore, is_sample: Bool, beat: F64, nod: F64) {
   match load {
     :cut(plant) | :carry(plant) =>
-      paint_piece(pen, point(6.0, -19.0), plant, -0.3 + 0.12 * beat.sin(), size: 9.5)
-    :tend(plant) => paint_piece(pen, point(13.0, -11.0 + nod), plant, 0.9, size: 6.5)
+      paint_piece(pen, point(6.0, -19.0), plant, is_sample, -0.3 + 0.12 * beat.sin(), size: 9.5)
+    :tend(plant) => paint_piece(pen, point(13.0, -11.0 + nod), plant, is_sample, 0.9, size: 6.5)
     :haul => dot(pen, point(14.0, -8.0), 4.8, waste_color)
   }
 }

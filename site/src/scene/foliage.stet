@@ -1,6 +1,6 @@
 // The plants, with a bright leaf for each one that's ripe, and the cut leaves beneath them.
 import browser
-import math { pi }
+import math { pi, tau }
 
 import ../rules/line { Line, Trail }
 import ../rules/plants { Plant, Side }
@@ -24,7 +24,8 @@ pub fn paint(pen: Pen, line: Line, seconds: F64) {
   for side in Side.all { paint_arch(pen, layout.arch_of(side)) }
   for plant in Plant.all {
     paint_leaves(pen, plant, line.patch(plant).ripe, line.trail(plant), seconds)
-    paint_heap(pen, pile_of(plant), List.filled(line.patch(plant).cut, plant))
+    paint_heap(pen, pile_of(plant), List.filled(line.patch(plant).cut, plant), line)
+    if line.is_sampling(plant) { mark_wanted_leaves(pen, plant, line) }
   }
 }
 
@@ -74,11 +75,34 @@ fn paint_leaves(pen: Pen, plant: Plant, ripe: Int, trail: Trail, seconds: F64) {
   }
 }
 
+// The outermost leaves are the next to be cut.
+fn mark_wanted_leaves(pen: Pen, plant: Plant, line: Line) {
+  ripe = line.patch(plant).ripe
+  for i in ripe - line.to_cut(plant)..ripe {
+    paint_piece(pen, leaf_of(plant, i), plant, true, F64(i))
+  }
+}
+
 fn heading(from: Point, to: Point) -> F64 { (to.y - from.y).atan2(to.x - from.x) }
 
-// A piece of leaf, with the round edge that a cutter leaves.
-pub fn paint_piece(pen: Pen, at: Point, plant: Plant, angle: F64, size: F64 = 8.0) {
-  pen.fill_style = look_of(plant).leaf
+// A piece of leaf, with the round edge that a cutter leaves. A sample's is gold, in a white ring.
+pub fn paint_piece(
+  pen: Pen,
+  at: Point,
+  plant: Plant,
+  is_sample: Bool,
+  angle: F64,
+  size: F64 = 8.0,
+) {
+  if is_sample {
+    pen.stroke_style = "#fff"
+    pen.line_width = 2
+    pen.begin_path()
+    pen.arc(at.x, at.y, size + 4.0, 0, tau)
+    pen.stroke()
+  }
+
+  pen.fill_style = if is_sample { "#ffc400" } else { look_of(plant).leaf }
   pen.stroke_style = "#256b34"
   pen.line_width = 0.9
   pen.begin_path()
@@ -89,8 +113,13 @@ pub fn paint_piece(pen: Pen, at: Point, plant: Plant, angle: F64, size: F64 = 8.
   pen.stroke()
 }
 
-pub fn paint_heap(pen: Pen, foot: Point, leaves: [Plant], size: F64 = 6.0) {
-  for i, plant in leaves {
-    paint_piece(pen, layout.place_in_heap(foot, i, size), plant, 6.0 * scatter(i, 53), size: size)
+// A sample's leaves are painted last, so that the others don't bury them.
+pub fn paint_heap(pen: Pen, foot: Point, leaves: [Plant], line: Line, size: F64 = 6.0) {
+  for is_sample in [false, true] {
+    for i, plant in leaves {
+      if line.is_sampling(plant) != is_sample { continue }
+      at = layout.place_in_heap(foot, i, size)
+      paint_piece(pen, at, plant, is_sample, 6.0 * scatter(i, 53), size: size)
+    }
   }
 }

@@ -17,9 +17,8 @@ pub fn paint_rooms(pen: Pen) {
 
 pub fn paint_backlogs(pen: Pen, line: Line) {
   for plant in Plant.all {
-    if line.trail(plant) != :open { continue }
-    paint_count(pen, :cut, line.patch(plant).ripe, crown_of(plant).moved(0.0, 2.0))
-    paint_count(pen, :carry, line.patch(plant).cut, pile_of(plant).moved(0.0, -48.0))
+    paint_count(pen, :cut, line.to_cut(plant), crown_of(plant).moved(0.0, 2.0))
+    paint_count(pen, :carry, line.to_carry(plant), pile_of(plant).moved(0.0, -48.0))
   }
 
   paint_count(pen, :tend, line.store.size, point(Room.store.x + 30.0, Room.store.y - 24.0))

@@ -50,7 +50,7 @@ fn walking(path: [Point], hour: F64, start: Int, end: Int) -> Pose {
   Pose { at, ahead: at.moved(ahead.x - behind.x, ahead.y - behind.y), activity: :walking }
 }
 
-fn load_spot(chore: Chore, index: Int) -> Point {
+pub fn load_spot(chore: Chore, index: Int) -> Point {
   match chore {
     :carry(plant) => pile_of(plant)
     :haul => layout.waste_heap.moved(14.0 * jitter(index, 11), -4.0)

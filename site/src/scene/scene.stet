@@ -82,7 +82,7 @@ fn paint_life(pen: Pen, colony: Colony, seconds: F64) {
   weather.paint_clouds(pen, colony.forest, hour)
   foliage.paint(pen, colony.line, seconds)
   weather.paint_puddles(pen, colony.forest, hour, seconds)
-  foliage.paint_heap(pen, layout.store_heap, colony.line.store, size: 7.0)
+  foliage.paint_heap(pen, layout.store_heap, colony.line.store, colony.line, size: 7.0)
   fungus.paint(pen, colony, hour)
   brood.paint_nursery(pen, colony, hour, seconds)
   brood.paint_gallery(pen, colony, hour, seconds)

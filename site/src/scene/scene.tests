@@ -2,7 +2,9 @@ import test_tabs { BrowserTab, TestColor, css, wait }
 
 import ../helpers { continue_game, new_game, save_at, stewards_save, text_of }
 import ../rules/castes { Backlogs }
+import ../rules/line { Chore }
 import ../rules/season { Save, Season, Turn }
+import ./pose { load_spot, pose_of }
 import ./geometry { Point }
 import ./layout { hollow_of, leaf_of, perch, place_in_heap, spot }
 
@@ -83,4 +85,52 @@ test "the queens that were raised leave the gallery for the sky" {
   expect color_at(tab, second_queen).a == 255
   wait(5s)
   expect color_at(tab, second_queen).a < 50 and color_at(tab, sky).a > 50
+}
+
+fn is_gold(color: TestColor) -> Bool { color.r > 230 and 170 < color.g < 215 and color.b < 40 }
+
+fn fig_sample_at(hour: Int) -> Save {
+  save_at(hour, turns: [Turn { hour: 0, move: :sample(:fig) }])
+}
+
+test "a sample's leaves are marked on their plant, until its trail is opened" {
+  tab = new_game()
+  expect not is_gold(color_at(tab, leaf_of(:fig, 13)))
+  tab.click("Sample Fig")
+  expect [13, 12, 11, 10].map(i => is_gold(color_at(tab, leaf_of(:fig, i))))
+    == [true, true, true, false]
+  tab.click("Open trail to Fig")
+  expect not is_gold(color_at(tab, leaf_of(:fig, 13)))
+}
+
+test "a sample's leaf is marked while its carrier is on the way to it" {
+  tab = continue_game(fig_sample_at(100))
+  expect is_gold(color_at(tab, load_spot(:carry(:fig), 0).moved(0.0, -5.0)))
+}
+
+test "a sample's leaf is marked as a carrier takes it home, and as a gardener puts it in" {
+  (hour, chore, grip) =
+    each((140, Chore.carry(:fig), point(6.0, -19.0)), (230, Chore.tend(:fig), point(13.0, -12.0)))
+  colony = Season.restore(fig_sample_at(hour)).colony
+  index = colony.ants.find_where(ant => ant.task?.chore == chore) else panic("no ant has the leaf")
+  Pose { at, ahead, .. } = pose_of(colony.ants[index], index, F64(hour))
+
+  // The grip is measured along the ant and up from its feet.
+  size = (0.3 + F64(colony.ants[index].caste.head) * 0.036) / at.distance_to(ahead)
+  (dx, dy) = ((ahead.x - at.x) * size, (ahead.y - at.y) * size)
+  up = if dx < 0.0 { -grip.y } else { grip.y }
+  leaf = at.moved(grip.x * dx - up * dy, grip.x * dy + up * dx)
+  expect is_gold(color_at(continue_game(fig_sample_at(hour)), leaf))
+}
+
+test "in the store, just the sample's leaf is marked, even after the verdict" {
+  turns = [Turn { hour: 672, move: :sample(:guava) }]
+    + List.filled(6, Turn { hour: 720, move: :order(:gardener) })
+  save = save_at(1050, turns: turns)
+  store = Season.restore(save).colony.line.store
+  tab = continue_game(save)
+  guava = store.find(:guava) else panic("the third leaf has yet to wilt")
+  expect is_gold(color_at(tab, place_in_heap(layout.store_heap, guava, 7.0)))
+  other = color_at(tab, place_in_heap(layout.store_heap, store.size - 1, 7.0))
+  expect is_leaf(other) and not is_gold(other)
 }
