@@ -25,11 +25,14 @@ fn wording(advice: Advice) -> Text {
   match advice {
     :begin => "Order your first brood, and press Play. One cutter keeps about three carriers, three gardeners and two haulers busy."
     :grow_evenly => "The line is keeping up with its cutters. To grow it, order about three carriers, three gardeners and two haulers with each new cutter."
+    :grow_and_sample => "The line is keeping up, so sample a strange plant. To grow, order about three carriers, three gardeners and two haulers per new cutter."
     :replace(caste) => "You'll soon be short of {plural(caste)}. New ones take {caste.brood_days} days to hatch, so order them now."
     :relieve(job) => "{trouble(job)} Order more {plural(job.specialist)}."
     :help_is_coming(job) =>
       "{trouble(job)} Plenty of {plural(job.specialist)} are on the way, so don't overdo it."
-    :open_a_trail => "The cutters are running out of leaves. Open a trail to a new plant, though two of the four strange ones are bitter."
+    :open_a_trail(plant) => "The cutters are running out of leaves. Open the trail to the {plant.name}, which is known to be wholesome."
+    :take_a_sample => "The cutters are running out of leaves. Take a sample of a strange plant before you open its trail, since two of the four are bitter."
+    :wait_for_verdict => "The cutters are running out of leaves, but wait for the sample's verdict before you open a trail."
     :save_for_queens => "It's too late for a bigger colony to pay off. Spend on queens, until the last call on day {day_of(last_call_hour)}."
     :last_call =>
       "Last call! A queen ordered now hatches just in time. Spend what you have before you go on."

@@ -21,10 +21,13 @@ const short_backlog = 6
 pub type Advice =
   | begin
   | grow_evenly
+  | grow_and_sample
   | replace(Caste)
   | relieve(Job)
   | help_is_coming(Job)
-  | open_a_trail
+  | open_a_trail(Plant)
+  | take_a_sample
+  | wait_for_verdict
   | save_for_queens
   | last_call
   | wait_for_flight
@@ -56,11 +59,17 @@ pub fn advise(colony: Colony) -> Advice {
   }
 
   if colony.now >= days(saving_day) { return :save_for_queens }
+  can_sample = Plant.all.any(plant => colony.can_sample(plant))
   if colony.may_find_more_plants() and colony.line.backlogs().cut < short_backlog {
-    return :open_a_trail
+    if Plant.all.first_where(plant => colony.is_safe_to_open(plant)) is some(plant) {
+      return :open_a_trail(plant)
+    }
+
+    if can_sample { return :take_a_sample }
+    if colony.awaits_verdict() { return :wait_for_verdict }
   }
 
-  job = bottleneck(colony) else return :grow_evenly
+  job = bottleneck(colony) else return if can_sample { :grow_and_sample } else { :grow_evenly }
   crew = crew_of(colony, job.specialist)
   if (crew.brood - crew.aging) * 2 >= crew.adults { :help_is_coming(job) } else { :relieve(job) }
 }

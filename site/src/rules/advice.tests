@@ -14,7 +14,7 @@ fn colony_on(day: Int, orders: [Caste]) -> Colony {
 
 test "the advice follows the season" {
   expect advice_on(0) == :begin
-  expect advice_on(5) == :grow_evenly
+  expect advice_on(5) == :grow_and_sample
   expect advice_on(76) == :replace(:cutter)
   expect advise(steward.play(2, days(89)).colony) == :save_for_queens
   expect advise(colony_on(111, List.filled(4, Caste.cutter))) == :died_out
@@ -45,7 +45,7 @@ test "the last call is only for a colony that can afford a queen" {
 }
 
 test "it warns of old age while there's still time to order" {
-  expect advice_on(15) == :grow_evenly
+  expect advice_on(15) == :grow_and_sample
   expect advice_on(16) == :replace(:gardener)
 }
 
@@ -56,8 +56,9 @@ test "it names the job that's behind" {
   expect bottleneck(colony_on(35, cutters)) == some(:tend)
 }
 
-// This player looks once a day, and does just what it's told.
-fn follow_advice(seed: forest.Seed) -> Int {
+// This player looks once a day, and does just what it's told. The advice doesn't say which plant to
+// sample, so it goes by the order of `plants`.
+fn follow_advice(seed: forest.Seed, plants: [Plant]) -> Int {
   even_mix: List<Caste> = [
     :cutter, :carrier, :gardener, :hauler, :carrier, :gardener, :carrier, :gardener, :hauler,
   ]
@@ -65,8 +66,14 @@ fn follow_advice(seed: forest.Seed) -> Int {
   while colony.now < flight_hour {
     for _ in 0..30 {
       advice = advise(colony)
-      if advice == :open_a_trail {
-        _ = [Plant.lemon, :guava, :cecropia, :fig].any(plant => colony.open_trail(plant))
+      if advice == :wait_for_verdict { break }
+      if advice is :open_a_trail(plant) {
+        expect colony.open_trail(plant) and not colony.forest.bitter.has(plant)
+        continue
+      }
+
+      if advice is :take_a_sample | :grow_and_sample {
+        expect plants.any(plant => colony.sample(plant))
         continue
       }
 
@@ -88,7 +95,8 @@ fn follow_advice(seed: forest.Seed) -> Int {
 }
 
 test "a player who follows the advice raises a flight" {
-  expect follow_advice(each(1..=12)) >= queens_needed
+  plants = each([Plant.lemon, :guava, :cecropia, :fig], [Plant.fig, :cecropia, :guava, :lemon])
+  expect follow_advice(each(1..=12), plants) >= queens_needed
 }
 
 test "it asks for more ants at the job that's behind, until plenty are on the way" {
@@ -104,4 +112,11 @@ test "it asks for more ants at the job that's behind, until plenty are on the wa
   }
 
   expect advise(colony) == :help_is_coming(:carry)
+}
+
+test "while the line keeps up, it suggests a sample only if one can be taken" {
+  var colony = colony_on(5, [])
+  expect advise(colony) == :grow_and_sample
+  expect colony.sample(:fig)
+  expect advise(colony) == :grow_evenly
 }

@@ -390,6 +390,16 @@ fn Colony.standing_of_the_untried(self) -> Standing {
   if harmful >= bitter_plant_count { :must_be_wholesome } else { :untried }
 }
 
+// A plant that has no trail yet, and is known to be wholesome. One that awaits its verdict can be
+// known in the same way as one that's untried.
+pub fn Colony.is_safe_to_open(self, plant: Plant) -> Bool {
+  @line.trail(plant) == :unexplored and match @standing_of(plant) {
+    :wholesome | :must_be_wholesome => true
+    :sampling => @standing_of_the_untried() == :must_be_wholesome
+    else => false
+  }
+}
+
 // Once four trails are open, any other plant must be a bitter one, or one of these is.
 pub fn Colony.may_find_more_plants(self) -> Bool {
   Plant.all.count(plant => @line.trail(plant) == :open) < Plant.all.size - bitter_plant_count

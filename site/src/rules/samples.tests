@@ -149,3 +149,19 @@ test "a verdict by trail counts just as one by sample does" {
   season.pass_until(days(40))
   expect standings(season, [:fig, :guava, :lemon]) == [:wholesome, :wholesome, :must_be_bitter]
 }
+
+test "a plant that awaits its verdict is known to be wholesome once two others have done harm" {
+  var season = sampling(:lemon)
+  season.pass_until(343)
+  expect season.make(:open_trail(:cecropia))
+  while season.colony.garden.leaves_from(:cecropia) == 0 {
+    season.pass_until(season.colony.now + 1)
+  }
+
+  expect season.make(:sample(:fig))
+  season.pass_until(season.colony.now + 143)
+  expect not Plant.all.any(plant => season.colony.is_safe_to_open(plant))
+  season.pass_until(season.colony.now + 1)
+  expect standings(season, [:fig, :guava]) == [:sampling, :must_be_wholesome]
+  expect Plant.all.filter(plant => season.colony.is_safe_to_open(plant)) == [:guava, :fig]
+}
