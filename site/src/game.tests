@@ -93,7 +93,7 @@ test "nothing starts the clock at the last call without asking, while a queen ca
   while tab.is_enabled("Order 1 queen") { tab.press("5") }
   tab.click("8×")
   wait(750ms)
-  expect text_of(tab, "#day, #queen .figure") == "113 of 140 | 11 of 8"
+  expect text_of(tab, "#day, #queen .figure") == "113 of 140 | 16 of 8"
 }
 
 test "the last call's question goes when the game moves to another tab" {

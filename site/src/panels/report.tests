@@ -51,7 +51,10 @@ test "a colony that has died out needn't wait, and its accounts add up" {
 
 test "the report's blight is the sum of what the plants' tags say" {
   set_time_limit(120s)
-  tab = continue_game(stewards_save(1, 130 * 24))
+
+  // The steward would never open these.
+  rash = [Plant.lemon, :cecropia].map(plant => Turn { hour: 0, move: :open_trail(plant) })
+  tab = continue_game(save_at(130 * 24, turns: rash + stewards_save(1, 130 * 24).turns))
   tab.click("Skip to the flight")
   losses =
     tab.texts(css(".rejected span")).filter_map(tag => tag.replace("Rejected: −", "").to_int())

@@ -329,9 +329,15 @@ fn play_both(seed: Seed, turns: [Turn]) -> Model {
 }
 
 test "the steward's busy season agrees with the model" {
-  // It tries both bitter plants in forest 1, and neither in forest 2.
-  (seed, rejections) = each((1, 2), (2, 0))
-  model = play_both(seed, steward.play(seed, 24 * 140).save().turns)
+  // It samples both bitter plants in forest 1, and neither in forest 2. It never opens one, so the
+  // lemon is rejected only if a player does.
+  (seed, is_rash, rejections) = each((1, true, 2), (1, false, 1), (2, false, 0))
+  var turns = steward.play(seed, 24 * 140).save().turns
+  if is_rash {
+    turns.push(Turn { hour: 24 * 70, move: :open_trail(:lemon) })
+  }
+
+  model = play_both(seed, turns)
   expect model.workers.size > 200 and model.rejected.size == rejections
 }
 

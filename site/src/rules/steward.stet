@@ -30,15 +30,17 @@ pub fn carry_on(edit season: Season, until: Hour) {
   }
 }
 
-// It grows the colony, then saves for queens, and then spends what's left on keeping the nest
-// alive.
+// It grows the colony, with a sample on the way whenever it can have one. Then it saves for queens,
+// and then it spends what's left on keeping the nest alive.
 fn next_move(colony: Colony) -> Move? {
   if days(saving_day) < colony.now <= last_call_hour { return :order(:queen) }
+  sample = plants_to_try.first_where(plant => colony.can_sample(plant))
+  if colony.now <= days(saving_day) and sample is some(plant) { return :sample(plant) }
   jobs = Job.all.filter(job => colony.refusal(job.specialist) != some(:too_late))
   neediest = try jobs.min_by(job => staffing(colony, job))
   if staffing(colony, neediest) < 1.0 { return :order(neediest.specialist) }
   if not colony.may_find_more_plants() { return none }
-  :open_trail(try plants_to_try.first_where(plant => colony.line.trail(plant) == :unexplored))
+  :open_trail(try plants_to_try.first_where(plant => colony.is_safe_to_open(plant)))
 }
 
 // The share of the workers that a job will need in three weeks that the colony is due to have.

@@ -1,11 +1,27 @@
 import ./advice { advise }
 import ./census
-import ./colony { Standing, queens_needed }
+import ./colony { Standing }
 import ./forest { Forest }
 
-test "the steward raises a flight, and has a living nest to see it off" {
+test "the steward raises at least 14 queens, and has a living nest to see them off" {
   colony = play(each(1..=12), flight_hour).colony
-  expect colony.adults(:queen, flight_hour) >= queens_needed and census.workers(colony) >= 10
+  expect colony.adults(:queen, flight_hour) >= 14 and census.workers(colony) >= 10
+}
+
+test "the steward takes samples, and opens only plants that it knows are wholesome" {
+  set_time_limit(120s)
+  seed = each(1, 2, 3, 4, 5, 6, 7, 8, 9, 10, 11, 12, 77)
+  var season = Season(seed)
+  for turn in play(seed, flight_hour).save().turns {
+    season.pass_until(turn.hour)
+    if turn.move is :open_trail(plant) {
+      expect season.colony.standing_of(plant) is :wholesome | :must_be_wholesome
+    }
+
+    expect season.make(turn.move)
+  }
+
+  expect season.colony.line.sampled.size >= 2
 }
 
 test "a colony of just one size of worker never affords a flight" {
