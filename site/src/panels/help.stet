@@ -7,6 +7,7 @@ import ../rules/calendar { day_of, flight_day }
 import ../rules/castes { Caste }
 import ../rules/colony { last_call_hour, queens_needed }
 import ../rules/garden { poison_days, safe_waste }
+import ../rules/line { sample_size }
 
 pub view Help() {
   <dialog.Dialog class="help" aria-label="How to play" on.close={commands.close_help()}>
@@ -29,6 +30,9 @@ pub view Help() {
       </Topic>
       <Topic title="Bitter leaves">
         "Two of the four strange plants are bitter. Their leaves blight the garden {poison_days} days after they go in, and only then do the foragers learn to reject them."
+      </Topic>
+      <Topic title="Samples">
+        "A sample is free, and fetches just {sample_size} leaves, shown in gold. The verdict comes {poison_days} days after the first goes in, and the next sample has to wait for it. Bitter ones still do harm, and only you can open the trail."
       </Topic>
       <Topic title="Blight to come">
         "A bitter leaf always costs half as much again as it grew. If the garden can't cover that at once, blight eats the rest as new fungus grows, and you have nothing to spend until it's done."

@@ -167,3 +167,9 @@ test "a save from before there were samples continues as it did, and can take on
   tab.click("Sample {plant.title}")
   expect text_of(tab, "#{plant.name} span") == "Sample: 0 of 3 in"
 }
+
+test "the help explains samples" {
+  tab = new_game()
+  tab.click("How to play")
+  expect tab.has_text(css(".help"), "A sample is free, and fetches just 3 leaves")
+}
