@@ -24,8 +24,7 @@ It's written in Stet, whose pages are experimental, and it has only been tried i
 - The verdict comes six days after the first leaf goes into the garden. A sample never opens the trail. Opening it ends the sample, and any harm so far still counts.
 - Once two strange plants have proved wholesome, any that's untried must be bitter, and once two have done harm, it must be wholesome. It can then be opened, but not sampled.
 - The advice and the steward take samples, and only open plants that are known to be wholesome.
-- Until a plant's trail is opened, no more than three of its leaves have gone in or are on their way, and none unless it was sampled.
-- Nothing in a season tells you more about a plant than the leaves digested so far can prove.
+- The picture shows a sample's leaves in gold, with a white ring.
 
 ## The rules, and what's proved
 
@@ -33,7 +32,7 @@ These hold for every colony, and every call of the rules that returns.
 
 **Idle ants take the most backed-up job that their size permits.**
 - When an idle ant chooses, it takes a job that it fits, and no other job that it fits has a longer backlog. Taking a load shortens that backlog by one, and no other.
-- A backlog counts every load that's waiting, except for leaves on or under a plant whose trail isn't open.
+- A backlog counts every load that's waiting, except for leaves on or under a plant whose trail isn't open. Of those it counts just a sample's: the ripe ones that are still wanted, and those lying cut.
 - Ants choose on the hour, and afterward none is idle beside work that it could do.
 - An ant keeps its task until the hour that it's due, unless it dies first.
 - No ant ever holds a job that it doesn't fit, and neither brood nor the dead hold any.
@@ -50,8 +49,18 @@ These hold for every colony, and every call of the rules that returns.
 - Each such loss comes exactly six days after the hour when a gardener finished the leaf. Every bitter leaf then costs half as much again as it grew, rounded down, however and whenever the player spends. All of that counts against its plant at once.
 - What the garden can't cover is blight to come, which eats new fungus as it grows. While there's any, there's nothing to spend, and no move changes it.
 - A plant is rejected in the hour that its losses reach 40, and the player can't close or reopen a trail. It takes a move to open one, and any that's untried can be opened.
-- No ant sets out to cut or carry from a plant whose trail isn't open.
-- A strange plant that's bitter is never called wholesome, and only a bitter one is called harmful. A plant with an open trail is called harmful as soon as one of its leaves has struck.
+- No ant sets out to cut or carry from a plant whose trail isn't open, except for a sample, and none does once it's rejected.
+- A strange plant that's bitter is never called wholesome, and only a bitter one is called harmful. A plant is called harmful as soon as one of its leaves has struck, until it's rejected.
+
+**A sample risks just three leaves.**
+- Until a plant's trail is opened, no more than three of its leaves have gone in or are on their way, and none unless it was sampled. Until it's opened or rejected, a sample wants all the rest of its three, however it lost them.
+- A sample can be taken just when the plant is merely untried and no sample awaits its verdict. It takes a move, costs nothing and opens no trail, and nothing calls it off.
+- An ant that takes a load to cut or carry gets the earliest sample's leaf, if any is waiting.
+- A sample awaits its verdict just until one of its leaves is digested, or its trail is opened.
+
+**A plant's standing says no more than the digested leaves prove.**
+- Whatever it says, "Must be bitter" and "Must be wholesome" included, is true for every pair of bitter plants that those leaves allow. That a plant is called one of those two as soon as it can be is only tested.
+- The advice names a plant to open only if it can be opened, and is in no such pair.
 
 **Puddles lengthen trails.**
 - Every trip is timed by the forest's puddles in the hour when its ant set out.
@@ -80,7 +89,7 @@ These hold for every colony, and every call of the rules that returns.
 
 ## What's only tested
 
-A slow, plain model in rules/model.tests has its own numbers and shares no functions with the game. It plays whole seasons beside the colony, with the steward's moves, lopsided orders and generated ones, and the two must agree every hour on every ant, pile, trail and loss. That checks the rules above a second way, and with plain examples it covers:
+A slow, plain model in rules/model.tests has its own numbers and shares no functions with the game. It plays whole seasons beside the colony, with the steward's moves, lopsided orders, constant sampling and generated moves, and the two must agree every hour on every ant, pile, backlog, trail and loss. That checks the rules above a second way, and with plain examples it covers:
 
 - The tables, and the hours that an ant spends working on its load, which filling in doubles too.
 - Which ant chooses first, which job wins a tie, and which plant or stored leaf an ant takes.
@@ -89,11 +98,12 @@ Other tests cover:
 
 - That each of the 9,999 forests has storms, and two bitter plants that aren't the familiar ones.
 - That nothing gives a bitter plant away before its first leaf is digested, in one pair of forests that differ in nothing else.
-- That the game can be won. In forests 1 to 12 the built-in steward wins, and so does a player who just follows the advice.
+- That the game can be won. In forests 1 to 12 the built-in steward raises at least 14 queens and opens only plants that it knows are wholesome, and a player who just follows the advice wins too.
 - Saving and restoring, including a second tab, a tab that slept, full storage, a damaged save and other versions' saves, which keep the best flight.
-- That the version is raised when it should be. rules/versions.tests has a fingerprint of every forest and of eleven whole seasons, and fails if an edit changes any of them. Then raise `rules_version` in rules/season.stet, and add the new fingerprint.
-- Slips of the hand: every button in a colony's first half second, by click and by tap, and every shortcut held down.
-- The page. Tests try the keys on every screen, read back the blight to come, the cards, the almanac, the plants' tags, the news and the report, run the clock, and check pixels of the puddles, the leaves, the brood, the heaps and the flight. The rest of the picture was checked by eye.
+- That the version is raised when it should be. rules/versions.tests has a fingerprint of every forest and of eleven whole seasons, and another of seven seasons with samples. It fails if an edit changes any of them. Then raise `rules_version` in rules/season.stet, and add the new fingerprints.
+- Slips of the hand: every button in a colony's first half second, by click and by tap, every shortcut held down, and a double click or tap on Sample.
+- That the plants' tags cover neither each other nor the zoom buttons, at twelve widths from 360 pixels.
+- The page. Tests try the keys on every screen, read back the blight to come, the cards, the almanac, the plants' tags, the news and the report, run the clock, and check pixels of the puddles, the leaves, the samples' marks, the brood, the heaps and the flight. The rest of the picture was checked by eye.
 
 ## Choices that the brief left open
 
@@ -104,7 +114,12 @@ Other tests cover:
 - The season ends at the flight, so a bitter leaf that goes in after day 134 begins never strikes.
 - Nothing after the last call changes the flight, and the queens fly even if every worker is dead.
 - A queen is ordered like any other ant. There's no upkeep, and an order can't be canceled.
-- For the first half second after a colony comes up, a click or tap makes no order and opens no trail. Nor does it skip to the flight, since the steward would then do both. Keys work at once.
+- For the first half second after a colony comes up, a click or tap makes no order, takes no sample and opens no trail. Nor does it skip to the flight, since the steward would then make moves. Keys work at once.
+- The report still names the bitter plants once the season is over, even those that were never tried.
+- Only an untried plant says what it must be. One that's sampled or opened waits for its own verdict, though the advice names a sampled one as soon as two others have done harm.
+- The steward takes no sample after day 76, when it starts to save for queens.
+- Where a tag in the picture is too narrow for two buttons, Sample goes above "Open trail".
+- Samples didn't raise the rules' version, since every earlier save replays as it did.
 - If a save of this version can't be read, or the stored text isn't JSON, the title screen says that the colony is damaged.
 - Only one tab plays at a time. When it saves, any other goes back to the title screen, even from a finished season's report. A tab that the browser had put to sleep does so when it next tries to save, and the move that it was saving is dropped.
 

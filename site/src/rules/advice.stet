@@ -45,6 +45,12 @@ pub fn advise(colony: Colony) -> Advice {
   claim (result == :last_call) == (colony.now == 112 * 24 and colony.garden.fungus >= 200)
   claim if result == :wait_for_flight { colony.now >= 112 * 24 }
 
+  // It names only a plant that can be opened, and that the digested leaves prove wholesome.
+  claim if result is :open_a_trail(plant) {
+    colony.line.trail(plant) == :unexplored
+      and every other: Plant { not colony.garden.could_blame(plant, other) }
+  }
+
   if colony.now == 0 { return :begin }
   if census.has_died_out(colony) { return :died_out }
   if colony.now >= last_call_hour {

@@ -5,12 +5,15 @@ import ./castes { Caste, Job }
 import ./forest { Floods, Forest, Puddle, bitter_plant_count, wholesome_plant_count }
 import ./garden { Garden, poison_is_six_days_old }
 import ./line { Chore, Line }
-import ./loads { every_load_is_accounted_for, loads_at, pile_for, the_store_adds_up }
+import ./loads {
+  every_load_is_accounted_for, fetches_no_more_once_rejected, keeps_samples, loads_at,
+  only_samples_are_fetched, the_samples_add_up, pile_for, the_store_adds_up,
+}
 import ./plants { Plant }
 import ./terms {
   choose_well, harvest, is_right_mold, is_same_roster, is_shirking, keep_to_their_tasks,
   keeps_roster, keeps_trails, leaves_fed, on_offer, only_adults_work, only_the_idle_set_out,
-  take_from_the_line, trips_meet_the_weather,
+  take_from_the_line, take_from_the_samples, trips_meet_the_weather,
 }
 import ./trails { Place, passes }
 
@@ -61,6 +64,15 @@ pub type Colony {
   claim every plant: Plant {
     if @line.trail(plant) == :rejected { @forest.bitter.has(plant) }
   }
+  // Until a plant's trail is opened, at most three of its leaves have gone in or are on their way,
+  // and none unless it was sampled. A sample wants all the rest of its three.
+  claim only_samples_are_fetched(@ants, @line, @garden)
+  // Only a strange plant can be without a trail.
+  claim every plant: Plant {
+    if plant.is_familiar() { @line.trail(plant) != :unexplored }
+  }
+  // It takes a move to start a sample, and nothing calls one off.
+  claim every method except [sample] { @line.sampled == old @line.sampled }
   // Nothing changes the forest, cancels an order, or closes a trail but to reject it for good.
   claim every method {
     identical(@forest, old @forest)
@@ -158,6 +170,19 @@ pub fn Colony.can_sample(self, plant: Plant) -> Bool {
 }
 
 pub fn Colony.sample(edit self, plant: Plant) -> Bool {
+  claim result
+    == (old @standing_of(plant) == :untried
+      and every other: Plant { old @standing_of(other) != :sampling })
+  claim if result {
+    @line.sampled == old @line.sampled + [plant]
+  } else {
+    identical(self, old self)
+  }
+
+  // A sample is free, and opens no trail.
+  claim identical(@ants, old @ants) and identical(@garden, old @garden)
+  claim every other: Plant { @line.trail(other) == old @line.trail(other) }
+
   if not @can_sample(plant) { return false }
   @line.start_sample(plant)
   true
@@ -169,6 +194,7 @@ pub fn Colony.pass_hour(edit self) {
   claim @garden.wages == old @garden.wages and is_same_roster(@ants, old @ants)
   claim keep_to_their_tasks(@ants, old @ants, @now)
   claim every_load_is_accounted_for(self, old self)
+  claim fetches_no_more_once_rejected(@ants, @line, @garden, old self)
 
   // A leaf goes into the garden in the hour that its gardener finishes, and is digested six days
   // later.
@@ -185,6 +211,16 @@ pub fn Colony.pass_hour(edit self) {
     harm = @garden.harm_from(plant) - old @garden.harm_from(plant)
     leaves = if @forest.bitter.has(plant) { (old @garden).digesting(plant, @now - 144) } else { 0 }
     harm == leaves * (plant.worth * 3 / 2)
+  }
+
+  // A plant proves wholesome just when a wholesome leaf of it has been in for six days.
+  claim every plant: Plant {
+    @garden.found_wholesome.has(plant) == (old @garden).is_cleared_by(plant, @now)
+  }
+
+  claim every plant: Plant {
+    @garden.leaves_from(plant)
+      == old @garden.leaves_from(plant) + leaves_fed(plant, old @ants, @now)
   }
 
   // The garden grows only by the worth of the leaves that gardeners have just finished.
@@ -223,7 +259,7 @@ pub fn Colony.pass_hour(edit self) {
   proof poison_is_six_days_old(@garden, @forest.bitter, @now + 1)
   @now += 1
   finish_tasks(edit @ants, edit @line, edit @garden, @forest, @now)
-  spec piled = @line
+  spec (rested, piled, fed) = (@ants, @line, @garden)
   @line.ripen(@now)
   @garden.digest(@now)
 
@@ -246,6 +282,7 @@ pub fn Colony.pass_hour(edit self) {
   reject_harmful_plants(edit @line, @garden)
   spec settled = @line
   start_tasks(edit @ants, edit @line, @forest.floods(@now), @now)
+  proof the_samples_add_up(@ants, @line, @garden, old self, rested, piled, fed, settled)
   proof the_store_adds_up(self, old self, piled.store, settled.store)
 }
 
@@ -269,7 +306,17 @@ fn finish_tasks(edit ants: [Ant], edit line: Line, edit garden: Garden, forest: 
       == (old ants).count(ant => ant.holds(chore) and ant.is_still_busy(now))
   }
 
+  claim keeps_samples(ants, line, garden, old ants, old line, old garden)
+
   // The garden gets the gardeners' leaves, as of this hour, and nothing else.
+  claim every plant: Plant {
+    garden.leaves_from(plant) == old garden.leaves_from(plant) + leaves_fed(plant, old ants, now)
+  }
+
+  claim every plant: Plant {
+    garden.is_cleared_by(plant, now) == (old garden).is_cleared_by(plant, now)
+  }
+
   claim garden.grown == old garden.grown + harvest(old ants, now)
   claim garden.was_fed_within(now - 144, now)
   claim if (old garden).blames_just(forest.bitter) { garden.blames_just(forest.bitter) }
@@ -292,6 +339,8 @@ fn finish_tasks(edit ants: [Ant], edit line: Line, edit garden: Garden, forest: 
       ants[..at].count(other => other.holds(chore))
         == (old ants)[..at].count(other => other.holds(chore) and other.is_still_busy(now))
     }
+
+    invariant keeps_samples(ants, line, garden, old ants, old line, old garden)
 
     if ant.work(edit line, now) is some(:tend(plant)) {
       garden.feed(plant, forest.bitter.has(plant), now)
@@ -322,6 +371,7 @@ fn start_tasks(edit ants: [Ant], edit line: Line, floods: Floods, now: Hour) {
   claim only_the_idle_set_out(ants, old ants, floods, now)
   claim choose_well(ants, old ants, line, old line)
   claim take_from_the_line(ants, old ants, line, old line, now)
+  claim take_from_the_samples(ants, old ants, line, old line)
   claim if only_adults_work(old ants, now) { only_adults_work(ants, now) }
 
   for caste in [Caste.gardener, :hauler, :carrier, :cutter] {
@@ -339,6 +389,7 @@ fn offer_work(edit ants: [Ant], edit line: Line, largest: Caste, floods: Floods,
   claim only_the_idle_set_out(ants, old ants, floods, now)
   claim choose_well(ants, old ants, line, old line)
   claim take_from_the_line(ants, old ants, line, old line, now)
+  claim take_from_the_samples(ants, old ants, line, old line)
   claim if only_adults_work(old ants, now) { only_adults_work(ants, now) }
 
   for edit ant in ants {
@@ -364,6 +415,26 @@ pub fn Colony.standing_of(self, plant: Plant) -> Standing {
     @forest.bitter.has(plant) and @garden.harm_from(plant) > 0
   }
 
+  // Whatever is said of a plant is true in every forest that the digested leaves allow.
+  claim every one: Plant {
+    every other: Plant {
+      if @garden.could_blame(one, other) {
+        if plant == one or plant == other {
+          result is not (:wholesome | :must_be_wholesome)
+        } else {
+          result is not (:harmful | :rejected | :must_be_bitter)
+        }
+      }
+    }
+  }
+
+  // A sample has its verdict as soon as one of its leaves is digested.
+  claim (result == :sampling)
+    == (@line.is_sampling(plant)
+      and not plant.is_familiar()
+      and @garden.harm_from(plant) == 0
+      and not @garden.found_wholesome.has(plant))
+
   // Harm is never kept from the player.
   claim (result is :untried | :must_be_bitter | :must_be_wholesome)
     == (@line.trail(plant) == :unexplored and not @line.sampled.has(plant))
@@ -383,6 +454,19 @@ pub fn Colony.standing_of(self, plant: Plant) -> Standing {
 
 // Two of the four strange plants are bitter, so two verdicts of one kind settle the rest.
 fn Colony.standing_of_the_untried(self) -> Standing {
+  claim every one: Plant {
+    every other: Plant {
+      every plant: Plant {
+        if result == :must_be_bitter and @garden.could_blame(one, other) {
+          plant == one
+            or plant == other
+            or plant.is_familiar()
+            or @garden.found_wholesome.has(plant)
+        }
+      }
+    }
+  }
+
   wholesome =
     Plant.all.count(plant => not plant.is_familiar() and @garden.found_wholesome.has(plant))
   harmful = Plant.all.count(plant => @garden.lost_to(plant) > 0)
@@ -393,6 +477,10 @@ fn Colony.standing_of_the_untried(self) -> Standing {
 // A plant that has no trail yet, and is known to be wholesome. One that awaits its verdict can be
 // known in the same way as one that's untried.
 pub fn Colony.is_safe_to_open(self, plant: Plant) -> Bool {
+  claim if result {
+    every other: Plant { not @garden.could_blame(plant, other) }
+  }
+
   @line.trail(plant) == :unexplored and match @standing_of(plant) {
     :wholesome | :must_be_wholesome => true
     :sampling => @standing_of_the_untried() == :must_be_wholesome

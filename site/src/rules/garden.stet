@@ -37,6 +37,10 @@ pub type Garden {
   claim every blight in @blights {
     blight.loss > 0 and blight.struck_at >= blight.fed_at + 6 * 24
   }
+  // Nothing is learned of a plant, and no harm comes from it, unless a leaf of it has gone in.
+  claim every meal in @meals { @leaves_by_plant[Int(meal.plant)] > 0 }
+  claim every blight in @blights { @leaves_by_plant[Int(blight.plant)] > 0 }
+  claim every plant in @found_wholesome { @leaves_by_plant[Int(plant)] > 0 }
   // The oldest meal comes first, so none that's due is stuck behind one that isn't.
   claim every later in 0..@meals.size {
     every earlier in 0..later { @meals[earlier].fed_at <= @meals[later].fed_at }
@@ -68,6 +72,24 @@ pub spec fn Garden.poison_due(self, plant: Plant, now: Int) -> Int {
   } else {
     0
   })
+}
+
+// Whether a plant will have proved wholesome by this hour.
+pub spec fn Garden.is_cleared_by(self, plant: Plant, now: Int) -> Bool {
+  @found_wholesome.has(plant) or any meal in @meals {
+    meal.plant == plant and not meal.is_bitter and meal.fed_at + 144 <= now
+  }
+}
+
+// Whether these two could be the bitter plants, going by the leaves digested so far.
+pub spec fn Garden.could_blame(self, one: Plant, other: Plant) -> Bool {
+  one != other and every plant: Plant {
+    if plant == one or plant == other {
+      not plant.is_familiar() and not @found_wholesome.has(plant)
+    } else {
+      @harm_from(plant) == 0
+    }
+  }
 }
 
 // Nothing has happened to the garden since `before`, but that it may have paid some wages.
@@ -112,6 +134,10 @@ pub fn Garden.digest(edit self, now: Hour) {
     @harm_from(plant) == old @harm_from(plant) + old @poison_due(plant, now)
   }
 
+  claim every plant: Plant {
+    @found_wholesome.has(plant) == (old self).is_cleared_by(plant, now)
+  }
+
   claim every plants: List<Plant> {
     if (old self).blames_just(plants) { @blames_just(plants) }
   }
@@ -122,6 +148,10 @@ pub fn Garden.digest(edit self, now: Hour) {
     invariant every plant: Plant {
       @harm_from(plant) + @poison_due(plant, now)
         == old @harm_from(plant) + old @poison_due(plant, now)
+    }
+
+    invariant every plant: Plant {
+      @is_cleared_by(plant, now) == (old self).is_cleared_by(plant, now)
     }
 
     Meal { plant, is_bitter, fed_at } = @meals.remove(0)

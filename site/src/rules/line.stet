@@ -143,10 +143,30 @@ pub fn Line.backlogs(self) -> Backlogs {
   }
 }
 
+// The chore of the earliest sample that has a leaf waiting for this job.
+spec fn Line.sample_chore(self, job: Job) -> Chore? {
+  match job {
+    :cut => some(
+      :cut(
+        try @sampled.first_where(plant => @is_sampling(plant) and @within_reach(:cut(plant)) > 0)
+      )
+    )
+    :carry => some(
+      :carry(
+        try @sampled.first_where(plant => @is_sampling(plant) and @within_reach(:carry(plant)) > 0)
+      )
+    )
+    else => none
+  }
+}
+
 // Takes one load out of a job's backlog, for an ant that's at `place`.
 pub fn Line.take_load(edit self, job: Job, place: Place) -> Chore {
   require @backlogs().of(job) > 0
   claim result.job() == job
+
+  // A sample's leaf comes before any other.
+  claim if (old self).sample_chore(job) is some(chore) { result == chore }
 
   // No forager sets out for a plant that's been rejected, or that has neither a trail nor a sample.
   claim if result.source() is :plant(plant) { @trail(plant) == :open or @is_sampling(plant) }
@@ -163,11 +183,21 @@ pub fn Line.take_load(edit self, job: Job, place: Place) -> Chore {
       plant = @plant_to_cut(place)
       @patches[Int(plant)].ripe -= 1
       if @is_sampling(plant) { @patches[Int(plant)].wanted -= 1 }
+      prove every other: Plant { @to_carry(other) == old @to_carry(other) }
+      proof one_fewer_to_cut(self, old self, plant, Plant.all)
+      prove @backlogs().carry == old @backlogs().carry
       :cut(plant)
     }
     :carry => {
       plant = @plant_to_carry()
       @patches[Int(plant)].cut -= 1
+      prove every other: Plant { @to_cut(other) == old @to_cut(other) }
+      prove every other: Plant {
+        @to_carry(other) == old @to_carry(other) - Int(other == plant)
+      }
+
+      prove @backlogs().carry == old @backlogs().carry - 1 by { cases plant }
+      prove @backlogs().cut == old @backlogs().cut
       :carry(plant)
     }
     :tend => :tend(@store.remove(0))
@@ -176,6 +206,17 @@ pub fn Line.take_load(edit self, job: Job, place: Place) -> Chore {
       :haul
     }
   }
+}
+
+proof fn one_fewer_to_cut(line: Line, before: Line, plant: Plant, plants: [Plant]) {
+  require every other: Plant {
+    line.to_cut(other) == before.to_cut(other) - Int(other == plant)
+  }
+
+  claim plants.sum(other => line.to_cut(other))
+    == plants.sum(other => before.to_cut(other)) - plants.count(other => other == plant)
+
+  if plants.size > 0 { one_fewer_to_cut(line, before, plant, plants[1..]) }
 }
 
 // Unless a sample wants a leaf, a cutter stays on its plant while that has ripe leaves, and then
@@ -239,6 +280,11 @@ pub fn Line.ripen(edit self, now: Hour) {
   }
 }
 
+// A plant's leaves that lie cut beneath it or in the store.
+pub spec fn Line.lying(self, plant: Plant) -> Int {
+  @waiting(:carry(plant)) + @waiting(:tend(plant))
+}
+
 // A pile that the foragers have abandoned rots away at a leaf a day.
 pub spec fn rotting(trail: Trail, pile: Int) -> Int {
   if trail == :rejected { Int(pile > 0) } else { pile / 12 }
@@ -254,6 +300,13 @@ pub fn Line.wilt(edit self) {
   claim @store == (old @store)[old @store.size / 12..]
   claim every plant: Plant { @waiting(:tend(plant)) <= old @waiting(:tend(plant)) }
   claim @waste == old @waste + old @store.size / 12
+
+  // Each leaf that a sample loses is wanted again.
+  claim every plant: Plant {
+    if @is_sampling(plant) {
+      @patch(plant).wanted + @lying(plant) == old @patch(plant).wanted + old @lying(plant)
+    }
+  }
 
   spoiled = @store.size / wilt_ratio
   for plant in Plant.all {

@@ -2,12 +2,68 @@
 // none of it runs.
 import ./ant { Ant }
 import ./colony { Colony }
+import ./garden { Garden }
 import ./line { Chore, Line, ripening, rotting }
 import ./plants { Plant }
+import ./terms { take_from_the_samples }
 
 // The loads that are waiting for a chore, or that an ant has taken for it.
 pub spec fn loads_at(chore: Chore, ants: [Ant], line: Line) -> Int {
   line.waiting(chore) + ants.count(ant => ant.holds(chore))
+}
+
+// A plant's leaves that have gone into the garden or are on their way, from when a cutter sets out.
+spec fn fetched(plant: Plant, ants: [Ant], line: Line, garden: Garden) -> Int {
+  ants.count(ant => ant.holds(:cut(plant)))
+    + loads_at(:carry(plant), ants, line)
+    + loads_at(:tend(plant), ants, line)
+    + garden.leaves_from(plant)
+}
+
+pub spec fn only_samples_are_fetched(ants: [Ant], line: Line, garden: Garden) -> Bool {
+  every plant: Plant {
+    due = if line.sampled.has(plant) { 3 - line.patch(plant).wanted } else { 0 }
+    if line.trail(plant) == :unexplored { fetched(plant, ants, line, garden) == due }
+  }
+}
+
+// A plant that its sample gets rejected stays within the three leaves too.
+pub spec fn fetches_no_more_once_rejected(
+  ants: [Ant],
+  line: Line,
+  garden: Garden,
+  before: Colony,
+) -> Bool {
+  every plant: Plant {
+    leaves = fetched(plant, ants, line, garden)
+    match before.line.trail(plant) {
+      :unexplored => leaves <= 3
+      :rejected => leaves <= fetched(plant, before.ants, before.line, before.garden)
+      :open => true
+    }
+  }
+}
+
+spec fn fetched_or_wanted(plant: Plant, ants: [Ant], line: Line, garden: Garden) -> Int {
+  fetched(plant, ants, line, garden)
+    + (if line.is_sampling(plant) { line.patch(plant).wanted } else { 0 })
+}
+
+// Only a plant with an open trail has gained a leaf that's fetched or wanted, and no sample has
+// lost one.
+pub spec fn keeps_samples(
+  ants: [Ant],
+  line: Line,
+  garden: Garden,
+  ants_before: [Ant],
+  line_before: Line,
+  garden_before: Garden,
+) -> Bool {
+  every plant: Plant {
+    lost = fetched_or_wanted(plant, ants_before, line_before, garden_before)
+      - fetched_or_wanted(plant, ants, line, garden)
+    if line.is_sampling(plant) { lost == 0 } else { lost >= 0 or line.trail(plant) == :open }
+  }
 }
 
 // The loads that wait for a chore once the ants that finish or die at this hour have set theirs
@@ -63,4 +119,44 @@ proof fn every_leaf_has_a_plant(leaves: [Plant]) {
   claim leaves.size == Plant.all.sum(plant => leaves_of(plant, leaves))
 
   if leaves.size > 0 { every_leaf_has_a_plant(leaves[1..]) }
+}
+
+// This follows the samples through an hour. `rested`, `piled` and `fed` are the colony once its
+// ants have set their loads down, and `settled` is the line just before they choose again.
+pub proof fn the_samples_add_up(
+  ants: [Ant],
+  line: Line,
+  garden: Garden,
+  before: Colony,
+  rested: [Ant],
+  piled: Line,
+  fed: Garden,
+  settled: Line,
+) {
+  require keeps_samples(rested, piled, fed, before.ants, before.line, before.garden)
+  require line.sampled == settled.sampled
+    and settled.sampled == piled.sampled
+    and piled.sampled == before.line.sampled
+  require every plant: Plant {
+    piled.trail(plant) == before.line.trail(plant)
+      and (settled.trail(plant) == piled.trail(plant) or settled.trail(plant) == :rejected)
+      and line.trail(plant) == settled.trail(plant)
+      and garden.leaves_from(plant) == fed.leaves_from(plant)
+  }
+
+  require every plant: Plant {
+    settled.lying(plant) <= piled.lying(plant)
+      and if piled.is_sampling(plant) {
+        settled.patch(plant).wanted + settled.lying(plant)
+          == piled.patch(plant).wanted + piled.lying(plant)
+      }
+  }
+
+  require take_from_the_samples(ants, rested, line, settled)
+  require every chore: Chore {
+    loads_at(chore, ants, line) == loads_at(chore, rested, settled)
+  }
+
+  claim only_samples_are_fetched(ants, line, garden)
+  claim fetches_no_more_once_rejected(ants, line, garden, before)
 }

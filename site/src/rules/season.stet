@@ -57,6 +57,12 @@ pub fn Season.make(edit self, move: Move) -> Bool {
       == if result and move == :open_trail(plant) { :open } else { old @colony.line.trail(plant) }
   }
 
+  claim if move is :sample(plant) { result == old @colony.can_sample(plant) }
+  claim every plant: Plant {
+    @colony.line.sampled.has(plant)
+      == (old @colony.line.sampled.has(plant) or (result and move == :sample(plant)))
+  }
+
   claim @colony.now == old @colony.now
 
   // A move is saved just as it was made.
@@ -76,7 +82,7 @@ pub fn Season.pass_until(edit self, hour: Hour) {
   claim @colony.now == max(hour, old @colony.now) and is_same_roster(@colony.ants, old @colony.ants)
 
   // Time makes no move for the player, and forgets none.
-  claim @turns == old @turns
+  claim @turns == old @turns and @colony.line.sampled == old @colony.line.sampled
   claim every plant: Plant {
     @colony.line.trail(plant) == old @colony.line.trail(plant)
       or @colony.line.trail(plant) == :rejected

@@ -120,3 +120,21 @@ pub spec fn take_from_the_line(
       loads_at(chore, ants, line) == loads_at(chore, before, line_before)
     }
 }
+
+// Each cutter that has set out for a plant with no open trail has taken a leaf that a sample
+// wanted.
+pub spec fn take_from_the_samples(
+  ants: [Ant],
+  before: [Ant],
+  line: Line,
+  line_before: Line,
+) -> Bool {
+  every plant: Plant {
+    cutters =
+      ants.count(ant => ant.holds(:cut(plant))) - before.count(ant => ant.holds(:cut(plant)))
+    taken = line_before.patch(plant).wanted - line.patch(plant).wanted
+    if line.trail(plant) != :open {
+      cutters == if line.is_sampling(plant) { taken } else { 0 }
+    }
+  }
+}
