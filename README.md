@@ -5,7 +5,8 @@ A game in a web page. You run a colony of leafcutter ants, seen in cutaway. Leav
 - **Order brood** from the cards. Each size of ant costs fungus, takes two to four weeks to hatch, and dies of old age.
 - **Watch the backlogs.** A job that's short of ants piles up, and the almanac shows the hatchings, deaths and puddles to come.
 - **Sample strange plants.** Two of the four are bitter, and you only find out days after their leaves go in. A sample risks just three leaves.
-- **Open trails** to new plants as the colony grows. A trail is for good. Blight that the garden can't cover is shown beside the fungus, and eats what grows next.
+- **Open trails** to new plants as the colony grows. Blight that the garden can't cover is shown beside the fungus, and eats what grows next.
+- **Give up on a harmful plant,** or the foragers will fetch it until it has cost 40. Any other trail is for good.
 - **Stop growing in time.** The last call for queens is at the start of day 112, and the game pauses there. It asks before it goes on, if you can still afford one.
 
 A season takes about nine minutes at the slowest speed, and is saved in the browser. A forest's number fixes its weather and its bitter plants, so friends can play the same one. Pinch or double-click the picture for a closer look. The keys 1 to 5 order ants, P pauses, S changes the speed, and ? opens the help. A held key acts once. To look at another day in the almanac, point at it, or Tab to the almanac and use the arrow keys.
@@ -17,14 +18,26 @@ It's written in Stet, whose pages are experimental, and it has only been tried i
     stet test           # runs the tests
     stet release        # writes the site to site/dist
 
+## An open question
+
+**Should a plant that "Must be bitter" have Give up?** The ticket asks for the button on any plant that's known to be bitter. But SPEC.md says that foragers reject a plant only after the garden has suffered from it, and no leaf of this one has gone in. The spec's rule is kept, so it has no Give up. It loses "Open trail" as the ticket asks, and so it can never cost anything. To have it rejected too, that sentence of SPEC.md has to change first.
+
 ## Samples
 
-- A sample is free, and fetches three leaves of an untried plant. Each plant can be sampled once, and no other can be until that one has its verdict or its trail is opened. A sample can't be called off.
+- A sample is free, and fetches three leaves of an untried plant. Each plant can be sampled once, and no other can be until that one has its verdict or its trail is opened. A sample can't be called off, except by giving up on its plant once it has done harm.
 - Its leaves count in the backlogs, and an ant that takes up cutting or carrying goes for them first, the earlier sample's before the later's. Otherwise they're ordinary leaves, and bitter ones do their whole harm. One that wilts, or whose cutter dies, is wanted again, even after the verdict.
 - The verdict comes six days after the first leaf goes into the garden. A sample never opens the trail. Opening it ends the sample, and any harm so far still counts.
-- Once two strange plants have proved wholesome, any that's untried must be bitter, and once two have done harm, it must be wholesome. It can then be opened, but not sampled.
+- Once two strange plants have proved wholesome, any that's untried must be bitter, and its tag has no button. Once two have done harm, it must be wholesome, and can be opened, but not sampled.
 - The advice and the steward take samples, and only open plants that are known to be wholesome.
 - The picture shows a sample's leaves in gold, with a white ring.
+
+## Giving up
+
+- A plant whose tag says "Harmful" has Give up in place of "Open trail", and no other plant has it. It's free, works whether the clock is running or paused, and is disabled after the flight.
+- The foragers reject the plant there and then, just as they do at 40, with the same tag, picture and news. Its leaves drop out of the cutting and carrying backlogs, a sample's too, and its pile rots. It can never be opened or sampled afterward.
+- Giving up moves no leaf, and changes neither the fungus nor the blight to come. Ants finish their trips, and the tag goes on counting the harm of the leaves that reach the garden.
+- The advice never suggests giving up, and the steward never does it.
+- Only the page has stopped offering a trail to a bitter plant. The rules still allow one, so that a save which opened it replays as it did.
 
 ## The rules, and what's proved
 
@@ -114,12 +127,12 @@ Other tests cover:
 - The season ends at the flight, so a bitter leaf that goes in after day 134 begins never strikes.
 - Nothing after the last call changes the flight, and the queens fly even if every worker is dead.
 - A queen is ordered like any other ant. There's no upkeep, and an order can't be canceled.
-- For the first half second after a colony comes up, a click or tap makes no order, takes no sample and opens no trail. Nor does it skip to the flight, since the steward would then make moves. Keys work at once.
-- The report still names the bitter plants once the season is over, even those that were never tried.
-- Only an untried plant says what it must be. One that's sampled or opened waits for its own verdict, though the advice names a sampled one as soon as two others have done harm.
+- For the first half second after a colony comes up, a click or tap makes no order, takes no sample, opens no trail and gives up on no plant. Nor does it skip to the flight, since the steward would then make moves. Keys work at once.
+- The report names both bitter plants once the season is over, even those that were never tried.
+- Only an untried plant says what it must be. One that's sampled or opened waits for its own verdict, though the advice names a sampled one as soon as two others have done harm. So it has no Give up until it has done harm, and a sampled one keeps "Open trail" until then.
 - The steward takes no sample after day 76, when it starts to save for queens.
 - Where a tag in the picture is too narrow for two buttons, Sample goes above "Open trail".
-- Samples didn't raise the rules' version, since every earlier save replays as it did.
+- Neither samples nor giving up raised the rules' version, since every earlier save replays as it did.
 - If a save of this version can't be read, or the stored text isn't JSON, the title screen says that the colony is damaged.
 - Only one tab plays at a time. When it saves, any other goes back to the title screen, even from a finished season's report. A tab that the browser had put to sleep does so when it next tries to save, and the move that it was saving is dropped.
 
