@@ -1,4 +1,4 @@
-// The whole colony: the three things that a player can do to it, and the passing of an hour.
+// The whole colony: the four things that a player can do to it, and the passing of an hour.
 import ./ant { Ant, Task, hours_on_foot }
 import ./calendar { Hour, days, flight_hour, hours_per_day }
 import ./castes { Caste, Job }
@@ -22,7 +22,7 @@ const starting_fungus = 120
 // It takes this many queens for a flight to succeed.
 pub const queens_needed = 8
 
-// Foragers give up on a plant once it has cost the garden this much fungus.
+// Foragers reject a plant by themselves once it has cost the garden this much fungus.
 pub const rejection_loss = 40
 
 // This is the last hour at which a queen can be ordered and still hatch for the flight.
@@ -146,7 +146,8 @@ pub fn Colony.order(edit self, caste: Caste) {
   @ants.push(Ant(caste, @now))
 }
 
-// A trail can be opened once. Only the foragers can close it.
+// A trail can be opened once, and only a rejection closes it. The page offers none to a plant
+// that's known to be bitter, but older saves have opened them.
 pub fn Colony.open_trail(edit self, plant: Plant) -> Bool {
   claim result == (old @line.trail(plant) == :unexplored)
   claim if result { @line.trail(plant) == :open } else { identical(self, old self) }
@@ -185,6 +186,16 @@ pub fn Colony.sample(edit self, plant: Plant) -> Bool {
 
   if not @can_sample(plant) { return false }
   @line.start_sample(plant)
+  true
+}
+
+// A plant that merely must be bitter isn't enough, since foragers reject a plant only after the
+// garden has suffered from it.
+pub fn Colony.can_give_up(self, plant: Plant) -> Bool { @standing_of(plant) == :harmful }
+
+pub fn Colony.give_up(edit self, plant: Plant) -> Bool {
+  if not @can_give_up(plant) { return false }
+  @line.set_trail(plant, :rejected)
   true
 }
 

@@ -44,6 +44,7 @@ data Model {
   eaten: List<(Plant, Int)> = [],
   tried: List<Plant> = [:hibiscus, :cassava],
   samples: List<Plant> = [],
+  given_up: List<Plant> = [],
   rejected: List<Plant> = [],
   harm: [Int; 6] = [0; 6],
   fungus: Int = 120,
@@ -123,6 +124,11 @@ fn Model.make(edit self, move: Move) -> Bool {
       if bitter == 2 or known.size - bitter == 2 { return false }
       @samples.push(plant)
     }
+    :give_up(plant) => {
+      if @harm[Int(plant)] == 0 or @rejected.has(plant) { return false }
+      @given_up.push(plant)
+      @rejected.push(plant)
+    }
   }
 
   true
@@ -146,7 +152,7 @@ fn Model.pass_hour(edit self) {
   @blight_to_come -= @kill(@blight_to_come)
   @most_to_come = max(@most_to_come, @blight_to_come)
   if @now % 24 == 0 { @pass_midnight() }
-  @rejected = Plant.all.filter(plant => @harm[Int(plant)] >= 40)
+  @rejected = Plant.all.filter(plant => @harm[Int(plant)] >= 40 or @given_up.has(plant))
   for caste in [Caste.gardener, :hauler, :carrier, :cutter] {
     for i in 0..@workers.size {
       worker = @workers[i]
@@ -317,7 +323,10 @@ fn play_both(seed: Seed, turns: [Turn]) -> Model {
   var season = Season(seed), model = Model(season.colony.forest)
   for hour in 0..24 * 140 {
     for turn in turns {
-      if turn.hour == hour { expect season.make(turn.move) == model.make(turn.move) }
+      if turn.hour != hour { continue }
+      is_made = season.make(turn.move)
+      expect is_made == model.make(turn.move)
+      if is_made and turn.move is :give_up(_) { compare(season.colony, model) }
     }
 
     season.pass_until(hour + 1)
@@ -394,6 +403,37 @@ test "a player who keeps sampling agrees with the model" (
   }
 
   _ = play_both(seed, turns)
+}
+
+// It tries each strange plant in turn, by trail or by sample, and keeps trying to give up on them
+// all.
+fn quitters_turns(caste: Caste, opened: [Plant], patience: Int) -> List<Turn> {
+  var turns = List<Turn>()
+  for hour in 0..1800 by patience {
+    for plant in Plant.all { turns.push(Turn { hour, move: :give_up(plant) }) }
+  }
+
+  for i, plant in [Plant.lemon, :cecropia, :guava, :fig] {
+    move: Move = if opened.has(plant) { :open_trail(plant) } else { :sample(plant) }
+    turns.push(Turn { hour: 400 * i, move })
+    turns.push(Turn { hour: 400 * i, move: :order(caste) })
+  }
+
+  turns + Plant.all.map(plant => Turn { hour: 1800, move: :open_trail(plant) })
+}
+
+test "a player who gives up on a sample and on a trail agrees with the model" {
+  model = play_both(1, quitters_turns(:gardener, [each(Plant.lemon, Plant.cecropia)], 1))
+  expect model.given_up == [:lemon, :cecropia]
+}
+
+test "a player who keeps giving up agrees with the model, in any forest" (
+  seed: Seed,
+  caste: Caste,
+  opened: List<Plant>,
+  patience: u8,
+) {
+  _ = play_both(seed, quitters_turns(caste, opened, 1 + Int(patience) % 24))
 }
 
 // This was a generated case.

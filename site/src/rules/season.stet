@@ -9,7 +9,7 @@ import ./forest { Forest, Seed }
 import ./plants { Plant }
 import ./terms { is_same_roster }
 
-pub type Move = order(Caste) | open_trail(Plant) | sample(Plant)
+pub type Move = order(Caste) | open_trail(Plant) | sample(Plant) | give_up(Plant)
 
 pub data Turn { hour: Hour, move: Move }
 
@@ -72,6 +72,7 @@ pub fn Season.make(edit self, move: Move) -> Bool {
     :order(caste) => @colony.order(caste) catch _ { return false }
     :open_trail(plant) => if not @colony.open_trail(plant) { return false }
     :sample(plant) => if not @colony.sample(plant) { return false }
+    :give_up(plant) => if not @colony.give_up(plant) { return false }
   }
 
   @turns.push(Turn { hour: @colony.now, move })

@@ -68,6 +68,7 @@ fn step(edit colony: Colony) {
     some(:order(caste)) => _ = colony.order(caste) catch _ {}
     some(:open_trail(plant)) => _ = colony.open_trail(plant)
     some(:sample(plant)) => _ = colony.sample(plant)
+    some(:give_up(_)) => panic("the steward never gives up")
     none => {}
   }
 

@@ -17,6 +17,9 @@ const fingerprints: List<(Int, Text)> = [(1, "fba9c45e5355827a")]
 // of their own, which are kept in the same way.
 const sample_fingerprints: List<(Int, Text)> = [(1, "031b60c4c7e2c309")]
 
+// So did giving up.
+const giving_up_fingerprints: List<(Int, Text)> = [(1, "7a8fbc9db1115caa")]
+
 test "saves replay as they did when this version of the rules was recorded" {
   set_time_limit(120s)
   version = json.parse(json.encode(Season(1).save())).at("version").int()
@@ -30,6 +33,16 @@ test "saves with samples replay as they did when this version of the rules was r
   for seed in 1..=6 { add_season(edit hash, seed, even, takes_samples: true) }
   add_season(edit hash, 2, even + List.filled(9, Caste.carrier), takes_samples: true)
   expect sample_fingerprints.last() == (rules_version, Text(codec.hex(hash.digest())[..16]))
+}
+
+test "saves that give up replay as they did when this version of the rules was recorded" {
+  set_time_limit(120s)
+  var hash = Sha256()
+  for seed in 1..=6 {
+    add_season(edit hash, seed, even, takes_samples: seed % 2 == 0, gives_up: true)
+  }
+
+  expect giving_up_fingerprints.last() == (rules_version, Text(codec.hex(hash.digest())[..16]))
 }
 
 const even: List<Caste> = [
@@ -58,10 +71,20 @@ fn fingerprint() -> Text {
 // The player opens a trail every two weeks. It orders the castes of `mix` in turn, as fast as it
 // can, but for a spell of saving for queens. It tries to order at the start of each late day, which
 // finds the last hour for each caste. One that takes samples asks for one every day, and opens no
-// trail for six weeks.
-fn add_season(edit hash: Sha256, seed: Seed, mix: [Caste], takes_samples: Bool = false) {
+// trail for six weeks. One that gives up tries to on every plant, every six hours.
+fn add_season(
+  edit hash: Sha256,
+  seed: Seed,
+  mix: [Caste],
+  takes_samples: Bool = false,
+  gives_up: Bool = false,
+) {
   var season = Season(seed), ordered = 0
   for hour in 0..flight_hour {
+    if gives_up and hour % 6 == 0 {
+      for plant in Plant.all { _ = season.make(:give_up(plant)) }
+    }
+
     if takes_samples and hour % 24 == 0 {
       _ = season.make(:sample(Plant.all[(seed + hour / 24) % 6]))
     }
