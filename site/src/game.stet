@@ -149,6 +149,13 @@ pub fn sample(plant: Plant) {
   if @season.make(:sample(plant)) { save() }
 }
 
+pub fn give_up(plant: Plant) {
+  before = news.situation_of(@season.colony)
+  if not @season.make(:give_up(plant)) { return }
+  show_news_since(before)
+  save()
+}
+
 pub fn skip_to_flight() {
   steward.carry_on(edit @season, flight_hour)
   stop_clock()
@@ -186,13 +193,16 @@ fn pass_showcase_hour() {
 fn pass_hour() {
   before = news.situation_of(@season.colony)
   @season.pass_until(@season.colony.now + 1)
-  for headline in news.headlines(before, news.situation_of(@season.colony)) {
-    toasts.show(headline.text, kind: if headline.is_good { :success } else { :warning })
-  }
-
+  show_news_since(before)
   if @season.colony.now == last_call_hour or @is_over {
     stop_clock()
   } else if @season.colony.now % hours_per_day == 0 {
     save()
+  }
+}
+
+fn show_news_since(before: news.Situation) {
+  for headline in news.headlines(before, news.situation_of(@season.colony)) {
+    toasts.show(headline.text, kind: if headline.is_good { :success } else { :warning })
   }
 }

@@ -25,6 +25,8 @@ button {
 button:enabled:hover { background: #d7f9b8 }
 .sample { background: #ffe08a }
 .sample:enabled:hover { background: #fff0c2 }
+.give-up { color: #fbe9ff; background: #5b2a6e; box-shadow: inset 0 0 0 1px #f0b0ff }
+.give-up:enabled:hover { background: #7a3c92 }
 span { font-weight: 600; white-space: normal; text-wrap: balance }
 .sampling span, .on_trial span { color: #ffe08a }
 .wholesome span, .must_be_wholesome span { color: var(--leaf) }

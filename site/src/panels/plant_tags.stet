@@ -37,7 +37,16 @@ view Tag(plant: Plant) {
       :harmful => <span>"Harmful: −{@loss}"</span>
       :rejected => <span>"Rejected: −{@loss}"</span>
     }
-    if game.season.colony.line.trail(plant) == :unexplored {
+    if game.season.colony.can_give_up(plant) {
+      <button
+        class="give-up"
+        aria-label="Give up on {plant.title}"
+        disabled={game.is_over}
+        on.click={if not game.is_slip(event) { game.give_up(plant) }}
+      >
+        "Give up"
+      </button>
+    } else if game.season.colony.line.trail(plant) == :unexplored {
       <button
         aria-label="Open trail to {plant.title}"
         disabled={game.is_over}

@@ -129,19 +129,23 @@ test "whatever the tags say, they cover neither each other nor the zoom buttons"
     Turn { hour: 1440, move: :open_trail(:fig) },
   ]
   (save, shown) = each(
-    (save_at(343, turns: bitter), "Sample: 0 of 3 in + | Sample + | Harmful: −24 + | Sample +"),
+    (
+      save_at(343, turns: bitter),
+      "Sample: 0 of 3 in + | Sample + | Harmful: −24 | Give up | Sample +",
+    ),
     (
       save_at(703, turns: bitter),
-      "Harmful: −15 + | Must be wholesome + | Harmful: −36 + | Must be wholesome +",
+      "Harmful: −15 | Give up | Must be wholesome + | Harmful: −36 | Give up | Must be wholesome +",
     ),
     (
       save_at(960, turns: bitter),
-      "Rejected: −45 | Must be wholesome + | Harmful: −36 + | Must be wholesome +",
+      "Rejected: −45 | Must be wholesome + | Harmful: −36 | Give up | Must be wholesome +",
     ),
     (
       save_at(725, turns: wholesome),
       "Must be bitter + | Wholesome + | Must be bitter + | Wholesome +",
     ),
+    (save_at(343, turns: opened[..1]), "Sample + | Sample + | Harmful: −24 | Give up | Sample +"),
     (save_at(1440, turns: opened), "Sample + | Sample + | Rejected: −288 | On trial"),
   )
   tab = continue_game(save)
