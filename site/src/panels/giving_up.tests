@@ -2,6 +2,7 @@
 import test_tabs { BrowserTab, becomes_true, css, open_tab, wait }
 
 import ../helpers { bring_up_colony, continue_game, save_at, text_of }
+import ../rules/castes { Caste }
 import ../rules/season { Turn }
 
 with test_tabs
@@ -84,6 +85,24 @@ test "no plant that's wholesome, on trial or untried has Give up" {
   expect tag(tab, "fig") == "Wholesome | Open trail" and tag(tab, "guava") == "On trial"
   for plant in ["lemon", "cecropia"] { expect tag(tab, plant) == "Sample | Open trail" }
   expect tab.count(css(".give-up")) == 0
+}
+
+test "a plant that must be bitter has no button, unless an earlier save opened it and it did harm" {
+  set_time_limit(120s)
+  var turns: List<Turn> = [
+    Turn { hour: 0, move: :sample(:fig) },
+    Turn { hour: 391, move: :sample(:guava) },
+    Turn { hour: 725, move: :open_trail(:lemon) },
+  ]
+
+  // The founders would die before a leaf of it went in.
+  for caste in [Caste.carrier, :gardener] {
+    turns += List.filled(6, Turn { hour: 725, move: :order(caste) })
+  }
+
+  (hour, lemon) = each((725, "On trial"), (68 * 24, "Harmful: −24 | Give up"))
+  tab = continue_game(save_at(hour, turns: turns))
+  expect tag(tab, "cecropia") == "Must be bitter" and tag(tab, "lemon") == lemon
 }
 
 test "an earlier save in which a harmful plant was opened continues, and can give up on it" {

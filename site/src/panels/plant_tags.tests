@@ -141,10 +141,7 @@ test "whatever the tags say, they cover neither each other nor the zoom buttons"
       save_at(960, turns: bitter),
       "Rejected: −45 | Must be wholesome + | Harmful: −36 | Give up | Must be wholesome +",
     ),
-    (
-      save_at(725, turns: wholesome),
-      "Must be bitter + | Wholesome + | Must be bitter + | Wholesome +",
-    ),
+    (save_at(725, turns: wholesome), "Must be bitter | Wholesome + | Must be bitter | Wholesome +"),
     (save_at(343, turns: opened[..1]), "Sample + | Sample + | Harmful: −24 | Give up | Sample +"),
     (save_at(1440, turns: opened), "Sample + | Sample + | Rejected: −288 | On trial"),
   )
