@@ -134,3 +134,12 @@ test "Give up is disabled after the flight, and the report names both bitter pla
 
   expect text_of(tab, "#bitter") == "The bitter plants were the lemon and the cecropia."
 }
+
+test "the help explains giving up" {
+  tab = open_tab("/")
+  tab.click("How to play")
+  expect tab.has_text(
+    css(".help"),
+    "once it has cost 40. You can give up on it as soon as it has done harm",
+  )
+}

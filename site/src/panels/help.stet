@@ -5,7 +5,7 @@ import widgets/shortcuts
 import ../commands
 import ../rules/calendar { day_of, flight_day }
 import ../rules/castes { Caste }
-import ../rules/colony { last_call_hour, queens_needed }
+import ../rules/colony { last_call_hour, queens_needed, rejection_loss }
 import ../rules/garden { poison_days, safe_waste }
 import ../rules/line { sample_size }
 
@@ -26,13 +26,16 @@ pub view Help() {
         "An idle ant takes the most backed-up job that its size permits. Cutters can also carry, carriers can haul, and haulers can garden, but at half speed."
       </Topic>
       <Topic title="New plants">
-        "A plant's tag gives the leaves that it ripens in a day, and what each is worth in fungus. A big colony needs more plants, and a trail can't be closed once you open it."
+        "A plant's tag gives the leaves that it ripens in a day, and what each is worth in fungus. A big colony needs more plants, and a trail can't be closed unless its plant does harm."
       </Topic>
       <Topic title="Bitter leaves">
         "Two of the four strange plants are bitter. Their leaves blight the garden {poison_days} days after they go in, and only then do the foragers learn to reject them."
       </Topic>
       <Topic title="Samples">
         "A sample is free, and fetches just {sample_size} leaves, shown in gold. The verdict comes {poison_days} days after the first goes in, and the next sample has to wait for it. Bitter ones still do harm, and only you can open the trail."
+      </Topic>
+      <Topic title="Giving up">
+        "Foragers reject a plant once it has cost {rejection_loss}. You can give up on it as soon as it has done harm, and they reject it at once. That's free, and for good. Leaves in the nest or on their way there still do their harm."
       </Topic>
       <Topic title="Blight to come">
         "A bitter leaf always costs half as much again as it grew. If the garden can't cover that at once, blight eats the rest as new fungus grows, and you have nothing to spend until it's done."
