@@ -61,13 +61,18 @@ These hold for every colony, and every call of the rules that returns.
 - A rejected plant is always a bitter one, whose leaves have struck the garden.
 - Each such loss comes exactly six days after the hour when a gardener finished the leaf. Every bitter leaf then costs half as much again as it grew, rounded down, however and whenever the player spends. All of that counts against its plant at once.
 - What the garden can't cover is blight to come, which eats new fungus as it grows. While there's any, there's nothing to spend, and no move changes it.
-- A plant is rejected in the hour that its losses reach 40, and the player can't close or reopen a trail. It takes a move to open one, and any that's untried can be opened.
+- A plant is rejected in the hour that its losses reach 40, unless the player gave up on it sooner. Nothing else closes a trail, and nothing reopens one. It takes a move to open one, and the rules allow that for any that's untried.
 - No ant sets out to cut or carry from a plant whose trail isn't open, except for a sample, and none does once it's rejected.
 - A strange plant that's bitter is never called wholesome, and only a bitter one is called harmful. A plant is called harmful as soon as one of its leaves has struck, until it's rejected.
 
+**Giving up never loses a wholesome plant.**
+- A plant can be given up just when its leaves have struck the garden and it isn't yet rejected, so it's always a bitter one.
+- It's rejected at once, and none of its leaves is left in the cutting or carrying backlog. It can never be opened or sampled afterward.
+- Giving up changes no other trail, no ant, no pile and nothing in the garden, so neither the fungus nor the blight to come.
+
 **A sample risks just three leaves.**
 - Until a plant's trail is opened, no more than three of its leaves have gone in or are on their way, and none unless it was sampled. Until it's opened or rejected, a sample wants all the rest of its three, however it lost them.
-- A sample can be taken just when the plant is merely untried and no sample awaits its verdict. It takes a move, costs nothing and opens no trail, and nothing calls it off.
+- A sample can be taken just when the plant is merely untried and no sample awaits its verdict. It takes a move, costs nothing and opens no trail, and it ends only when its plant is opened or rejected.
 - An ant that takes a load to cut or carry gets the earliest sample's leaf, if any is waiting.
 - A sample awaits its verdict just until one of its leaves is digested, or its trail is opened.
 
@@ -102,7 +107,7 @@ These hold for every colony, and every call of the rules that returns.
 
 ## What's only tested
 
-A slow, plain model in rules/model.tests has its own numbers and shares no functions with the game. It plays whole seasons beside the colony, with the steward's moves, lopsided orders, constant sampling and generated moves, and the two must agree every hour on every ant, pile, backlog, trail and loss. That checks the rules above a second way, and with plain examples it covers:
+A slow, plain model in rules/model.tests has its own numbers and shares no functions with the game. It plays whole seasons beside the colony, with the steward's moves, lopsided orders, constant sampling, giving up and generated moves, and the two must agree every hour on every ant, pile, backlog, trail and loss. That checks the rules above a second way, and with plain examples it covers:
 
 - The tables, and the hours that an ant spends working on its load, which filling in doubles too.
 - Which ant chooses first, which job wins a tie, and which plant or stored leaf an ant takes.
@@ -113,9 +118,9 @@ Other tests cover:
 - That nothing gives a bitter plant away before its first leaf is digested, in one pair of forests that differ in nothing else.
 - That the game can be won. In forests 1 to 12 the built-in steward raises at least 14 queens and opens only plants that it knows are wholesome, and a player who just follows the advice wins too.
 - Saving and restoring, including a second tab, a tab that slept, full storage, a damaged save and other versions' saves, which keep the best flight.
-- That the version is raised when it should be. rules/versions.tests has a fingerprint of every forest and of eleven whole seasons, and another of seven seasons with samples. It fails if an edit changes any of them. Then raise `rules_version` in rules/season.stet, and add the new fingerprints.
-- Slips of the hand: every button in a colony's first half second, by click and by tap, every shortcut held down, and a double click or tap on Sample.
-- That the plants' tags cover neither each other nor the zoom buttons, at twelve widths from 360 pixels.
+- That the version is raised when it should be. rules/versions.tests has a fingerprint of every forest and of eleven whole seasons, another of seven seasons with samples, and a third of six with giving up. The first two are older than giving up, and so show that seasons without it play as they did. It fails if an edit changes any of them. Then raise `rules_version` in rules/season.stet, and add the new fingerprints.
+- Slips of the hand: every button in a colony's first half second, Give up included, by click and by tap, every shortcut held down, and a double click or tap on Sample.
+- Which buttons each tag has, and that the plants' tags cover neither each other nor the zoom buttons, at twelve widths from 360 pixels.
 - The page. Tests try the keys on every screen, read back the blight to come, the cards, the almanac, the plants' tags, the news and the report, run the clock, and check pixels of the puddles, the leaves, the samples' marks, the brood, the heaps and the flight. The rest of the picture was checked by eye.
 
 ## Choices that the brief left open

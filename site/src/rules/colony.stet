@@ -53,9 +53,15 @@ pub type Colony {
   claim every plant: Plant {
     if @line.trail(plant) == :rejected { @garden.harm_from(plant) > 0 }
   }
-  // Nothing else closes a trail, and none stays open once its plant has cost 40 fungus.
+  // No trail stays open once its plant has cost 40 fungus, and only giving up closes one sooner.
   claim every plant: Plant {
-    (@line.trail(plant) == :rejected) == (@garden.harm_from(plant) >= 40)
+    if @garden.harm_from(plant) >= 40 { @line.trail(plant) == :rejected }
+  }
+  claim every method except [give_up] {
+    every plant: Plant {
+      (@line.trail(plant) == :rejected)
+        == (old @line.trail(plant) == :rejected or @garden.harm_from(plant) >= 40)
+    }
   }
   // No leaf stays undigested for six days.
   claim @garden.was_fed_within(@now - 143, @now)
@@ -71,7 +77,7 @@ pub type Colony {
   claim every plant: Plant {
     if plant.is_familiar() { @line.trail(plant) != :unexplored }
   }
-  // It takes a move to start a sample, and nothing calls one off.
+  // It takes a move to start a sample, and none is ever forgotten.
   claim every method except [sample] { @line.sampled == old @line.sampled }
   // Nothing changes the forest, cancels an order, or closes a trail but to reject it for good.
   claim every method {
@@ -194,6 +200,20 @@ pub fn Colony.sample(edit self, plant: Plant) -> Bool {
 pub fn Colony.can_give_up(self, plant: Plant) -> Bool { @standing_of(plant) == :harmful }
 
 pub fn Colony.give_up(edit self, plant: Plant) -> Bool {
+  claim result == (old @garden.harm_from(plant) > 0 and old @line.trail(plant) != :rejected)
+  claim if result { @line.trail(plant) == :rejected } else { identical(self, old self) }
+  claim every other: Plant {
+    other == plant or @line.trail(other) == old @line.trail(other)
+  }
+
+  // Its leaves leave the backlogs, a sample's too.
+  claim if result { @line.to_cut(plant) == 0 and @line.to_carry(plant) == 0 }
+
+  // Giving up moves no leaf, and changes neither the fungus nor the blight to come.
+  claim identical(@ants, old @ants) and identical(@garden, old @garden)
+  claim @line.store == old @line.store
+    and every other: Plant { @line.patch(other) == old @line.patch(other) }
+
   if not @can_give_up(plant) { return false }
   @line.set_trail(plant, :rejected)
   true

@@ -50,11 +50,24 @@ pub fn Season.make(edit self, move: Move) -> Bool {
     @colony.ants == old @colony.ants
   }
 
-  // A trail that has never been tried can always be opened, and a move opens no other.
+  // A trail that has never been tried can always be opened, and a move changes no trail but its
+  // own.
   claim if move is :open_trail(plant) { result == (old @colony.line.trail(plant) == :unexplored) }
   claim every plant: Plant {
     @colony.line.trail(plant)
-      == if result and move == :open_trail(plant) { :open } else { old @colony.line.trail(plant) }
+      == if result and move == :open_trail(plant) {
+        :open
+      } else if result and move == :give_up(plant) {
+        :rejected
+      } else {
+        old @colony.line.trail(plant)
+      }
+  }
+
+  // Just a harmful plant can be given up, and that's free.
+  claim if move is :give_up(plant) {
+    result == (old @colony.standing_of(plant) == :harmful)
+      and identical(@colony.garden, old @colony.garden)
   }
 
   claim if move is :sample(plant) { result == old @colony.can_sample(plant) }
@@ -86,7 +99,7 @@ pub fn Season.pass_until(edit self, hour: Hour) {
   claim @turns == old @turns and @colony.line.sampled == old @colony.line.sampled
   claim every plant: Plant {
     @colony.line.trail(plant) == old @colony.line.trail(plant)
-      or @colony.line.trail(plant) == :rejected
+      or (@colony.line.trail(plant) == :rejected and @colony.garden.harm_from(plant) >= 40)
   }
 
   while @colony.now < hour {
