@@ -135,11 +135,15 @@ test "Give up is disabled after the flight, and the report names both bitter pla
   expect text_of(tab, "#bitter") == "The bitter plants were the lemon and the cecropia."
 }
 
-test "the help explains giving up" {
+test "the help explains giving up, and still fits a laptop" {
   tab = open_tab("/")
   tab.click("How to play")
   expect tab.has_text(
     css(".help"),
     "once it has cost 40. You can give up on it as soon as it has done harm",
   )
+  tab.resize(1366, 768)
+  wait(500ms)
+  (button, help) = (tab.bounding_box("Back to the nest"), tab.bounding_box(css(".help")))
+  expect button.y + button.height <= help.y + help.height
 }

@@ -1,4 +1,4 @@
-.help { width: min(54rem, 100vw - 1rem); max-width: none }
+.help { width: min(74rem, 100vw - 1rem); max-width: none }
 h2 { font: 700 1.7rem var(--font-heading); outline: none }
 
 .topics {
