@@ -44,7 +44,10 @@ test "the blight to come fits a phone or a laptop, covers no control, and moves 
     before.resize(width, 740)
     after.resize(width, 740)
     expect not after.overflows_horizontally(css("html"))
-    expect after.bounding_boxes(css("button")) == before.bounding_boxes(css("button"))
+
+    // The same blight brings the lemon's Give up.
+    expect after.count(css(".give-up")) == 1
+    expect after.bounding_boxes(css("button:not(.give-up)")) == before.bounding_boxes(css("button"))
     (line, play) = (after.bounding_box(css("#blight")), after.bounding_box(css(".play")))
     expect line.y + line.height <= play.y or line.x + line.width <= play.x
   }
