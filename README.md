@@ -118,7 +118,7 @@ Other tests cover:
 - That nothing gives a bitter plant away before its first leaf is digested, in one pair of forests that differ in nothing else.
 - That the game can be won. In forests 1 to 12 the built-in steward raises at least 14 queens and opens only plants that it knows are wholesome, and a player who just follows the advice wins too.
 - Saving and restoring, including a second tab, a tab that slept, full storage, a damaged save and other versions' saves, which keep the best flight.
-- That the version is raised when it should be. rules/versions.tests has a fingerprint of every forest and of eleven whole seasons, another of seven seasons with samples, and a third of six with giving up. The first two are older than giving up, and so show that seasons without it play as they did. It fails if an edit changes any of them. Then raise `rules_version` in rules/season.stet, and add the new fingerprints.
+- That the version is raised when it should be. rules/versions.tests has a fingerprint of every forest and of eleven whole seasons, another of seven seasons with samples, and a third of six with giving up. The first two are older than giving up, and so show that seasons without it play as they did. A test fails if an edit changes any of them. Then raise `rules_version` in rules/season.stet, and add the new fingerprints.
 - Slips of the hand: every button in a colony's first half second, Give up included, by click and by tap, every shortcut held down, and a double click or tap on Sample.
 - Which buttons each tag has, and that the plants' tags cover neither each other nor the zoom buttons, at twelve widths from 360 pixels.
 - The page. Tests try the keys on every screen, read back the blight to come, the cards, the almanac, the plants' tags, the news and the report, run the clock, and check pixels of the puddles, the leaves, the samples' marks, the brood, the heaps and the flight. The rest of the picture was checked by eye.
