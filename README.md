@@ -37,15 +37,15 @@ It's written in Stet, whose pages are experimental, and it has only been tried i
 - The foragers reject the plant there and then, just as they do at 40, with the same tag, picture and news. Its leaves drop out of the cutting and carrying backlogs, a sample's too, and its pile rots. It can never be opened or sampled afterward.
 - Giving up moves no leaf, and changes neither the fungus nor the blight to come. Ants finish their trips, and the tag goes on counting the harm of the leaves that reach the garden.
 - The advice never suggests giving up, and the steward never does it.
-- Only the page has stopped offering a trail to a bitter plant. The rules still allow one, so that a save which opened it replays as it did.
+- The page offers no trail to a plant that says "Harmful" or "Must be bitter". The rules still allow one, so that a save which opened it replays as it did.
 
 ## The rules, and what's proved
 
-These hold for every colony, and every call of the rules that returns.
+These are proved for every colony, whatever moves are made. The page that shows them is only tested.
 
 **Idle ants take the most backed-up job that their size permits.**
 - When an idle ant chooses, it takes a job that it fits, and no other job that it fits has a longer backlog. Taking a load shortens that backlog by one, and no other.
-- A backlog counts every load that's waiting, except for leaves on or under a plant whose trail isn't open. Of those it counts just a sample's: the ripe ones that are still wanted, and those lying cut.
+- A backlog counts every load that's waiting. But leaves on or under a plant count only if its trail is open, or they're for a sample.
 - Ants choose on the hour, and afterward none is idle beside work that it could do.
 - An ant keeps its task until the hour that it's due, unless it dies first.
 - No ant ever holds a job that it doesn't fit, and neither brood nor the dead hold any.
@@ -59,26 +59,28 @@ These hold for every colony, and every call of the rules that returns.
 
 **Foragers reject a plant only after the garden has suffered from it.**
 - A rejected plant is always a bitter one, whose leaves have struck the garden.
-- Each such loss comes exactly six days after the hour when a gardener finished the leaf. Every bitter leaf then costs half as much again as it grew, rounded down, however and whenever the player spends. All of that counts against its plant at once.
+- A leaf is digested exactly six days after a gardener puts it in. A bitter one then strikes, and costs half as much again as it grew, rounded down, however and whenever the player spends. All of that counts against its plant at once.
 - What the garden can't cover is blight to come, which eats new fungus as it grows. While there's any, there's nothing to spend, and no move changes it.
-- A plant is rejected in the hour that its losses reach 40, unless the player gave up on it sooner. Nothing else closes a trail, and nothing reopens one. It takes a move to open one, and the rules allow that for any that's untried.
+- A plant is rejected in the hour that its losses reach 40, unless the player gave up on it sooner. That doesn't cap the loss, since leaves that are in the nest or on their way still strike.
+- Only a rejection closes a trail, and it's for good. Only a move opens one. The rules let any plant be opened that isn't open or rejected, even one that's known to be bitter.
 - No ant sets out to cut or carry from a plant whose trail isn't open, except for a sample, and none does once it's rejected.
 - A strange plant that's bitter is never called wholesome, and only a bitter one is called harmful. A plant is called harmful as soon as one of its leaves has struck, until it's rejected.
 
 **Giving up never loses a wholesome plant.**
-- A plant can be given up just when its leaves have struck the garden and it isn't yet rejected, so it's always a bitter one.
+- A plant can be given up just when its leaves have struck the garden and it isn't yet rejected, so it's always a bitter one. Knowing that it must be bitter isn't enough.
 - It's rejected at once, and none of its leaves is left in the cutting or carrying backlog. It can never be opened or sampled afterward.
-- Giving up changes no other trail, no ant, no pile and nothing in the garden, so neither the fungus nor the blight to come.
+- Giving up moves no leaf or ant, and changes neither the fungus, the blight to come nor any other trail.
 
 **A sample risks just three leaves.**
-- Until a plant's trail is opened, no more than three of its leaves have gone in or are on their way, and none unless it was sampled. Until it's opened or rejected, a sample wants all the rest of its three, however it lost them.
-- A sample can be taken just when the plant is merely untried and no sample awaits its verdict. It takes a move, costs nothing and opens no trail, and it ends only when its plant is opened or rejected.
+- Until a plant's trail is opened, no more than three of its leaves have gone in or are on their way, and none unless it was sampled. If a sample loses a leaf on the way, it wants another.
+- A sample can be taken just when the plant is untried, isn't said to be bitter or wholesome, and no other sample awaits its verdict. It takes a move, costs nothing and opens no trail, and it ends only when its plant is opened or rejected.
 - An ant that takes a load to cut or carry gets the earliest sample's leaf, if any is waiting.
 - A sample awaits its verdict just until one of its leaves is digested, or its trail is opened.
 
-**A plant's standing says no more than the digested leaves prove.**
-- Whatever it says, "Must be bitter" and "Must be wholesome" included, is true for every pair of bitter plants that those leaves allow. That a plant is called one of those two as soon as it can be is only tested.
-- The advice names a plant to open only if it can be opened, and is in no such pair.
+**What's said of a plant is never a guess.**
+- A plant is called wholesome or bitter, "Must be" included, only if that follows from the leaves digested so far, given that two of the four strange plants are bitter.
+- The advice names a plant to open only if it can be opened, and those leaves show that it's wholesome.
+- The player isn't always told all that follows. Only an untried plant says what it must be, and that it does so as soon as it can is only tested.
 
 **Puddles lengthen trails.**
 - Every trip is timed by the forest's puddles in the hour when its ant set out.
@@ -87,23 +89,23 @@ These hold for every colony, and every call of the rules that returns.
 
 **Every leaf and every load of waste is accounted for, from the plant to the dump.**
 - A finished load passes on to the next job, and an ant that dies puts its load back. Each leaf that goes into the garden leaves one load of waste.
-- Leaves come only by ripening, at their plant's rate and up to its limit. They're lost only by wilting: each midnight, one in twelve of a pile, or one leaf under a rejected plant.
+- Leaves come only by ripening, at their plant's rate and up to its limit. They're lost only by wilting: each midnight, one for every full twelve in a pile, or just one under a rejected plant.
 - What wilts in the store becomes waste, and waste leaves only when it's hauled to the dump.
 - A player's move touches no load.
 
-**The advice is right about when to give up.**
+**The advice is right about dying out, and about the last call.**
 - Once the clock has started, it says that the colony has died out just when there's no worker, hatched or not, and too little fungus for any ant.
 - It gives the last call just when day 112 begins with fungus for a queen, and never says to wait for the flight before then.
 
-**A save from another version of the rules is never offered.**
-- Of the unfinished saves that can be read, Continue is for just those that name this version. Any other is reported as being from another version.
-- That no other is ever replayed is checked on every call.
+**Continue is offered only for a save that has this version's number.**
+- An unfinished save that can be read is offered if it has that number, and is otherwise reported as being from another version. The number is checked again whenever a save is replayed.
+- That the number is raised when the rules change, and that Continue brings back the same colony, are only tested.
 
 ### Where the proofs stop
 
-- They're about site/src/rules, up to a season's moves and hours, and the choice of which save to offer. No claim covers the page, which passes on clicks and shows the figures, or the rest of the advice, the steward, or writing, reading and restoring a save.
-- They take the game's tables as given: each caste's price, delay and life, which sizes fit which jobs, each plant's side and yield, where each job starts and ends, and the dry distances. They take the forest as given too.
-- They don't say that a call returns. No hour may pass after the flight, which is checked on every call. So are the sums and indexes that the compiler couldn't prove safe. A failed check is a panic, which ends that event on the page.
+- They cover what each move and each hour does to the colony, in site/src/rules, and the choice of which save to offer. No claim covers the page, so none says which buttons a tag has, or that the clock stops for the last call. Nor does any cover the rest of the advice, the steward, or writing, reading and restoring a save.
+- They take the game's tables as given: each caste's price, delay and life, which sizes fit which jobs, each plant's side and yield, where each job starts and ends, and the dry distances. They take the forest as given too, with its puddles and its two bitter plants.
+- They don't say that the game never hangs or stops with an error. That no hour passes after the flight is checked on every call, and so are the sums and indexes that the compiler couldn't prove safe. If a check fails, it ends that event on the page.
 
 ## What's only tested
 
