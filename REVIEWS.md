@@ -1,5 +1,36 @@
 # Reviews
 
+## 2027-01-09, at b1aecda
+
+**Three bugs were found,** all in how the page is drawn, and none in the rules or the saves. The two questions in the review below are still open.
+
+### Bugs, worst first
+
+1. **With larger text, the plants' tags cover the zoom buttons and each other.**
+   - Input: set Chromium's font size to Very large (`default_font_size` 24), with a page of 1366 × 768. Start forest 1, and sample the cecropia.
+   - Right: the tags "cover neither each other nor the zoom buttons", as TICKET.md requires.
+   - Seen: the cecropia's "Open trail" lies over the top half of Zoom in, and hides most of its "+". A click in the middle of Zoom in opens the trail to the cecropia, which is bitter, and that's saved and can't be undone. The cecropia's and the guava's yields are printed over each other too. At 1280 × 720, five of the six yields overlap from the start of a game, and the cecropia's Give up also lies over Zoom in.
+   - With that sample, the two buttons overlap at widths of about 720 to 850 and 1280 to 1490. At Large (20), they overlap by less, at about 720 to 770 and 1180 to 1240.
+2. **After the browser's graphics restart, the picture stays broken until the page is reloaded.** A player can meet this when a graphics driver resets.
+   - Input: run Chromium with an accelerated canvas (`--enable-gpu --use-gl=angle --use-angle=swiftshader --enable-unsafe-swiftshader --ignore-gpu-blocklist --enable-gpu-rasterization`). In a game, send it the DevTools command `Browser.crashGpuProcess`. Each canvas gets `contextlost`, and then `contextrestored`.
+   - Right: the cutaway comes back, since the browser has restored its canvases and the game goes on.
+   - Seen: the forest, trunks, soil, tunnels and chambers are gone, and so are the cards' portraits. At a pixel ratio of 2, what's left is also drawn at half size in the top left quarter, with the garden behind the guava's tag. Going to the title screen and back restores only the portraits. The save is unharmed.
+3. **Zooming in and back out by the same amount can leave every tag hidden.** This one is minor.
+   - Input: at 1366 × 768, in forest 1, open the lemon at hour 0 and pause in hour 343. Over the picture, send four Ctrl+wheel steps of −3, as a trackpad's pinch does, and then four of +3. Five of −7 and five of +7 do it too, but whole notches of 100 or 120 didn't.
+   - Right: the whole picture is showing again, so the tags are back, with the lemon's Give up.
+   - Seen: the picture is at its usual size, with no tags, and so no Sample, Open trail or Give up. "Show all" brings them back.
+
+### What else was tried
+
+All in Chromium, on the built site. Touch was emulated.
+- The tags at the usual font size, at every eighth width from 360 to 1400, with a mouse and with touch. Nothing overlaps. At 320, the page scrolls sideways by 16 pixels.
+- Two whole seasons at 8×. At 364 pauses, the picture's backlog counts added up to the cards', and no card's notes were cut off. Nothing threw an error, and both reports added up.
+- Each caste's hatching, to the hour, and the last hour for ordering a cutter or a carrier.
+- Blocked storage, which the page reports. Continue from the title screen still keeps the colony then, as it does with full storage.
+- Leaving a running game and coming Back, and closing the tab straight after Give up. Neither lost anything.
+- Double taps on "Skip to the flight", and what lies under the help's button, at nine sizes. Whether the news of blight covers a button, at eight. None made or hid a move.
+- The shortcuts with Caps Lock, the number pad and shifted digits, and with the focus on the almanac or the picture.
+
 ## 2027-01-09, at 67cefc6
 
 **No bug was found.** Two gaps that README.md names need the owner's decision.
