@@ -54,7 +54,7 @@ export async function withPage({ fontSize = 16, flags = [] }, steps) {
     const { targetId } = await send("Target.createTarget", { url: "about:blank" });
     const { sessionId } = await send("Target.attachToTarget", { targetId, flatten: true });
     const address = `http://127.0.0.1:${server.address().port}/`;
-    await steps(new Page(address, (method, params) => send(method, params, sessionId), send));
+    return await steps(new Page(address, (method, params) => send(method, params, sessionId), send));
   } finally {
     chromium.kill();
     await closed;
@@ -111,7 +111,7 @@ class Page {
   async continueGame(hour, turns) {
     turns = turns.map(([hour, move, what]) => ({ hour, move: { [move]: what } }));
     const save = JSON.stringify({ season: { version: 1, seed: 1, turns, hour } });
-    await this.load();
+    if (await this.run(() => location.protocol === "about:")) await this.load();
     await this.run((save) => localStorage.setItem("progress", save), save);
     await this.load();
     await this.click(".title > .primary");

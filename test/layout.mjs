@@ -1,0 +1,101 @@
+#!/usr/bin/env node
+// Every screen, at each font size that Chromium offers from 16 to 24, and at widths from 360.
+import assert from "node:assert/strict";
+import { test } from "node:test";
+
+import { withPage } from "./chromium.mjs";
+
+const fontSizes = [16, 17, 18, 20, 22, 24];
+
+const bothBitter = [[0, "sample", "lemon"], [343, "sample", "cecropia"]];
+const bothWholesome = [[0, "sample", "fig"], [391, "sample", "guava"]];
+const blighted = [[0, "open_trail", "lemon"], ...Array(24).fill([0, "order", "gardener"])];
+
+// Between them, these have all that a tag can say.
+const screens = {
+  "title": (page) => page.load(),
+  "first hour": (page) => page.continueGame(0, [[0, "open_trail", "guava"]]),
+  "sample": (page) => page.continueGame(343, bothBitter),
+  "harm": (page) => page.continueGame(703, bothBitter),
+  "verdicts": (page) => page.continueGame(725, bothWholesome),
+  "last day": (page) => page.continueGame(139 * 24, blighted),
+  "report": (page) => page.click(".adviser button"),
+  "help": (page) => page.click('[aria-label="How to play"]'),
+};
+
+// The picture's size goes by the window's height too. Each screen takes its turn at the sizes.
+function windowsFor(turn) {
+  const windows = [[360, 740], [860, 768]];
+  for (let width = 361 + 7 * turn; width < 2200; width += width < 1500 ? 56 : 168) {
+    windows.push([width, [720, 900, 1080, 1440][windows.length % 4]]);
+  }
+
+  return windows;
+}
+
+// This runs in the page.
+function measure() {
+  const all = (selector) => [...document.querySelectorAll(selector)];
+  const nameOf = (it) => it.id || it.ariaLabel || it.className || it.tagName;
+
+  // Words can spill out of their element, so they count too.
+  const boxesOf = (element) => {
+    const contents = document.createRange();
+    contents.selectNodeContents(element);
+    return [element.getBoundingClientRect(), contents.getBoundingClientRect()];
+  };
+  const overlap = (a, b) =>
+    a.left < b.right && b.left < a.right && a.top < b.bottom && b.top < a.bottom;
+
+  const faults = [];
+  const tags = all(".picture li");
+  const zoomButtons = all(".picture button:not(li *)");
+  if (zoomButtons.length !== 3) faults.push("the zoom buttons weren't found");
+  for (const [i, tag] of tags.entries()) {
+    for (const other of [...tags.slice(0, i), ...zoomButtons]) {
+      if (boxesOf(tag).some((a) => boxesOf(other).some((b) => overlap(a, b)))) {
+        faults.push(`${tag.id} covers ${nameOf(other)}`);
+      }
+    }
+  }
+
+  for (const it of all("html, dialog, header, section, .adviser, .picture li, button")) {
+    if (it.scrollWidth > it.clientWidth) faults.push(`${nameOf(it)} holds something too wide`);
+  }
+
+  return { faults, textSizes: tags.map((it) => parseFloat(getComputedStyle(it).fontSize)) };
+}
+
+// Gives what was measured, by screen and window.
+async function tour(page) {
+  const seen = new Map();
+  for (const [turn, [screen, bringUp]] of Object.entries(screens).entries()) {
+    await page.resize(1366, 768);
+    await bringUp(page);
+    for (const [width, height] of windowsFor(turn)) {
+      await page.resize(width, height);
+      await page.until((width) => innerWidth === width, width);
+      seen.set(`${screen} at ${width} × ${height}`, await page.run(measure));
+    }
+  }
+
+  return seen;
+}
+
+const tours = await Promise.all(fontSizes.map((fontSize) => withPage({ fontSize }, tour)));
+
+for (const [i, fontSize] of fontSizes.entries()) {
+  test(`at size ${fontSize}, no tag covers anything, and nothing is too wide`, () => {
+    const found = [...tours[i]].flatMap(([where, { faults }]) => faults.map((it) => `${where}: ${it}`));
+    assert.deepEqual(found, []);
+  });
+
+  if (i === 0) continue;
+  test(`at size ${fontSize}, the tags' text is larger than at ${fontSizes[i - 1]}`, () => {
+    for (const [where, { textSizes }] of tours[i]) {
+      const smaller = tours[i - 1].get(where).textSizes;
+      assert.equal(textSizes.length, where.startsWith("title") ? 0 : 6, where);
+      assert.ok(textSizes.every((size, tag) => size > smaller[tag]), where);
+    }
+  });
+}
