@@ -11,11 +11,13 @@ A game in a web page. You run a colony of leafcutter ants, seen in cutaway. Leav
 
 A season takes about nine minutes at the slowest speed, and is saved in the browser. A forest's number fixes its weather and its bitter plants, so friends can play the same one. Pinch or double-click the picture for a closer look. The keys 1 to 5 order ants, P pauses, S changes the speed, and ? opens the help. A held key acts once. To look at another day in the almanac, point at it, or Tab to the almanac and use the arrow keys.
 
+The page works at widths from 360 pixels, with the browser's font size from 16 (Medium) to 24 (Very large). Within those limits it never scrolls sideways, and no plant's tag covers another or a zoom button. The text grows with the setting, and the tags go below the picture when they no longer fit in it.
+
 It's written in Stet, whose pages are experimental, and it has only been tried in Chromium. These commands need Node 22.15 or later, and the page's tests need Chromium.
 
     stet run --watch    # serves it at http://127.0.0.1:8080
     stet prove          # proves the rules
-    stet test           # runs the tests
+    stet test --scripts # runs the tests, and the scripts in test/
     stet release        # writes the site to site/dist
 
 ## An open question
@@ -123,6 +125,7 @@ Other tests cover:
 - That the version is raised when it should be. rules/versions.tests has a fingerprint of every forest and of eleven whole seasons, another of seven seasons with samples, and a third of six with giving up. The first two are older than giving up, and so show that seasons without it play as they did. A test fails if an edit changes any of them. Then raise `rules_version` in rules/season.stet, and add the new fingerprints.
 - Slips of the hand: every button in a colony's first half second, Give up included, by click and by tap, every shortcut held down, and a double click or tap on Sample.
 - Which buttons each tag has, and that the plants' tags cover neither each other nor the zoom buttons, at twelve widths from 360 pixels.
+- Larger text. test/layout.mjs tries nine screens at six font sizes from 16 to 24, each in some 30 windows. No tag may cover anything, no panel may hold anything too wide for it, and the tags' text has to grow at each size.
 - The page. Tests try the keys on every screen, read back the blight to come, the cards, the almanac, the plants' tags, the news and the report, run the clock, and check pixels of the puddles, the leaves, the samples' marks, the brood, the heaps and the flight. The rest of the picture was checked by eye.
 
 ## Choices that the brief left open
@@ -145,6 +148,6 @@ Other tests cover:
 
 ## The code
 
-In site/src, rules/ is the whole game as plain values, with its claims. Its terms.stet and loads.stet never run, and only define what the claims say. scene/ paints it on the canvas, panels/ has the controls and figures, game.stet has the state and the clock, and progress.stet has what the browser keeps.
+In site/src, rules/ is the whole game as plain values, with its claims. Its terms.stet and loads.stet never run, and only define what the claims say. scene/ paints it on the canvas, panels/ has the controls and figures, game.stet has the state and the clock, and progress.stet has what the browser keeps. The scripts in test/ drive the built site in Chromium, for what a page test can't do.
 
 The page uses Stet's look, icons, dialogs, toasts, tooltips and shortcuts, and extra/zoomable for the picture. It leaves out extra/data_table, since the report's accounts are nine fixed labels and amounts, with nothing to sort or filter.

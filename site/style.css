@@ -13,7 +13,7 @@
   --around-picture: 17.5rem;
   --stage-width: max(46rem, (100dvh - var(--around-picture)) * 5 / 3);
   display: grid;
-  grid-template: "bar bar" auto "stage side" auto / minmax(0, var(--stage-width)) 22rem;
+  grid-template: "bar bar" auto "stage side" auto / minmax(0, var(--stage-width)) min(22rem, 45%);
   justify-content: center;
   align-content: center;
   gap: .6rem .75rem;
@@ -43,6 +43,15 @@ aside { grid-area: side; min-width: 0; max-height: max(36rem, 100dvh - 4.4rem) }
 .toasts { --toasts-inset: 4.6rem auto auto max(.5rem, 50vw - 22.5rem) }
 .portrait { width: 3rem; height: 2rem }
 
+/* The news stays below the top bar, which gets taller as it gets narrower. */
+@media (width < max(860px, 53.75rem)) {
+  .toasts { --toasts-inset: 6.7rem auto auto .5rem }
+}
+
+@media (width < 22.5rem) {
+  .toasts { --toasts-inset: 9.2rem auto auto .5rem }
+}
+
 @media (width < 860px) {
   .game, .game.on-title {
     display: flex;
@@ -55,11 +64,10 @@ aside { grid-area: side; min-width: 0; max-height: max(36rem, 100dvh - 4.4rem) }
   .game.on-title { padding-top: .5rem }
   .stage { display: contents }
   .picture :has(> [aria-label="Zoom in"]) { scale: .7; transform-origin: left }
-  .toasts { --toasts-inset: 6.7rem auto auto .5rem }
   aside { max-height: none }
 
   /* They can go higher only while the plants' tags are below the picture. */
-  @container (width < 680px) {
+  @container (width < 42.5rem) {
     .picture :has(> [aria-label="Zoom in"]) { top: 27cqw }
   }
 }

@@ -9,7 +9,7 @@ const fontSizes = [16, 17, 18, 20, 22, 24];
 
 const bothBitter = [[0, "sample", "lemon"], [343, "sample", "cecropia"]];
 const bothWholesome = [[0, "sample", "fig"], [391, "sample", "guava"]];
-const blighted = [[0, "open_trail", "lemon"], ...Array(24).fill([0, "order", "gardener"])];
+const spentOnGardeners = [[0, "open_trail", "lemon"], ...Array(40).fill([364, "order", "gardener"])];
 
 // Between them, these have all that a tag can say.
 const screens = {
@@ -18,15 +18,16 @@ const screens = {
   "sample": (page) => page.continueGame(343, bothBitter),
   "harm": (page) => page.continueGame(703, bothBitter),
   "verdicts": (page) => page.continueGame(725, bothWholesome),
-  "last day": (page) => page.continueGame(139 * 24, blighted),
+  "blight to come": (page) => page.continueGame(365, spentOnGardeners),
+  "last day": (page) => page.continueGame(139 * 24, spentOnGardeners),
   "report": (page) => page.click(".adviser button"),
   "help": (page) => page.click('[aria-label="How to play"]'),
 };
 
 // The picture's size goes by the window's height too. Each screen takes its turn at the sizes.
 function windowsFor(turn) {
-  const windows = [[360, 740], [860, 768]];
-  for (let width = 361 + 7 * turn; width < 2200; width += width < 1500 ? 56 : 168) {
+  const windows = [[360, 740], [860, 768], [1280, 720], [1366, 768]];
+  for (let width = 361 + 6 * turn; width < 2200; width += width < 1500 ? 56 : 168) {
     windows.push([width, [720, 900, 1080, 1440][windows.length % 4]]);
   }
 
@@ -86,7 +87,7 @@ const tours = await Promise.all(fontSizes.map((fontSize) => withPage({ fontSize 
 
 for (const [i, fontSize] of fontSizes.entries()) {
   test(`at size ${fontSize}, no tag covers anything, and nothing is too wide`, () => {
-    const found = [...tours[i]].flatMap(([where, { faults }]) => faults.map((it) => `${where}: ${it}`));
+    const found = [...tours[i]].flatMap(([where, it]) => it.faults.map((why) => `${where}: ${why}`));
     assert.deepEqual(found, []);
   });
 

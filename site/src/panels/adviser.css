@@ -17,3 +17,8 @@ p { flex: 1; margin: 0; font-size: .88rem; line-height: 1.25; color: var(--foreg
 @media (width < 860px) {
   .adviser { min-height: 4.9rem }
 }
+
+@media (width < 22.5rem) {
+  .adviser { flex-wrap: wrap; min-height: calc(13.9rem - 40vw) }
+  p { flex-basis: 75% }
+}

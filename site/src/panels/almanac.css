@@ -53,7 +53,6 @@ svg { width: 100%; height: 100%; shape-rendering: crispEdges }
   padding-left: .3rem;
   border-inline: 1px solid var(--queen);
   color: var(--queen);
-  white-space: nowrap;
   background: color-mix(in srgb, var(--card) 55%, transparent);
 }
 
@@ -73,4 +72,12 @@ p b { color: var(--queen); white-space: nowrap }
 @media (width < 860px) {
   section { order: 1; grid-template-columns: 5.4rem 1fr }
   .puddles > span, .closed { padding: 0; font-size: .6rem; text-align: center }
+}
+
+/* With large text on a phone, the strip needs the whole width. */
+@media (width < 22.5rem) {
+  section { grid-template-columns: 1fr }
+  .figures { grid-template: none / 1fr 1fr; column-gap: 1rem }
+  #almanac-day { grid-column: span 2 }
+  p { flex-direction: column; gap: 0 }
 }

@@ -1,4 +1,4 @@
-.orders { display: grid; gap: .5rem; height: 100% }
+.orders { display: grid; gap: .5rem; height: 100%; container-type: inline-size }
 
 section {
   display: grid;
@@ -63,5 +63,14 @@ li {
 .aging { color: #ffb4a6 }
 
 @media (width < 860px) {
-  .orders { grid-template-columns: repeat(auto-fit, minmax(19rem, 1fr)) }
+  .orders { grid-template-columns: repeat(auto-fit, minmax(min(19rem, 100%), 1fr)) }
+}
+
+/* Large text can leave a card no room for its buttons beside its name, or its notes on one line. */
+@container (width < 19rem) {
+  header { flex-wrap: wrap; row-gap: 0 }
+  h2 { flex-basis: calc(100% - 3.5rem) }
+  button { flex: 1 }
+  .gauge { grid-template-columns: 4rem 1fr 5rem }
+  ul { flex-wrap: wrap; align-content: start; min-height: 2.55rem }
 }

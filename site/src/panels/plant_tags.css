@@ -1,9 +1,10 @@
-ul { margin: 0; padding: 0; list-style: none }
+/* The text grows with the picture. A larger font shrinks the picture, so it has to add its share. */
+ul { --text-size: 1.36cqw + .45 * (1rem - 16px); margin: 0; padding: 0; list-style: none }
 
 li {
   column-gap: .25em;
   margin: 0;
-  font-size: .78rem;
+  font-size: clamp(.78rem, var(--text-size), .95rem);
   line-height: 1.2;
   text-align: center;
   white-space: nowrap;
@@ -32,8 +33,9 @@ span { font-weight: 600; white-space: normal; text-wrap: balance }
 .wholesome span, .must_be_wholesome span { color: var(--leaf) }
 .harmful span, .rejected span, .must_be_bitter span { color: #f0b0ff }
 
-/* On a large picture the tags lie in the topsoil, and on a small one they go below it. */
-@container (width >= 680px) {
+/* On a large picture the tags lie in the topsoil, and on a small one they go below it. They fit the
+   topsoil while their text is at most 1.6cqw, which .68rem and --text-size are from these widths. */
+@container (width >= max(42.5rem, 187.5 * (1rem - 16px))) {
   /* Each has a column of its own under its plant, and the middle one is left for the entrance. */
   ul {
     position: absolute;
@@ -49,7 +51,7 @@ span { font-weight: 600; white-space: normal; text-wrap: balance }
     display: flex;
     flex-wrap: wrap;
     justify-content: center;
-    font-size: clamp(.68rem, 1.36cqw, .95rem);
+    font-size: clamp(.68rem, var(--text-size), .95rem);
     text-shadow: 0 0 4px #2b1a0e;
     pointer-events: auto;
   }
@@ -65,7 +67,7 @@ span { font-weight: 600; white-space: normal; text-wrap: balance }
   :global(.zoomed) ul { display: none }
 }
 
-@container (width < 680px) {
+@container (width < max(42.5rem, 187.5 * (1rem - 16px))) {
   ul { display: grid; grid-template-columns: repeat(3, 1fr); gap: .3rem; margin-top: .4rem }
 
   li {
@@ -85,6 +87,13 @@ span { font-weight: 600; white-space: normal; text-wrap: balance }
 }
 
 /* Three columns would leave no room for two buttons side by side. */
-@container (width < 520px) {
+@container (width < max(520px, 31rem)) {
   ul { grid-template-columns: repeat(2, 1fr) }
+}
+
+/* Nor would two. The yield then has room beside the name. */
+@container (width < 20rem) {
+  ul { grid-template-columns: 1fr }
+  .strange { grid-template-rows: auto 2.4em }
+  b, small { grid-column: auto }
 }

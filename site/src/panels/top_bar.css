@@ -30,16 +30,33 @@ dd {
 .controls { display: flex; align-items: center; gap: .4rem }
 .play { width: 5.8rem }
 
-@media (width < 1200px) {
+@media (width < 75rem) {
   h1 { position: absolute; clip-path: inset(50%); width: 1px; height: 1px; overflow: hidden }
   header { justify-content: space-between }
 }
 
-@media (width < 860px) {
+@media (width < max(860px, 53.75rem)) {
   header { position: sticky; top: 0; z-index: 2; padding: .4rem 0; background: var(--background) }
   dl, .controls { flex: 1; justify-content: space-between; gap: .4rem }
 
   /* The blight has a line kept for it, so that the buttons below don't move as it comes and goes. */
   dl { padding-bottom: .5rem }
   #blight { position: absolute; top: 100%; width: max-content; margin: 0 }
+}
+
+/* With large text on a phone, the figures take two rows, and the controls close up. */
+@media (width < 22.5rem) {
+  header { row-gap: .1rem }
+  dl { display: grid; grid-template-columns: 1fr 6.8rem; gap: 0; padding-bottom: 1rem }
+
+  /* The blight's line goes below both rows. */
+  dl { position: relative }
+  .fungus { position: static }
+  #blight { top: auto; bottom: 0 }
+
+  .controls { gap: .1rem }
+  .controls button { min-width: 0; padding-inline: .3rem }
+  .controls .icon { width: 1.6rem }
+  .play { width: 3.6rem }
+  .play :global(svg) { display: none }
 }
