@@ -105,6 +105,36 @@ test "a plant that must be bitter has no button, unless an earlier save opened i
   expect tag(tab, "cecropia") == "Must be bitter" and tag(tab, "lemon") == lemon
 }
 
+// The guava is the second plant to prove wholesome, in hour 461.
+const sampled_late: List<Turn> = [
+  Turn { hour: 0, move: :sample(:fig) },
+  Turn { hour: 0, move: :open_trail(:guava) },
+  Turn { hour: 400, move: :sample(:lemon) },
+]
+
+test "a sampled plant that must be bitter has no button, until its sample does harm" {
+  set_time_limit(120s)
+  (hour, lemon, cecropia) = each(
+    (460, "Sample: 0 of 3 in | Open trail", "Sample | Open trail"),
+    (461, "Must be bitter", "Must be bitter"),
+    (772, "Must be bitter", "Must be bitter"),
+    (773, "Harmful: −12 | Give up", "Must be bitter"),
+    (60 * 24, "Harmful: −36 | Give up", "Must be bitter"),
+  )
+  tab = continue_game(save_at(hour, turns: sampled_late))
+  expect tag(tab, "lemon") == lemon and tag(tab, "cecropia") == cecropia
+  if hour == 773 { expect text_of(tab, "#fungus") == "357" }
+  if hour == 60 * 24 { expect text_of(tab, "#fungus") == "423" }
+}
+
+test "an earlier save that opened such a plant continues as it did" {
+  set_time_limit(120s)
+  (hour, shown) = each((480, "255 | On trial"), (60 * 24, "237 | Rejected: −216"))
+  turns = sampled_late + [Turn { hour: 480, move: :open_trail(:lemon) }]
+  tab = continue_game(save_at(hour, turns: turns))
+  expect text_of(tab, "#fungus, #lemon span, #lemon button") == shown
+}
+
 test "an earlier save in which a harmful plant was opened continues, and can give up on it" {
   tab = open_tab("/")
   tab.set_frame_rate(4)
