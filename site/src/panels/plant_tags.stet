@@ -46,7 +46,7 @@ view Tag(plant: Plant) {
       >
         "Give up"
       </button>
-    } else if game.season.colony.line.trail(plant) == :unexplored and @standing != :must_be_bitter {
+    } else if game.season.colony.offers_trail(plant) {
       <button
         aria-label="Open trail to {plant.title}"
         disabled={game.is_over}

@@ -168,6 +168,21 @@ pub fn Colony.open_trail(edit self, plant: Plant) -> Bool {
   true
 }
 
+// Whether a plant's tag has "Open trail".
+pub fn Colony.offers_trail(self, plant: Plant) -> Bool {
+  // In any forest with two bitter plants, a trail is offered just while the plant has none, and the
+  // player can't know that it's bitter.
+  claim every one: Plant {
+    every other: Plant {
+      if @garden.could_blame(one, other) {
+        result == (@line.trail(plant) == :unexplored and @garden.could_clear(plant))
+      }
+    }
+  }
+
+  @line.trail(plant) == :unexplored and @standing_of(plant) is not (:harmful | :must_be_bitter)
+}
+
 pub fn Colony.awaits_verdict(self) -> Bool {
   Plant.all.any(plant => @standing_of(plant) == :sampling)
 }

@@ -92,6 +92,13 @@ pub spec fn Garden.could_blame(self, one: Plant, other: Plant) -> Bool {
   }
 }
 
+// Whether the leaves digested so far could be explained without this plant being bitter.
+pub spec fn Garden.could_clear(self, plant: Plant) -> Bool {
+  any one: Plant {
+    any other: Plant { one != plant and other != plant and @could_blame(one, other) }
+  }
+}
+
 // Nothing has happened to the garden since `before`, but that it may have paid some wages.
 pub spec fn Garden.has_only_paid(self, before: Garden) -> Bool {
   @grown == before.grown
