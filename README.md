@@ -20,22 +20,19 @@ It's written in Stet, whose pages are experimental, and it has only been tried i
     stet test --scripts # runs the tests, and the scripts in test/
     stet release        # writes the site to site/dist
 
-## An open question
-
-**Should a plant that "Must be bitter" have Give up?** The ticket asks for the button on any plant that's known to be bitter. But SPEC.md says that foragers reject a plant only after the garden has suffered from it, and no leaf of this one has gone in. The spec's rule is kept, so it has no Give up. It loses "Open trail" as the ticket asks, and so it can never cost anything. To have it rejected too, that sentence of SPEC.md has to change first.
-
 ## Samples
 
 - A sample is free, and fetches three leaves of an untried plant. Each plant can be sampled once, and no other can be until that one has its verdict or its trail is opened. A sample can't be called off, except by giving up on its plant once it has done harm.
 - Its leaves count in the backlogs, and an ant that takes up cutting or carrying goes for them first, the earlier sample's before the later's. Otherwise they're ordinary leaves, and bitter ones do their whole harm. One that wilts, or whose cutter dies, is wanted again, even after the verdict.
 - The verdict comes six days after the first leaf goes into the garden. A sample never opens the trail. Opening it ends the sample, and any harm so far still counts.
-- Once two strange plants have proved wholesome, any that's untried must be bitter, and its tag has no button. Once two have done harm, it must be wholesome, and can be opened, but not sampled.
+- Once two strange plants have proved wholesome, any other that hasn't been opened says "Must be bitter", and has no button. If it was sampled, the sample goes on, and it says "Harmful" once it has done harm.
+- Once two have done harm, any that's untried must be wholesome, and can be opened, but not sampled.
 - The advice and the steward take samples, and only open plants that are known to be wholesome.
 - The picture shows a sample's leaves in gold, with a white ring.
 
 ## Giving up
 
-- A plant whose tag says "Harmful" has Give up in place of "Open trail", and no other plant has it. It's free, works whether the clock is running or paused, and is disabled after the flight.
+- A plant whose tag says "Harmful" has Give up in place of "Open trail", and no other plant has it, even one that must be bitter. It's free, works whether the clock is running or paused, and is disabled after the flight.
 - The foragers reject the plant there and then, just as they do at 40, with the same tag, picture and news. Its leaves drop out of the cutting and carrying backlogs, a sample's too, and its pile rots. It can never be opened or sampled afterward.
 - Giving up moves no leaf, and changes neither the fungus nor the blight to come. Ants finish their trips, and the tag goes on counting the harm of the leaves that reach the garden.
 - The advice never suggests giving up, and the steward never does it.
@@ -77,12 +74,13 @@ These are proved for every colony, whatever moves are made. The page that shows 
 - Until a plant's trail is opened, no more than three of its leaves have gone in or are on their way, and none unless it was sampled. If a sample loses a leaf on the way, it wants another.
 - A sample can be taken just when the plant is untried, isn't said to be bitter or wholesome, and no other sample awaits its verdict. It takes a move, costs nothing and opens no trail, and it ends only when its plant is opened or rejected.
 - An ant that takes a load to cut or carry gets the earliest sample's leaf, if any is waiting.
-- A sample awaits its verdict just until one of its leaves is digested, or its trail is opened.
+- A sampled plant is shown as a sample, or as one that must be bitter, just until one of its leaves is digested or its trail is opened.
 
 **What's said of a plant is never a guess.**
 - A plant is called wholesome or bitter, "Must be" included, only if that follows from the leaves digested so far, given that two of the four strange plants are bitter.
 - The advice names a plant to open only if it can be opened, and those leaves show that it's wholesome.
-- The player isn't always told all that follows. Only an untried plant says what it must be, and that it does so as soon as it can is only tested.
+- "Open trail" is offered just while a plant has no trail, and those leaves don't show that it's bitter.
+- The player isn't always told all that follows, since a plant that's on trial never says what it must be. That the others say so as soon as they should is only tested.
 
 **Puddles lengthen trails.**
 - Every trip is timed by the forest's puddles in the hour when its ant set out.
@@ -105,7 +103,7 @@ These are proved for every colony, whatever moves are made. The page that shows 
 
 ### Where the proofs stop
 
-- They cover what each move and each hour does to the colony, in site/src/rules, and the choice of which save to offer. No claim covers the page, so none says which buttons a tag has, or that the clock stops for the last call. Nor does any cover the rest of the advice, the steward, or writing, reading and restoring a save.
+- They cover what each move and each hour does to the colony, in site/src/rules, and the choice of which save to offer. No claim covers the page, so none says that a tag draws the buttons that the rules offer, or that the clock stops for the last call. Nor does any cover the rest of the advice, the steward, or writing, reading and restoring a save.
 - They take the game's tables as given: each caste's price, delay and life, which sizes fit which jobs, each plant's side and yield, where each job starts and ends, and the dry distances. They take the forest as given too, with its puddles and its two bitter plants.
 - They don't say that the game never hangs or stops with an error. That no hour passes after the flight is checked on every call, and so are the sums and indexes that the compiler couldn't prove safe. If a check fails, it ends that event on the page.
 
@@ -139,7 +137,7 @@ Other tests cover:
 - A queen is ordered like any other ant. There's no upkeep, and an order can't be canceled.
 - For the first half second after a colony comes up, a click or tap makes no order, takes no sample, opens no trail and gives up on no plant. Nor does it skip to the flight, since the steward would then make moves. Keys work at once.
 - The report names both bitter plants once the season is over, even those that were never tried.
-- Only an untried plant says what it must be. One that's sampled or opened waits for its own verdict, though the advice names a sampled one as soon as two others have done harm. So it has no Give up until it has done harm, and a sampled one keeps "Open trail" until then.
+- A plant that's been opened says "On trial" until its own verdict. A sampled one never says "Must be wholesome", though the advice names it as soon as two others have done harm.
 - The steward takes no sample after day 76, when it starts to save for queens.
 - Where a tag in the picture is too narrow for two buttons, Sample goes above "Open trail".
 - Neither samples nor giving up raised the rules' version, since every earlier save replays as it did.

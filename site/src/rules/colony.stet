@@ -444,8 +444,8 @@ fn offer_work(edit ants: [Ant], edit line: Line, largest: Caste, floods: Floods,
 }
 
 // What the colony knows of a plant, which is all that the player is told. A plant is `sampling`
-// from its sample until its verdict. One that must be bitter or wholesome hasn't been tried, but
-// the others have left no doubt about it.
+// from its sample until its verdict. One that must be bitter or wholesome has no trail or verdict,
+// but the others have left no doubt about it. Only the bitter kind can have a sample on the way.
 pub type Standing =
   | untried
   | must_be_bitter
@@ -475,15 +475,16 @@ pub fn Colony.standing_of(self, plant: Plant) -> Standing {
   }
 
   // A sample has its verdict as soon as one of its leaves is digested.
-  claim (result == :sampling)
+  spec is_sampled = @line.sampled.has(plant)
+  claim (result == :sampling or (result == :must_be_bitter and is_sampled))
     == (@line.is_sampling(plant)
       and not plant.is_familiar()
       and @garden.harm_from(plant) == 0
       and not @garden.found_wholesome.has(plant))
 
   // Harm is never kept from the player.
-  claim (result is :untried | :must_be_bitter | :must_be_wholesome)
-    == (@line.trail(plant) == :unexplored and not @line.sampled.has(plant))
+  claim (result is :untried | :must_be_wholesome or (result == :must_be_bitter and not is_sampled))
+    == (@line.trail(plant) == :unexplored and not is_sampled)
   claim (result == :rejected) == (@line.trail(plant) == :rejected)
   claim (result == :harmful) == (@line.trail(plant) != :rejected and @garden.harm_from(plant) > 0)
   claim if result == :wholesome { plant.is_familiar() or not @forest.bitter.has(plant) }
@@ -493,6 +494,7 @@ pub fn Colony.standing_of(self, plant: Plant) -> Standing {
     :rejected => :rejected
     _ if @garden.lost_to(plant) > 0 => :harmful
     _ if plant.is_familiar() or @garden.found_wholesome.has(plant) => :wholesome
+    :unexplored if @standing_of_the_untried() == :must_be_bitter => :must_be_bitter
     :unexplored => :sampling
     :open => :on_trial
   }

@@ -114,10 +114,12 @@ fn state_of(season: Season) -> Text {
   for plant in Plant.all {
     patch = line.patch(plant)
 
-    // What an untried plant must be follows from the others' standings, and is newer than
-    // version 1.
+    // What a plant must be follows from the others' standings, and is newer than version 1.
     var standing = colony.standing_of(plant)
-    if standing is :must_be_bitter | :must_be_wholesome { standing = :untried }
+    if standing is :must_be_bitter | :must_be_wholesome {
+      standing = if line.sampled.has(plant) { :sampling } else { :untried }
+    }
+
     state.add("{standing.name} {patch.ripe} {patch.cut} {garden.lost_to(plant)};")
   }
 
