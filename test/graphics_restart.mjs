@@ -49,3 +49,31 @@ for (const pixelRatio of [1, 2]) {
       assert.equal(await page.text("#fungus, .play"), "184 | Play");
     }));
 }
+
+const screens = {
+  "the title screen": (page) => page.load(),
+  "a game": (page) => page.continueGame(100, [[0, "sample", "fig"]]),
+  "the flight": async (page) => {
+    await page.continueGame(139 * 24, [[960, "order", "queen"]]);
+    await page.click(".adviser button");
+  },
+};
+
+// After a third crash, Chromium gives up on acceleration.
+for (const [screen, bringUp] of Object.entries(screens)) {
+  test(`every canvas of ${screen} comes back as it was, each time, and nothing else changes`, () =>
+    withPage({ flags }, async (page) => {
+      await page.resize(1366, 768, 2);
+      await bringUp(page);
+      await page.run(stopTime);
+      const seen = async () => [
+        await looks(page),
+        await page.run(() => [document.body.innerText, localStorage.getItem("progress")]),
+      ];
+      const before = await seen();
+      for (let crashes = 0; crashes < 2; crashes++) {
+        await restartGraphics(page);
+        assert.deepEqual(await seen(), before);
+      }
+    }));
+}
