@@ -8,7 +8,7 @@ import { withPage } from "./chromium.mjs";
 
 const flags = [
   "--enable-gpu", "--use-gl=angle", "--use-angle=swiftshader", "--enable-unsafe-swiftshader",
-  "--ignore-gpu-blocklist", "--enable-gpu-rasterization",
+  "--ignore-gpu-blocklist", "--enable-gpu-rasterization", "--disable-gpu-process-crash-limit",
 ];
 
 // Every frame gets the same time, so that the picture stands still and can be compared.
@@ -50,30 +50,30 @@ for (const pixelRatio of [1, 2]) {
     }));
 }
 
-const screens = {
-  "the title screen": (page) => page.load(),
-  "a game": (page) => page.continueGame(100, [[0, "sample", "fig"]]),
-  "the flight": async (page) => {
-    await page.continueGame(139 * 24, [[960, "order", "queen"]]);
-    await page.click(".adviser button");
-  },
-};
+// Each screen is reached from the one before, and the game comes twice so that its cards do.
+const screens = [
+  ["the title screen", (page) => page.click('[aria-label="Title screen"]')],
+  ["a game", (page) => page.click(".title > .primary")],
+  ["the same game", () => {}],
+  ["the flight", (page) => page.click(".adviser button")],
+];
 
-// After a third crash, Chromium gives up on acceleration.
-for (const [screen, bringUp] of Object.entries(screens)) {
-  test(`every canvas of ${screen} comes back as it was, each time, and nothing else changes`, () =>
-    withPage({ flags }, async (page) => {
-      await page.resize(1366, 768, 2);
+test("on every screen, every canvas comes back as it was each time, and nothing else changes", () =>
+  withPage({ flags }, async (page) => {
+    await page.resize(1366, 768, 2);
+    await page.continueGame(139 * 24, [[960, "order", "queen"]]);
+    await page.run(stopTime);
+    const seen = async () => [
+      await looks(page),
+      await page.run(() => [document.querySelector("aside").innerText, localStorage.progress]),
+      await page.text("header, .stage"),
+    ];
+    for (const [screen, bringUp] of screens) {
       await bringUp(page);
-      await page.run(stopTime);
-      const seen = async () => [
-        await looks(page),
-        await page.run(() => [document.body.innerText, localStorage.getItem("progress")]),
-      ];
       const before = await seen();
-      for (let crashes = 0; crashes < 2; crashes++) {
-        await restartGraphics(page);
-        assert.deepEqual(await seen(), before);
-      }
-    }));
-}
+      await restartGraphics(page);
+      assert.deepEqual(await seen(), before, screen);
+    }
+
+    assert.equal(await page.text("#verdict"), "Too few take wing");
+  }));

@@ -21,7 +21,11 @@ import ../rules/census
 
 pub view Scene() {
   <div class="scene">
-    <canvas class="backdrop" aria-hidden="true" on.mount={paint_backdrop(element)}></canvas>
+    <canvas
+      class="backdrop"
+      aria-hidden="true"
+      on.mount={keep_painted(element, :backdrop)}
+    ></canvas>
     <canvas
       class="life"
       role="img"
@@ -38,8 +42,24 @@ pub view Portrait(caste: Caste) {
     width="96"
     height="64"
     aria-hidden="true"
-    on.mount={paint_portrait(element, caste)}
+    on.mount={keep_painted(element, :portrait(caste))}
   ></canvas>
+}
+
+// A picture that's painted once, and not in every frame.
+type Still = backdrop | portrait(Caste)
+
+// When the browser's graphics restart, it restores each canvas blank, and with its pen reset.
+fn keep_painted(canvas: HTMLCanvasElement, still: Still) {
+  paint_still(canvas, still)
+  canvas.on_contextrestored(_ => paint_still(canvas, still))
+}
+
+fn paint_still(canvas: HTMLCanvasElement, still: Still) {
+  match still {
+    :backdrop => if prepare(canvas) is some(pen) { backdrop.paint(pen) }
+    :portrait(caste) => paint_portrait(canvas, caste)
+  }
 }
 
 fn paint_portrait(canvas: HTMLCanvasElement, caste: Caste) {
@@ -58,6 +78,7 @@ fn paint_portrait(canvas: HTMLCanvasElement, caste: Caste) {
 
 fn animate(canvas: HTMLCanvasElement) {
   pen = prepare(canvas) else return
+  canvas.on_contextrestored(_ => { _ = prepare(canvas) })
   var flight_began = 0.0
   loop {
     seconds = await Window.next_frame() / 1000.0
@@ -90,10 +111,6 @@ fn paint_life(pen: Pen, colony: Colony, seconds: F64) {
   weather.paint_rain(pen, colony.forest, hour)
   labels.paint_rooms(pen)
   if colony.now < flight_hour { labels.paint_backlogs(pen, colony.line) }
-}
-
-fn paint_backdrop(canvas: HTMLCanvasElement) {
-  if prepare(canvas) is some(pen) { backdrop.paint(pen) }
 }
 
 // A large or dense screen gets twice the pixels each way.
