@@ -31,3 +31,34 @@ test("the tags come back after as many small steps out as in", () =>
       assert.equal(await lemonsTag(page), "Harmful: −24 | Give up", `${count} steps of ${size}`);
     }
   }));
+
+// The steps are drawn from a fixed seed, and go from a hundredth of a pixel up to 30.
+test("however it's zoomed, the tags show just while the whole picture does", () =>
+  withHarmfulLemon(async (page) => {
+    let seed = 1;
+    const random = () => (seed = (seed * 48271) % 2147483647) / 2147483647;
+    const look = () =>
+      page.run(() => {
+        const widthOf = (selector) => document.querySelector(selector).getBoundingClientRect().width;
+        return {
+          cutOff: widthOf(".life") - widthOf(".picture"),
+          tags: [...document.querySelectorAll(".picture li")].filter((it) => it.checkVisibility()).length,
+          canShowAll: document.querySelector('[aria-label="Show all"]').ariaDisabled !== "true",
+        };
+      });
+
+    for (let round = 0; round < 40; round++) {
+      const largest = [0.02, 0.3, 4, 30][round % 4];
+      const steps = Array.from({ length: 1 + (round % 7) }, () => largest * (0.5 + random() / 2));
+      await turnWheel(page, steps.map((step) => -step));
+      const zoomed = await look();
+      if (zoomed.cutOff < 0.5) assert.equal(zoomed.tags, 6, `in by ${steps}`);
+      if (zoomed.cutOff > 2) assert.equal(zoomed.tags, 0, `in by ${steps}`);
+
+      // The way back is in even steps, or in the same ones.
+      const mean = steps.reduce((sum, step) => sum + step) / steps.length;
+      await turnWheel(page, round % 3 === 0 ? steps.map(() => mean) : steps);
+      const { tags, canShowAll } = await look();
+      assert.deepEqual({ tags, canShowAll }, { tags: 6, canShowAll: false }, `out by ${steps}`);
+    }
+  }));

@@ -38,6 +38,29 @@ test "the tags make way while the picture is zoomed in" {
   expect tab.is_visible("Open trail to Fig")
 }
 
+test "they come back when a pinch ends where it began, whatever its steps" {
+  set_time_limit(120s)
+  tab = new_game()
+  picture = css(".picture")
+  for step in [1.0, 3.0, 7.0, 11.0, 13.0, 17.0] {
+    tab.finger_down(picture, 300.0, 60.0, finger: 1)
+    tab.finger_down(picture, 400.0, 60.0, finger: 2)
+    for i in 1..=12 {
+      tab.finger_move(picture, 400.0 + F64(i) * step, 60.0, finger: 2)
+    }
+
+    expect not tab.is_visible("Open trail to Fig")
+    for i in reverse 0..12 {
+      tab.finger_move(picture, 400.0 + F64(i) * step, 60.0, finger: 2)
+    }
+
+    tab.finger_up(finger: 2)
+    tab.finger_up(finger: 1)
+    wait(1s)
+    expect tab.is_visible("Open trail to Fig")
+  }
+}
+
 test "a sample is counted in, holds up the others until its verdict, and is in the news" {
   set_time_limit(120s)
   tab = new_game()
