@@ -125,6 +125,7 @@ Other tests cover:
 - Which buttons each tag has, and that the plants' tags cover neither each other nor the zoom buttons, at twelve widths from 360 pixels.
 - Larger text. test/layout.mjs tries nine screens at six font sizes from 16 to 24, each in some 30 windows. No tag may cover anything, no panel may hold anything too wide for it, and the tags' text has to grow at each size.
 - That the picture and the cards' ants come back by themselves if the browser's graphics restart. test/graphics_restart.mjs crashes them on each screen, and compares every canvas.
+- That the tags in the picture hide while it's zoomed in, and show whenever all of it does, by the buttons, by pinches, and by wheel steps of any size in test/wheel_zoom.mjs.
 - The page. Tests try the keys on every screen, read back the blight to come, the cards, the almanac, the plants' tags, the news and the report, run the clock, and check pixels of the puddles, the leaves, the samples' marks, the brood, the heaps and the flight. The rest of the picture was checked by eye.
 
 ## Choices that the brief left open

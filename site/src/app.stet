@@ -36,10 +36,23 @@ view Page() {
   </main>
 }
 
+// Up to this scale, less than a pixel or so is cut off each side, and the picture looks whole.
+const largest_whole_scale = 1.001
+
+const rounding_error = 0.000001
+
 view Picture() {
   var zoom = Zoom()
 
-  <div class="picture" class.zoomed={@zoom.scale > 1.0}>
+  // Steps in and back out don't cancel exactly. Zoomable would take what's left for a zoom, and go
+  // on keeping a finger from scrolling the page.
+  task finish_zooming_out {
+    run while 1.0 < @zoom.scale < 1.0 + rounding_error
+
+    @zoom = Zoom()
+  }
+
+  <div class="picture" class.zoomed={@zoom.scale > largest_whole_scale}>
     <Zoomable label="The nest" zoom={edit @zoom} most={4.0}><Scene/></Zoomable>
     if not game.is_on_title { <PlantTags/> }
   </div>

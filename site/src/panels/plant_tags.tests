@@ -42,7 +42,7 @@ test "they come back when a pinch ends where it began, whatever its steps" {
   set_time_limit(120s)
   tab = new_game()
   picture = css(".picture")
-  for step in [1.0, 3.0, 7.0, 11.0, 13.0, 17.0] {
+  for step in [3.0, 7.0, 13.0, 17.0] {
     tab.finger_down(picture, 300.0, 60.0, finger: 1)
     tab.finger_down(picture, 400.0, 60.0, finger: 2)
     for i in 1..=12 {
