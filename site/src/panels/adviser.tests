@@ -1,7 +1,7 @@
 import test_tabs { css }
 
-import ../helpers { continue_game, stewards_save, text_of }
-import ../rules/season { Move, Season }
+import ../helpers { continue_game, save_at, stewards_save, text_of }
+import ../rules/season { Move, Save, Season, Turn }
 
 with test_tabs
 
@@ -11,6 +11,34 @@ test "after the last call, the advice says that the flight is settled" {
   expect text_of(tab, "#advice")
     == "No more queens can be raised in time, so the size of the flight is settled. Play on, or skip to it."
   expect text_of(tab, ".adviser button") == "Skip to the flight"
+}
+
+fn advice_in_forest_5(hour: Int, turns: List<Turn>, caste: Caste) -> Text {
+  tab = continue_game(Save { ..save_at(hour, turns: turns), seed: 5 })
+  text_of(tab, "#advice, #{caste.name} h2")
+}
+
+test "once the last cutter has died, the advice says that none is left" {
+  set_time_limit(120s)
+  (hour, news, count) = each(
+    (1511, "You'll soon be short of cutters.", "1 cutter"),
+    (1512, "You have no cutters left.", "0 cutters"),
+    (79 * 24, "You have no cutters left.", "0 cutters"),
+  )
+  expect advice_in_forest_5(hour, [], :cutter)
+    == "{news} New ones take 21 days to hatch, so order them now. | {count}"
+}
+
+test "it says so of the other workers too" {
+  set_time_limit(120s)
+  turns = List.filled(2, Turn { hour: 720, move: :order(:cutter) })
+    + List.filled(5, Turn { hour: 720, move: :order(:carrier) })
+  (hour, news, count) = each(
+    (1007, "You'll soon be short of gardeners.", "1 gardener"),
+    (1008, "You have no gardeners left.", "0 gardeners"),
+  )
+  expect advice_in_forest_5(hour, turns, :gardener)
+    == "{news} New ones take 14 days to hatch, so order them now. | {count}"
 }
 
 // This player grows the colony until its cutters run out of leaves, and only then samples the
