@@ -45,6 +45,11 @@ pub fn advise(colony: Colony) -> Advice {
   claim (result == :last_call) == (colony.now == 112 * 24 and colony.garden.fungus >= 200)
   claim if result == :wait_for_flight { colony.now >= 112 * 24 }
 
+  // A shortage is only ever said to be coming while there's an ant of that caste at work.
+  claim if result is :replace(caste) {
+    any ant in colony.ants { ant.caste == caste and ant.stage(colony.now) == :adult }
+  }
+
   // It names only a plant that can be opened, and that the digested leaves prove wholesome.
   claim if result is :open_a_trail(plant) {
     colony.line.trail(plant) == :unexplored
