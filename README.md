@@ -94,6 +94,7 @@ These are proved for every colony, whatever moves are made. The page that shows 
 - A player's move touches no load.
 
 **The advice is right about dying out, and about the last call.**
+- It says that you'll soon be short of a caste only while that has an adult, and that you have none left only if there's none, hatched or not. Which caste it names, and when, is only tested.
 - Once the clock has started, it says that the colony has died out just when there's no worker, hatched or not, and too little fungus for any ant.
 - It gives the last call just when day 112 begins with fungus for a queen, and never says to wait for the flight before then.
 

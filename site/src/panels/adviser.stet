@@ -26,7 +26,8 @@ fn wording(advice: Advice) -> Text {
     :begin => "Order your first brood, and press Play. One cutter keeps about three carriers, three gardeners and two haulers busy."
     :grow_evenly => "The line is keeping up with its cutters. To grow it, order about three carriers, three gardeners and two haulers with each new cutter."
     :grow_and_sample => "The line is keeping up, so sample a strange plant. To grow, order about three carriers, three gardeners and two haulers per new cutter."
-    :replace(caste) => "You'll soon be short of {plural(caste)}. New ones take {caste.brood_days} days to hatch, so order them now."
+    :replace(caste) => "You'll soon be short of {plural(caste)}. {call_to_order(caste)}"
+    :none_left(caste) => "You have no {plural(caste)} left. {call_to_order(caste)}"
     :relieve(job) => "{trouble(job)} Order more {plural(job.specialist)}."
     :help_is_coming(job) =>
       "{trouble(job)} Plenty of {plural(job.specialist)} are on the way, so don't overdo it."
@@ -39,6 +40,10 @@ fn wording(advice: Advice) -> Text {
     :wait_for_flight => "No more queens can be raised in time, so the size of the flight is settled. Play on, or skip to it."
     :died_out => "The last worker has died, and there's no fungus left to raise another."
   }
+}
+
+fn call_to_order(caste: Caste) -> Text {
+  "New ones take {caste.brood_days} days to hatch, so order them now."
 }
 
 fn plural(caste: Caste) -> Text { "{caste.title.lower_ascii()}s" }

@@ -48,7 +48,7 @@ fn season_until(wanted: Advice) -> Season {
   var season = Season(1)
   while advise(season.colony) != wanted {
     move: Move = match advise(season.colony) {
-      :replace(caste) => :order(caste)
+      :replace(caste) | :none_left(caste) => :order(caste)
       :relieve(job) | :help_is_coming(job) => :order(job.specialist)
       :take_a_sample => :sample(:guava)
       else => :order(mix[season.colony.ants.size % mix.size])

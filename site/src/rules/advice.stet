@@ -23,6 +23,7 @@ pub type Advice =
   | grow_evenly
   | grow_and_sample
   | replace(Caste)
+  | none_left(Caste)
   | relieve(Job)
   | help_is_coming(Job)
   | open_a_trail(Plant)
@@ -50,6 +51,11 @@ pub fn advise(colony: Colony) -> Advice {
     any ant in colony.ants { ant.caste == caste and ant.stage(colony.now) == :adult }
   }
 
+  // None is said to be left only if there's none, hatched or not.
+  claim if result is :none_left(caste) {
+    every ant in colony.ants { ant.caste != caste or ant.stage(colony.now) == :dead }
+  }
+
   // It names only a plant that can be opened, and that the digested leaves prove wholesome.
   claim if result is :open_a_trail(plant) {
     colony.line.trail(plant) == :unexplored
@@ -66,7 +72,7 @@ pub fn advise(colony: Colony) -> Advice {
     .map(job => job.specialist)
     .filter(caste => colony.now + days(caste.brood_days + payback_days) <= last_call_hour)
   if workers.first_where(caste => is_dwindling(colony, caste)) is some(caste) {
-    return :replace(caste)
+    return if colony.adults(caste, colony.now) == 0 { :none_left(caste) } else { :replace(caste) }
   }
 
   if colony.now >= days(saving_day) { return :save_for_queens }

@@ -15,7 +15,7 @@ fn colony_on(day: Int, orders: [Caste]) -> Colony {
 test "the advice follows the season" {
   expect advice_on(0) == :begin
   expect advice_on(5) == :grow_and_sample
-  expect advice_on(76) == :replace(:cutter)
+  expect advice_on(76) == :none_left(:cutter)
   expect advise(steward.play(2, days(89)).colony) == :save_for_queens
   expect advise(colony_on(111, List.filled(4, Caste.cutter))) == :died_out
 }
@@ -78,7 +78,7 @@ fn follow_advice(seed: forest.Seed, plants: [Plant]) -> Int {
       }
 
       caste = match advice {
-        :replace(caste) => caste
+        :replace(caste) | :none_left(caste) => caste
         :relieve(job) => job.specialist
         :save_for_queens | :last_call | :wait_for_flight => :queen
         else => even_mix[turn % even_mix.size]
