@@ -25,7 +25,7 @@ It's written in Stet, whose pages are experimental, and it has only been tried i
 - A sample is free, and fetches three leaves of an untried plant. Each plant can be sampled once, and no other can be until that one has its verdict or its trail is opened. A sample can't be called off, except by giving up on its plant once it has done harm.
 - Its leaves count in the backlogs, and an ant that takes up cutting or carrying goes for them first, the earlier sample's before the later's. Otherwise they're ordinary leaves, and bitter ones do their whole harm. One that wilts, or whose cutter dies, is wanted again, even after the verdict.
 - The verdict comes six days after the first leaf goes into the garden. A sample never opens the trail. Opening it ends the sample, and any harm so far still counts.
-- Once two strange plants have proved wholesome, any other that hasn't been opened says "Must be bitter", and has no button. If it was sampled, the sample goes on, and it says "Harmful" once it has done harm.
+- Once two strange plants have proved wholesome, any other that hasn't been opened or done harm says "Must be bitter", and has no button. If it was sampled, the sample goes on, and it says "Harmful" once it has done harm.
 - Once two have done harm, any that's untried must be wholesome, and can be opened, but not sampled.
 - The advice and the steward take samples, and only open plants that are known to be wholesome.
 - The picture shows a sample's leaves in gold, with a white ring.
