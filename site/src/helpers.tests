@@ -3,7 +3,7 @@ import test_tabs { BrowserTab, css, open_tab, wait }
 
 import ./rules/calendar { Hour }
 import ./rules/forest { Forest, Seed }
-import ./rules/season { Save, Season, Turn, rules_version }
+import ./rules/season { Save, Turn, rules_version }
 import ./rules/steward
 
 // A colony takes no orders by click for its first half second.
@@ -28,19 +28,6 @@ pub fn save_at(hour: Hour, turns: List<Turn> = []) -> Save {
 }
 
 pub fn stewards_save(seed: Seed, until: Hour) -> Save { steward.play(seed, until).save() }
-
-// This player opens the lemon, which is bitter in forest 1, and spends all that it can on gardeners
-// in every hour.
-pub fn spendthrifts_season(until: Hour) -> Season {
-  var season = Season(1)
-  _ = season.make(:open_trail(:lemon))
-  for hour in 0..=until {
-    season.pass_until(hour)
-    while season.make(:order(:gardener)) {}
-  }
-
-  season
-}
 
 pub fn continue_game(save: Save, browser: Str = "tab") -> BrowserTab {
   tab = open_tab("/", browser: browser)

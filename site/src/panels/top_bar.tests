@@ -1,7 +1,8 @@
 import test_tabs { BrowserTab, css, wait }
 
-import ../helpers { continue_game, spendthrifts_season, text_of }
+import ../helpers { continue_game, text_of }
 import ../rules/calendar { Hour }
+import ../rules/games { spendthrifts_season }
 
 with test_tabs
 

@@ -1,44 +1,34 @@
 import ./calendar { flight_hour }
 import ./colony { queens_needed }
-import ./forest { Forest }
+import ./forest { Forest, Seed }
+import ./games { at, calm_forest, four_cutters, season_at, two_queens }
 import ./steward
 
-fn advice_on(day: Int) -> Advice { advise(colony_on(day, [])) }
-
-fn colony_on(day: Int, orders: [Caste]) -> Colony {
-  var colony = Colony.found(Forest { seed: 1 })
-  for caste in orders { colony.order(caste) }
-  while colony.now < days(day) { colony.pass_hour() }
-  colony
-}
+fn advice_on(day: Int) -> Advice { advise(season_at(days(day), forest: calm_forest).colony) }
 
 test "the advice follows the season" {
   expect advice_on(0) == :begin
   expect advice_on(5) == :grow_and_sample
   expect advice_on(76) == :none_left(:cutter)
   expect advise(steward.play(2, days(89)).colony) == :save_for_queens
-  expect advise(colony_on(111, List.filled(4, Caste.cutter))) == :died_out
+  expect advise(season_at(days(111), turns: four_cutters, forest: calm_forest).colony) == :died_out
 }
 
 test "a colony that has only queens left, and no fungus, has died out" {
-  var colony = Colony.found(Forest.grow(1))
-  while colony.now < days(40) { colony.pass_hour() }
-  for _ in 0..2 { colony.order(:queen) }
-  while colony.now < days(100) { colony.pass_hour() }
+  colony = season_at(days(100), turns: two_queens).colony
   expect census.workers(colony) == 0 and colony.garden.fungus < 5
   expect advise(colony) == :died_out
 }
 
 test "a colony with savings isn't told that it has no fungus, when it's just too late to order" {
-  var colony = Colony.found(Forest.grow(35))
-  while colony.now < days(130) { colony.pass_hour() }
+  colony = season_at(days(130), forest: Forest.grow(35)).colony
   expect census.workers(colony) == 0 and colony.garden.fungus == 197
   expect advise(colony) == :wait_for_flight
 }
 
 test "the last call is only for a colony that can afford a queen" {
-  var colony = steward.play(2, days(108)).colony
-  while colony.now < days(112) { colony.pass_hour() }
+  turns = steward.play(2, days(108)).save().turns
+  var colony = season_at(days(112), turns: turns, forest: Forest.grow(2)).colony
   expect advise(colony) == :last_call
   while colony.garden.fungus >= 200 { colony.order(:queen) }
   expect advise(colony) == :wait_for_flight
@@ -50,15 +40,17 @@ test "it warns of old age while there's still time to order" {
 }
 
 test "it names the job that's behind" {
-  cutters = List.filled(4, Caste.cutter)
-  expect bottleneck(colony_on(20, cutters)) is none
-  expect bottleneck(colony_on(32, cutters)) == some(:carry)
-  expect bottleneck(colony_on(35, cutters)) == some(:tend)
+  var season = season_at(days(20), turns: four_cutters, forest: calm_forest)
+  expect bottleneck(season.colony) is none
+  season.pass_until(days(32))
+  expect bottleneck(season.colony) == some(:carry)
+  season.pass_until(days(35))
+  expect bottleneck(season.colony) == some(:tend)
 }
 
 // This player looks once a day, and does just what it's told. The advice doesn't say which plant to
 // sample, so it goes by the order of `plants`.
-fn follow_advice(seed: forest.Seed, plants: [Plant]) -> Int {
+fn follow_advice(seed: Seed, plants: [Plant]) -> Int {
   even_mix: List<Caste> = [
     :cutter, :carrier, :gardener, :hauler, :carrier, :gardener, :carrier, :gardener, :hauler,
   ]
@@ -100,9 +92,8 @@ test "a player who follows the advice raises a flight" {
 }
 
 test "it asks for more ants at the job that's behind, until plenty are on the way" {
-  var colony = colony_on(0, List.filled(4, Caste.cutter))
-  _ = colony.open_trail(:guava)
-  while colony.now < days(32) { colony.pass_hour() }
+  turns = four_cutters + [at(0, :open_trail(:guava))]
+  var colony = season_at(days(32), turns: turns, forest: calm_forest).colony
   while advise(colony) is :replace(caste) { colony.order(caste) }
 
   // Three of the five carriers are old, so it takes six brood to add half as many again.
@@ -115,7 +106,7 @@ test "it asks for more ants at the job that's behind, until plenty are on the wa
 }
 
 test "while the line keeps up, it suggests a sample only if one can be taken" {
-  var colony = colony_on(5, [])
+  var colony = season_at(days(5), forest: calm_forest).colony
   expect advise(colony) == :grow_and_sample
   expect colony.sample(:fig)
   expect advise(colony) == :grow_evenly

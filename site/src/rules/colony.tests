@@ -1,25 +1,22 @@
-import ../helpers { spendthrifts_season }
 import ./castes { Backlogs }
-import ./steward
-
-fn calm_colony(bitter: List<Plant> = []) -> Colony { Colony.found(Forest { seed: 1, bitter }) }
-
-fn pass_hours(edit colony: Colony, hours: Int) {
-  for _ in 0..hours { colony.pass_hour() }
+import ./games {
+  at, calm_forest, four_cutters, lemon_opened, lemon_strikes, lemon_strikes_again, orders,
+  savers_turns, season_at, spendthrifts_season,
 }
 
+const bitter_in_the_east = Forest { ..calm_forest, bitter: [:lemon, :fig] }
+
 test "a colony starts with sixteen workers and 120 fungus" {
-  colony = calm_colony()
+  colony = Colony.found(calm_forest)
   expect Caste.all.map(caste => colony.adults(caste, 0)) == [2, 5, 6, 3, 0]
   expect colony.garden.fungus == 120 and colony.garden.wages == 165
 }
 
 test "an ant is paid for when it's ordered, and hatches on the hour" {
-  var colony = calm_colony()
-  pass_hours(edit colony, 5)
-  colony.order(:cutter)
-  expect colony.garden.fungus == 92
-  pass_hours(edit colony, 21 * 24 - 1)
+  var season = season_at(5, turns: orders(1, :cutter, hour: 5), forest: calm_forest)
+  expect season.colony.garden.fungus == 92
+  season.pass_until(5 + 21 * 24 - 1)
+  var colony = season.colony
   expect colony.brood(:cutter) == 1 and colony.adults(:cutter, colony.now) == 2
   colony.pass_hour()
   expect colony.brood(:cutter) == 0 and colony.adults(:cutter, colony.now) == 3
@@ -27,12 +24,10 @@ test "an ant is paid for when it's ordered, and hatches on the hour" {
 }
 
 test "an order is refused without the fungus, or if it couldn't hatch by the flight" {
-  var colony = calm_colony()
+  var colony = Colony.found(calm_forest)
   expect colony.order(:queen) fails Refusal.too_poor
 
-  // This colony has been saving since day 76, and has no queens yet.
-  colony = steward.play(2, days(76)).colony
-  pass_hours(edit colony, days(112 - 76))
+  colony = season_at(days(112), turns: savers_turns(2), forest: Forest.grow(2)).colony
   colony.order(:queen)
   colony.pass_hour()
   expect colony.order(:queen) fails Refusal.too_late
@@ -41,7 +36,7 @@ test "an order is refused without the fungus, or if it couldn't hatch by the fli
 }
 
 test "foragers bring a bitter plant home for days, and reject it after its fourth blight" {
-  var colony = calm_colony(bitter: [:lemon, :fig])
+  var colony = Colony.found(bitter_in_the_east)
   expect colony.open_trail(:lemon) and not colony.open_trail(:lemon)
   while colony.line.trail(:lemon) == :open { colony.pass_hour() }
 
@@ -66,10 +61,9 @@ test "foragers bring a bitter plant home for days, and reject it after its fourt
 }
 
 test "each blight comes 144 hours after a gardener was seen to finish a leaf of its plant" {
-  var colony = calm_colony(bitter: [:lemon, :fig])
+  var colony = season_at(0, turns: lemon_opened, forest: bitter_in_the_east).colony
   var finished_at = List<Int>()
   var struck_at = List<Int>()
-  _ = colony.open_trail(:lemon)
   for _ in 0..days(40) {
     before = colony
     colony.pass_hour()
@@ -88,10 +82,10 @@ test "each blight comes 144 hours after a gardener was seen to finish a leaf of 
 }
 
 test "spending every hour doesn't make a bitter plant pay, or put off its rejection" {
-  expect spendthrifts_season(342).colony.garden.fungus == 3
-  expect spendthrifts_season(343).colony.garden.lost_to(:lemon) == 24
-  expect spendthrifts_season(364).colony.line.trail(:lemon) == :open
-  expect spendthrifts_season(365).colony.line.trail(:lemon) == :rejected
+  expect spendthrifts_season(lemon_strikes - 1).colony.garden.fungus == 3
+  expect spendthrifts_season(lemon_strikes).colony.garden.lost_to(:lemon) == 24
+  expect spendthrifts_season(lemon_strikes_again - 1).colony.line.trail(:lemon) == :open
+  expect spendthrifts_season(lemon_strikes_again).colony.line.trail(:lemon) == :rejected
 
   // Its 24 leaves grew 192.
   garden = spendthrifts_season(days(60)).colony.garden
@@ -99,39 +93,33 @@ test "spending every hour doesn't make a bitter plant pay, or put off its reject
 }
 
 test "a player who spends nothing loses as much to the lemon" {
-  var colony = Colony.found(Forest.grow(1))
-  _ = colony.open_trail(:lemon)
-  while colony.line.trail(:lemon) == :open { colony.pass_hour() }
-  expect colony.now == 365
-  pass_hours(edit colony, days(60) - 365)
-  garden = colony.garden
+  var season = season_at(lemon_strikes_again - 1, turns: lemon_opened)
+  expect season.colony.line.trail(:lemon) == :open
+  season.pass_until(lemon_strikes_again)
+  expect season.colony.line.trail(:lemon) == :rejected
+  season.pass_until(days(60))
+  garden = season.colony.garden
   expect (garden.lost_to(:lemon), garden.lost_to_mold, garden.fungus) == (288, 83, 149)
 }
 
 test "a wholesome plant is never rejected" {
-  var colony = calm_colony(bitter: [:lemon, :fig])
-  _ = colony.open_trail(:guava)
-  pass_hours(edit colony, days(60))
+  turns = [at(0, :open_trail(:guava))]
+  colony = season_at(days(60), turns: turns, forest: bitter_in_the_east).colony
   expect colony.line.trail(:guava) == :open and colony.garden.blights.is_empty()
 }
 
 test "too many cutters move the backlog on to carrying" {
-  var colony = calm_colony()
-  _ = colony.open_trail(:guava)
-  for _ in 0..4 { colony.order(:cutter) }
-  pass_hours(edit colony, days(20))
-  Backlogs { cut, carry, .. } = colony.line.backlogs()
+  turns = four_cutters + [at(0, :open_trail(:guava))]
+  var season = season_at(days(20), turns: turns, forest: calm_forest)
+  Backlogs { cut, carry, .. } = season.colony.line.backlogs()
   expect cut > 20 and carry < 5
-  pass_hours(edit colony, days(14))
-  expect colony.line.backlogs().carry > 12
+  season.pass_until(days(34))
+  expect season.colony.line.backlogs().carry > 12
 }
 
 test "no ant starts to fill in at a job while one that's made for it is idle" {
-  var colony = calm_colony(), fill_ins = 0
-  for caste in [Caste.cutter, :cutter, :carrier, :carrier, :gardener, :gardener, :hauler] {
-    colony.order(caste)
-  }
-
+  turns = orders(2, :cutter) + orders(2, :carrier) + orders(2, :gardener) + orders(1, :hauler)
+  var colony = season_at(0, turns: turns, forest: calm_forest).colony, fill_ins = 0
   for _ in 0..days(50) {
     colony.pass_hour()
     for ant in colony.ants {

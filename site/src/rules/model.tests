@@ -3,6 +3,7 @@
 import ./castes { Caste, Job }
 import ./colony { Colony }
 import ./forest { Forest, Seed }
+import ./games { at }
 import ./line { Chore, Trail }
 import ./plants { Plant, Side }
 import ./season { Move, Season, Turn }
@@ -438,11 +439,11 @@ test "a player who keeps giving up agrees with the model, in any forest" (
 
 // This was a generated case.
 test "a plant that's rejected on the stroke of midnight wilts that night like any other" {
-  moves: List<(Int, Move)> = [
-    (2, :order(:gardener)), (3, :order(:cutter)), (8, :open_trail(:fig)), (12, :order(:cutter)),
-    (12, :order(:hauler)), (32, :order(:gardener)), (33, :order(:cutter)),
-    (33, :open_trail(:guava)), (33, :open_trail(:cecropia)),
+  turns = [
+    at(2, :order(:gardener)), at(3, :order(:cutter)), at(8, :open_trail(:fig)),
+    at(12, :order(:cutter)), at(12, :order(:hauler)), at(32, :order(:gardener)),
+    at(33, :order(:cutter)), at(33, :open_trail(:guava)), at(33, :open_trail(:cecropia)),
   ]
-  model = play_both(1, moves.map(((hour, move)) => Turn { hour, move }))
+  model = play_both(1, turns)
   expect model.rejected == [:cecropia]
 }

@@ -3,15 +3,13 @@ import json
 
 import ./calendar { Hour, days }
 import ./colony { Standing }
+import ./games {
+  at, both_bitter_sampled, both_wholesome_sampled, cecropia_strikes, fig_proves_wholesome,
+  fig_sampled, guava_proves_wholesome, guava_sampled_late, harmful_lemon_opened, lemon_sampled,
+  lemon_strikes, lemon_strikes_again, season_at,
+}
 import ./plants { Plant }
 import ./season { Save, Season }
-
-fn sampling(plant: Plant, hour: Hour = 0) -> Season {
-  var season = Season(1)
-  season.pass_until(hour)
-  expect season.make(:sample(plant))
-  season
-}
 
 // Plays on, and gives each hour at which a plant's standing or its loss changes.
 fn verdicts(edit season: Season, plant: Plant, until: Hour) -> List<(Int, Standing, Int)> {
@@ -43,7 +41,7 @@ fn cutters_for(season: Season, plant: Plant) -> Int {
 }
 
 test "a sample is free, fetches just three leaves, and opens no trail" {
-  var season = sampling(:fig)
+  var season = season_at(0, turns: fig_sampled)
   expect season.colony.garden.fungus == 120 and season.colony.line.backlogs().cut == 17
   season.pass_until(1)
   expect cutters_for(season, :fig) == 2
@@ -52,39 +50,37 @@ test "a sample is free, fetches just three leaves, and opens no trail" {
 }
 
 test "the next sample waits for the verdict, and no plant is sampled twice" {
-  var season = sampling(:fig)
-  expect verdicts(edit season, :fig, 390) == []
+  var season = season_at(0, turns: fig_sampled)
+  expect verdicts(edit season, :fig, fig_proves_wholesome - 1) == []
   expect not season.make(:sample(:guava)) and not season.make(:sample(:fig))
-  expect verdicts(edit season, :fig, 391) == [(391, :wholesome, 0)]
+  expect verdicts(edit season, :fig, fig_proves_wholesome)
+    == [(fig_proves_wholesome, :wholesome, 0)]
   expect not season.make(:sample(:fig)) and not season.make(:sample(:cassava))
   expect season.make(:sample(:guava))
 }
 
 test "a sample of the lemon does its whole harm, which is too little to reject it" {
-  var season = sampling(:lemon)
-  expect verdicts(edit season, :lemon, days(40)) == [(343, :harmful, 24), (365, :harmful, 36)]
+  var season = season_at(0, turns: lemon_sampled)
+  expect verdicts(edit season, :lemon, days(40))
+    == [(lemon_strikes, :harmful, 24), (lemon_strikes_again, :harmful, 36)]
   expect season.colony.garden.fungus == 492
   expect verdicts(edit season, :lemon, days(140)) == []
 }
 
 test "a sample's harm still counts once the trail is opened" {
-  var season = sampling(:lemon)
-  season.pass_until(480)
-  expect season.make(:open_trail(:lemon))
+  var season = season_at(days(20), turns: harmful_lemon_opened)
   expect deliveries(edit season, :lemon, 855) == [855]
   expect verdicts(edit season, :lemon, 999) == [(999, :rejected, 48)]
 }
 
 test "a sample of the cecropia is enough to reject it" {
-  var season = sampling(:cecropia)
+  var season = season_at(0, turns: [at(0, :sample(:cecropia))])
   expect verdicts(edit season, :cecropia, days(40)) == [(369, :harmful, 30), (387, :rejected, 45)]
   expect not season.make(:open_trail(:cecropia)) and season.colony.garden.fungus == 473
 }
 
 test "opening the trail ends a sample, and another can be taken at once" {
-  var season = sampling(:lemon)
-  season.pass_until(24)
-  expect season.make(:open_trail(:lemon))
+  var season = season_at(24, turns: lemon_sampled + [at(24, :open_trail(:lemon))])
   expect season.colony.standing_of(:lemon) == :on_trial and season.colony.line.backlogs().cut == 26
   expect season.make(:sample(:fig))
   expect season.colony.line.backlogs().cut == 29
@@ -93,9 +89,7 @@ test "opening the trail ends a sample, and another can be taken at once" {
 }
 
 test "a sample's leaf that wilts is wanted again, after the verdict and after a save" {
-  var season = sampling(:guava, hour: 672)
-  season.pass_until(720)
-  for _ in 0..6 { expect season.make(:order(:gardener)) }
+  var season = season_at(days(30), turns: guava_sampled_late)
   expect deliveries(edit season, :guava, 1004) == [861, 933]
   expect verdicts(edit season, :guava, 1055) == [(1005, :wholesome, 0)]
   expect season.colony.line.store.has(:guava)
@@ -120,39 +114,31 @@ fn standings(season: Season, plants: [Plant]) -> List<Standing> {
 }
 
 test "once two strange plants have proved wholesome, the others must be bitter" {
-  var season = sampling(:fig)
-  season.pass_until(391)
-  expect season.make(:sample(:guava))
-  season.pass_until(724)
+  var season = season_at(guava_proves_wholesome - 1, turns: both_wholesome_sampled)
   expect standings(season, [:guava, :lemon, :cecropia]) == [:sampling, :untried, :untried]
-  season.pass_until(725)
+  season.pass_until(guava_proves_wholesome)
   expect standings(season, [:guava, :lemon, :cecropia])
     == [:wholesome, :must_be_bitter, :must_be_bitter]
   expect not season.make(:sample(:lemon)) and season.make(:open_trail(:lemon))
 }
 
 test "once two plants have done harm, the others must be wholesome" {
-  var season = sampling(:lemon)
-  season.pass_until(343)
-  expect season.make(:sample(:cecropia))
-  season.pass_until(702)
+  var season = season_at(cecropia_strikes - 1, turns: both_bitter_sampled)
   expect standings(season, [:fig, :guava]) == [:untried, :untried]
-  expect verdicts(edit season, :cecropia, 703) == [(703, :harmful, 15)]
+  expect verdicts(edit season, :cecropia, cecropia_strikes) == [(cecropia_strikes, :harmful, 15)]
   expect standings(season, [:fig, :guava]) == [:must_be_wholesome, :must_be_wholesome]
   expect not season.make(:sample(:fig)) and season.make(:open_trail(:fig))
 }
 
 test "a verdict by trail counts just as one by sample does" {
-  var season = Season(1)
-  expect season.make(:open_trail(:fig)) and season.make(:sample(:guava))
+  var season = season_at(0, turns: [at(0, :open_trail(:fig)), at(0, :sample(:guava))])
   expect season.colony.standing_of(:lemon) == :untried
   season.pass_until(days(40))
   expect standings(season, [:fig, :guava, :lemon]) == [:wholesome, :wholesome, :must_be_bitter]
 }
 
 test "a plant that awaits its verdict is known to be wholesome once two others have done harm" {
-  var season = sampling(:lemon)
-  season.pass_until(343)
+  var season = season_at(lemon_strikes, turns: lemon_sampled)
   expect season.make(:open_trail(:cecropia))
   while season.colony.garden.leaves_from(:cecropia) == 0 {
     season.pass_until(season.colony.now + 1)

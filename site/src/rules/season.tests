@@ -1,5 +1,12 @@
 import ./calendar { flight_hour }
+import ./games { orders }
 import ./steward
+
+// A test can have a forest that no number gives, though it can't then restore the season's save.
+pub fn season_in(take forest: Forest) -> Season {
+  colony = Colony.found(forest)
+  Season { dawns: [dawn_of(colony)], colony }
+}
 
 test "a season that's saved and restored is the same season" (seed: Seed, steps: List<(u8, Move)>) {
   var season = Season(seed)
@@ -13,7 +20,7 @@ test "a season that's saved and restored is the same season" (seed: Seed, steps:
 }
 
 test "a save that orders what the garden can't pay for gets nothing for it" {
-  turns = List.filled(9, Turn { hour: 0, move: :order(:cutter) })
+  turns = orders(9, :cutter)
   colony = Season.restore(Save { version: rules_version, seed: 1, turns, hour: 0 }).colony
   expect colony.brood(:cutter) == 4 and colony.garden.fungus == 8
 }

@@ -1,6 +1,5 @@
 import ./advice { advise }
 import ./census
-import ./colony { Standing }
 import ./forest { Forest }
 
 test "the steward raises at least 14 queens, and has a living nest to see them off" {
@@ -42,7 +41,8 @@ test "nothing gives a bitter plant away until the garden has digested a strange 
   var other = Colony.found(Forest { ..forest, bitter: [:cecropia, :fig] })
   var first_fed_at: Int? = none
   while first_fed_at != one.now - 144 {
-    expect standings(one) == standings(other) and advise(one) == advise(other)
+    expect Plant.all.all(plant => one.standing_of(plant) == other.standing_of(plant))
+    expect advise(one) == advise(other)
     expect one.ants == other.ants and one.line == other.line
     expect one.garden.fungus == other.garden.fungus and next_move(one) == next_move(other)
     if first_fed_at is none and one.ants.any(ant => feeds_a_strange_leaf(ant, one.now + 1)) {
@@ -53,10 +53,9 @@ test "nothing gives a bitter plant away until the garden has digested a strange 
     step(edit other)
   }
 
-  expect standings(one).has(:harmful) and not standings(other).has(:harmful)
+  expect Plant.all.any(plant => one.standing_of(plant) == :harmful)
+  expect Plant.all.all(plant => other.standing_of(plant) != :harmful)
 }
-
-fn standings(colony: Colony) -> List<Standing> { Plant.all.map(plant => colony.standing_of(plant)) }
 
 fn feeds_a_strange_leaf(ant: Ant, hour: Int) -> Bool {
   task = ant.task else return false
