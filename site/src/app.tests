@@ -1,6 +1,6 @@
 import test_tabs { becomes_true, css, open_tab, wait }
 
-import ./helpers { Screen, continue_game, new_game, open_at, save_at, text_of }
+import ./helpers { Screen, continue_game, game_at, new_game, open_at, text_of }
 import ./rules/castes { Backlogs }
 import ./rules/steward
 
@@ -135,7 +135,7 @@ test "the cards and the top bar agree with a count of the colony's own ants and 
 
 test "a card's bar is as long as its backlog, and its notes count the idle" {
   // By hour 50 each cutter has dropped one leaf, which has given work to two of the five carriers.
-  tab = continue_game(save_at(50))
+  tab = game_at(50)
   expect text_of(tab, "#cutter li, #carrier li") == "No brood | No brood | 3 idle"
 
   // Four of the 14 leaves have been claimed, and two have ripened since. A full bar is 30.

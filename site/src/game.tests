@@ -2,10 +2,12 @@ import json
 import test_tabs { BrowserTab, css, open_tab, wait }
 
 import ./helpers {
-  Screen, bring_up_colony, continue_game, new_game, open_at, save_at, stewards_save, text_of,
+  Screen, bring_up_colony, continue_game, game_at, new_game, open_at, open_with, stewards_save,
+  text_of,
 }
 import ./rules/calendar { Hour }
-import ./rules/season { Save, Turn }
+import ./rules/games { at, savers_turns, two_queens }
+import ./rules/season { Save }
 
 with test_tabs
 
@@ -43,7 +45,7 @@ test "a hidden tab's game doesn't jump ahead when it's shown again" {
 
 test "the clock stops at the flight, even at full speed" {
   set_time_limit(120s)
-  tab = continue_game(save_at(139 * 24 + 5))
+  tab = game_at(139 * 24 + 5)
   tab.click("8×")
   wait(2s)
   expect text_of(tab, "#day, #verdict") == "140 of 140 | The sky stays empty"
@@ -51,14 +53,9 @@ test "the clock stops at the flight, even at full speed" {
   expect text_of(tab, "aside button") == "Start a new colony | How to play"
 }
 
-// This player has saved all that the garden grew since day 76.
-fn rich_game(hour: Hour) -> BrowserTab {
-  continue_game(Save { ..stewards_save(1, days(76)), hour })
-}
-
 test "a player who reaches for Pause just as the last call stops the clock still gets the queens" {
   set_time_limit(120s)
-  tab = rich_game(days(111))
+  tab = game_at(days(111), turns: savers_turns(1))
   tab.click("8×")
   wait(1s)
   tab.press("p")
@@ -70,7 +67,7 @@ test "a player who reaches for Pause just as the last call stops the clock still
 
 test "nothing starts the clock at the last call without asking, while a queen can be had" {
   set_time_limit(120s)
-  tab = rich_game(days(112))
+  tab = game_at(days(112), turns: savers_turns(1))
   savings = text_of(tab, "#fungus")
   for control in tab.texts(css(".controls button:not(.icon)")) {
     tab.click(control)
@@ -98,7 +95,7 @@ test "nothing starts the clock at the last call without asking, while a queen ca
 
 test "the last call's question goes when the game moves to another tab" {
   set_time_limit(120s)
-  tab = rich_game(days(112))
+  tab = game_at(days(112), turns: savers_turns(1))
   tab.click("Play")
   expect tab.is_visible("Go on without them")
   tab.store(:local, "progress", json.encode(Progress { season: stewards_save(3, days(5)) }))
@@ -138,7 +135,7 @@ test "a tab gives way when the game is played in another" {
 
 test "a tab that shows a finished season can't replace another tab's colony without asking" {
   set_time_limit(120s)
-  first = continue_game(save_at(139 * 24))
+  first = game_at(139 * 24)
   first.click("Skip to the flight")
   expect first.is_visible("Try this forest again")
   second = new_game()
@@ -196,7 +193,7 @@ test "whatever would save in a tab that slept, the newer game is kept and offere
   // The tab has caught up, so it can save again.
   bring_up_colony(tab, "Continue from day 5")
   tab.click("Open trail to Fig")
-  turns = newer.turns + [Turn { hour: days(5), move: :open_trail(:fig) }]
+  turns = newer.turns + [at(days(5), :open_trail(:fig))]
   expect stored_season(tab) == Save { ..newer, turns }
 }
 
@@ -280,13 +277,6 @@ test "a save that can't be read leaves a way to start afresh" {
 const other_version =
   "Your saved colony is from another version of the game, and can't be continued."
 
-fn open_with(stored: Str) -> BrowserTab {
-  tab = open_tab("/")
-  tab.store(:local, "progress", stored)
-  tab.reload()
-  tab
-}
-
 // This is what the game stored before saves had versions.
 fn unversioned_progress(hour: Hour) -> Text {
   turns = `[{"hour":0,"move":{"open_trail":"lemon"}},{"hour":0,"move":{"order":"gardener"}}]`
@@ -359,8 +349,7 @@ test "the best flight is remembered, and a finished season can't be continued" {
 
 test "the best flight counts only queens that flew, and outlasts a worse season" {
   set_time_limit(120s)
-  turns = List.filled(2, Turn { hour: 40 * 24, move: :order(:queen) })
-  tab = continue_game(save_at(139 * 24, turns: turns))
+  tab = game_at(139 * 24, turns: two_queens)
   tab.click("Title screen")
   expect text_of(tab, ".goal") == "Raise 8 new queens for the flight on day 140."
   bring_up_colony(tab, "Continue from day 139")

@@ -1,7 +1,8 @@
 import test_tabs { css }
 
-import ../helpers { continue_game, save_at, stewards_save, text_of }
-import ../rules/season { Move, Save, Season, Turn }
+import ../helpers { continue_game, game_at, stewards_save, text_of }
+import ../rules/games { orders }
+import ../rules/season { Move, Season }
 
 with test_tabs
 
@@ -13,11 +14,6 @@ test "after the last call, the advice says that the flight is settled" {
   expect text_of(tab, ".adviser button") == "Skip to the flight"
 }
 
-fn advice_in_forest_5(hour: Int, turns: List<Turn>, caste: Caste) -> Text {
-  tab = continue_game(Save { ..save_at(hour, turns: turns), seed: 5 })
-  text_of(tab, "#advice, #{caste.name} h2")
-}
-
 test "once the last cutter has died, the advice says that none is left" {
   set_time_limit(120s)
   (hour, news, count) = each(
@@ -25,19 +21,18 @@ test "once the last cutter has died, the advice says that none is left" {
     (1512, "You have no cutters left.", "0 cutters"),
     (79 * 24, "You have no cutters left.", "0 cutters"),
   )
-  expect advice_in_forest_5(hour, [], :cutter)
+  expect text_of(game_at(hour, seed: 5), "#advice, #cutter h2")
     == "{news} New ones take 21 days to hatch, so order them now. | {count}"
 }
 
 test "it says so of the other workers too" {
   set_time_limit(120s)
-  turns = List.filled(2, Turn { hour: 720, move: :order(:cutter) })
-    + List.filled(5, Turn { hour: 720, move: :order(:carrier) })
+  turns = orders(2, :cutter, hour: 720) + orders(5, :carrier, hour: 720)
   (hour, news, count) = each(
     (1007, "You'll soon be short of gardeners.", "1 gardener"),
     (1008, "You have no gardeners left.", "0 gardeners"),
   )
-  expect advice_in_forest_5(hour, turns, :gardener)
+  expect text_of(game_at(hour, turns: turns, seed: 5), "#advice, #gardener h2")
     == "{news} New ones take 14 days to hatch, so order them now. | {count}"
 }
 

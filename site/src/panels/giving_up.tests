@@ -1,56 +1,55 @@
 // The Give up button, in forest 1, where the lemon and the cecropia are bitter.
 import test_tabs { BrowserTab, becomes_true, css, open_tab, wait }
 
-import ../helpers { bring_up_colony, continue_game, save_at, text_of }
-import ../rules/castes { Caste }
-import ../rules/season { Turn }
+import ../helpers { bring_up_colony, game_at, open_with, tag_text, text_of }
+import ../rules/games {
+  at, between_the_verdicts, both_wholesome_sampled, cecropia_strikes, fig_sampled_and_guava_opened,
+  guava_proves_wholesome, late_lemon_strikes, lemon_given_up_for_cecropia, lemon_must_be_bitter,
+  lemon_opened, lemon_sampled, lemon_sampled_late, lemon_strikes, orders,
+}
 
 with test_tabs
 
-const opened: List<Turn> = [Turn { hour: 0, move: :open_trail(:lemon) }]
-const sampled: List<Turn> = [Turn { hour: 0, move: :sample(:lemon) }]
-
 const rejection =
   "The foragers have rejected the lemon. The leaves already in the nest will still do harm."
-
-fn tag(tab: BrowserTab, plant: Str) -> Text { text_of(tab, "#{plant} span, #{plant} button") }
 
 fn figures(tab: BrowserTab) -> Text { text_of(tab, "#fungus, #cutter .figure, #carrier .figure") }
 
 test "Give up comes with the first harm, and takes the place of any Open trail" {
   set_time_limit(120s)
-  (turns, before) = each((opened, "On trial"), (sampled, "Sample: 3 of 3 in | Open trail"))
-  expect tag(continue_game(save_at(342, turns: turns)), "lemon") == before
-  tab = continue_game(save_at(343, turns: turns), browser: "another")
-  expect tag(tab, "lemon") == "Harmful: −24 | Give up" and tab.count(css(".give-up")) == 1
+  (turns, before) =
+    each((lemon_opened, "On trial"), (lemon_sampled, "Sample: 3 of 3 in | Open trail"))
+  expect tag_text(game_at(lemon_strikes - 1, turns: turns), "lemon") == before
+  tab = game_at(lemon_strikes, turns: turns, browser: "another")
+  expect tag_text(tab, "lemon") == "Harmful: −24 | Give up" and tab.count(css(".give-up")) == 1
   tab.click("Give up on Lemon")
-  expect tag(tab, "lemon") == "Rejected: −24"
+  expect tag_text(tab, "lemon") == "Rejected: −24"
 }
 
 test "giving up is free, empties the backlogs, is in the news, and is saved" {
   set_time_limit(120s)
-  tab = continue_game(save_at(343, turns: opened))
+  tab = game_at(lemon_strikes, turns: lemon_opened)
   expect figures(tab) == "184 | 24 waiting | 6 waiting" and not tab.is_visible(rejection)
   tab.click("Give up on Lemon")
   expect figures(tab) == "184 | 14 waiting | 0 waiting" and tab.is_visible(rejection)
   tab.reload()
   tab.set_frame_rate(4)
   bring_up_colony(tab, "Continue from day 14")
-  expect tag(tab, "lemon") == "Rejected: −24" and text_of(tab, "#fungus") == "184"
+  expect tag_text(tab, "lemon") == "Rejected: −24" and text_of(tab, "#fungus") == "184"
 
-  // The loss passes 40 in hour 365, which is no news now.
+  // The loss passes 40 when the lemon strikes again, which is no news now.
   tab.click("8×")
   wait(1s)
   expect text_of(tab, "#day") == "16 of 140" and not tab.is_visible(rejection)
-  expect becomes_true(30s, () => tag(tab, "lemon") == "Rejected: −264")
+  expect becomes_true(30s, () => tag_text(tab, "lemon") == "Rejected: −264")
 }
 
 test "a plant can be given up while the clock runs, which goes on running" {
-  tab = continue_game(save_at(343, turns: opened))
+  tab = game_at(lemon_strikes, turns: lemon_opened)
   tab.click("Play")
   wait(500ms)
   tab.click("Give up on Lemon")
-  expect tag(tab, "lemon") == "Rejected: −24" and tab.is_visible(rejection)
+  expect tag_text(tab, "lemon") == "Rejected: −24" and tab.is_visible(rejection)
   wait(3s)
   expect text_of(tab, ".play, #day") == "15 of 140 | Pause"
 }
@@ -58,106 +57,90 @@ test "a plant can be given up while the clock runs, which goes on running" {
 test "a click or tap on Give up does nothing in the first half second" {
   set_time_limit(120s)
   is_phone = each(false, true)
-  tab = continue_game(save_at(343, turns: opened))
+  tab = game_at(lemon_strikes, turns: lemon_opened)
   if is_phone { tab.resize(360, 740) }
   tab.click("Title screen")
   tab.click("Continue from day 14")
   for (pause, shown) in [(490ms, "Harmful: −24 | Give up"), (20ms, "Rejected: −24")] {
     wait(pause)
     if is_phone { tab.tap("Give up on Lemon") } else { tab.click("Give up on Lemon") }
-    expect tag(tab, "lemon") == shown
+    expect tag_text(tab, "lemon") == shown
   }
 }
 
 test "once both bitter plants are given up, the others can only be opened" {
-  turns = sampled
-    + [Turn { hour: 343, move: :give_up(:lemon) }, Turn { hour: 343, move: :sample(:cecropia) }]
-  tab = continue_game(save_at(703, turns: turns))
-  expect tag(tab, "cecropia") == "Harmful: −15 | Give up"
+  tab = game_at(cecropia_strikes, turns: lemon_given_up_for_cecropia)
+  expect tag_text(tab, "cecropia") == "Harmful: −15 | Give up"
   tab.press_in("Give up on Cecropia", "enter")
-  expect tag(tab, "cecropia") == "Rejected: −15" and tag(tab, "lemon") == "Rejected: −36"
-  for plant in ["fig", "guava"] { expect tag(tab, plant) == "Must be wholesome | Open trail" }
+  expect tag_text(tab, "cecropia") == "Rejected: −15" and tag_text(tab, "lemon") == "Rejected: −36"
+  for plant in ["fig", "guava"] {
+    expect tag_text(tab, plant) == "Must be wholesome | Open trail"
+  }
 }
 
 test "no plant that's wholesome, on trial or untried has Give up" {
-  turns = [Turn { hour: 0, move: :sample(:fig) }, Turn { hour: 0, move: :open_trail(:guava) }]
-  tab = continue_game(save_at(400, turns: turns))
-  expect tag(tab, "fig") == "Wholesome | Open trail" and tag(tab, "guava") == "On trial"
-  for plant in ["lemon", "cecropia"] { expect tag(tab, plant) == "Sample | Open trail" }
+  tab = game_at(between_the_verdicts, turns: fig_sampled_and_guava_opened)
+  expect tag_text(tab, "fig") == "Wholesome | Open trail" and tag_text(tab, "guava") == "On trial"
+  for plant in ["lemon", "cecropia"] { expect tag_text(tab, plant) == "Sample | Open trail" }
   expect tab.count(css(".give-up")) == 0
 }
 
 test "a plant that must be bitter has no button, unless an earlier save opened it and it did harm" {
   set_time_limit(120s)
-  var turns: List<Turn> = [
-    Turn { hour: 0, move: :sample(:fig) },
-    Turn { hour: 391, move: :sample(:guava) },
-    Turn { hour: 725, move: :open_trail(:lemon) },
-  ]
 
-  // The founders would die before a leaf of it went in.
-  for caste in [Caste.carrier, :gardener] {
-    turns += List.filled(6, Turn { hour: 725, move: :order(caste) })
-  }
-
-  (hour, lemon) = each((725, "On trial"), (68 * 24, "Harmful: −24 | Give up"))
-  tab = continue_game(save_at(hour, turns: turns))
-  expect tag(tab, "cecropia") == "Must be bitter" and tag(tab, "lemon") == lemon
+  // The founders would die before a leaf of the lemon went in.
+  turns = both_wholesome_sampled
+    + [at(guava_proves_wholesome, :open_trail(:lemon))]
+    + orders(6, :carrier, hour: guava_proves_wholesome)
+    + orders(6, :gardener, hour: guava_proves_wholesome)
+  (hour, lemon) = each((guava_proves_wholesome, "On trial"), (68 * 24, "Harmful: −24 | Give up"))
+  tab = game_at(hour, turns: turns)
+  expect tag_text(tab, "cecropia") == "Must be bitter" and tag_text(tab, "lemon") == lemon
 }
-
-// The guava is the second plant to prove wholesome, in hour 461.
-const sampled_late: List<Turn> = [
-  Turn { hour: 0, move: :sample(:fig) },
-  Turn { hour: 0, move: :open_trail(:guava) },
-  Turn { hour: 400, move: :sample(:lemon) },
-]
 
 test "a sampled plant that must be bitter has no button, until its sample does harm" {
   set_time_limit(120s)
   (hour, lemon, cecropia) = each(
-    (460, "Sample: 0 of 3 in | Open trail", "Sample | Open trail"),
-    (461, "Must be bitter", "Must be bitter"),
-    (772, "Must be bitter", "Must be bitter"),
-    (773, "Harmful: −12 | Give up", "Must be bitter"),
+    (lemon_must_be_bitter - 1, "Sample: 0 of 3 in | Open trail", "Sample | Open trail"),
+    (lemon_must_be_bitter, "Must be bitter", "Must be bitter"),
+    (late_lemon_strikes - 1, "Must be bitter", "Must be bitter"),
+    (late_lemon_strikes, "Harmful: −12 | Give up", "Must be bitter"),
     (60 * 24, "Harmful: −36 | Give up", "Must be bitter"),
   )
-  tab = continue_game(save_at(hour, turns: sampled_late))
-  expect tag(tab, "lemon") == lemon and tag(tab, "cecropia") == cecropia
-  if hour == 773 { expect text_of(tab, "#fungus") == "357" }
+  tab = game_at(hour, turns: lemon_sampled_late)
+  expect tag_text(tab, "lemon") == lemon and tag_text(tab, "cecropia") == cecropia
+  if hour == late_lemon_strikes { expect text_of(tab, "#fungus") == "357" }
   if hour == 60 * 24 { expect text_of(tab, "#fungus") == "423" }
 }
 
 test "an earlier save that opened such a plant continues as it did" {
   set_time_limit(120s)
-  (hour, shown) = each((480, "255 | On trial"), (60 * 24, "237 | Rejected: −216"))
-  turns = sampled_late + [Turn { hour: 480, move: :open_trail(:lemon) }]
-  tab = continue_game(save_at(hour, turns: turns))
+  (hour, shown) = each((20 * 24, "255 | On trial"), (60 * 24, "237 | Rejected: −216"))
+  turns = lemon_sampled_late + [at(20 * 24, :open_trail(:lemon))]
+  tab = game_at(hour, turns: turns)
   expect text_of(tab, "#fungus, #lemon span, #lemon button") == shown
 }
 
 test "an earlier save in which a harmful plant was opened continues, and can give up on it" {
-  tab = open_tab("/")
-  tab.set_frame_rate(4)
-  tab.store(
-    :local,
-    "progress",
-    `{"season":{"version":1,"seed":1,"turns":[{"hour":0,"move":{"sample":"lemon"}},{"hour":480,"move":{"open_trail":"lemon"}}],"hour":720},"best_flight":0}`,
+  tab = open_with(
+    `{"season":{"version":1,"seed":1,"turns":[{"hour":0,"move":{"sample":"lemon"}},{"hour":480,"move":{"open_trail":"lemon"}}],"hour":720},"best_flight":0}`
   )
   bring_up_colony(tab, "Continue from day 30")
-  expect tag(tab, "lemon") == "Harmful: −36 | Give up"
+  expect tag_text(tab, "lemon") == "Harmful: −36 | Give up"
     and figures(tab) == "404 | 23 waiting | 3 waiting"
   tab.click("Give up on Lemon")
-  expect tag(tab, "lemon") == "Rejected: −36" and figures(tab) == "404 | 11 waiting | 1 waiting"
+  expect tag_text(tab, "lemon") == "Rejected: −36"
+    and figures(tab) == "404 | 11 waiting | 1 waiting"
 }
 
 test "Give up is disabled after the flight, and the report names both bitter plants either way" {
   set_time_limit(120s)
   gives_up = each(false, true)
-  tab = continue_game(save_at(139 * 24, turns: sampled))
+  tab = game_at(139 * 24, turns: lemon_sampled)
   if gives_up { tab.click("Give up on Lemon") }
   tab.click("Skip to the flight")
   expect if gives_up {
-    tag(tab, "lemon") == "Rejected: −36"
+    tag_text(tab, "lemon") == "Rejected: −36"
   } else {
     tab.is_disabled("Give up on Lemon")
   }

@@ -1,7 +1,12 @@
-import test_tabs { BrowserTab, becomes_true, css, open_tab, wait }
+import test_tabs { BrowserTab, becomes_true, css, wait }
 
-import ../helpers { bring_up_colony, continue_game, new_game, save_at, text_of }
-import ../rules/season { Turn }
+import ../helpers {
+  bring_up_colony, continue_game, new_game, open_with, save_at, tag_text, text_of,
+}
+import ../rules/games {
+  at, both_bitter_sampled, both_wholesome_sampled, cecropia_strikes, guava_proves_wholesome,
+  lemon_opened, lemon_strikes,
+}
 
 with test_tabs
 
@@ -79,14 +84,14 @@ test "a sample is counted in, holds up the others until its verdict, and is in t
   expect tab.is_visible("The fig has proved wholesome.") and tab.count(css(".sample:enabled")) == 3
   expect text_of(tab, "#day, #fig button") == "16 of 140 | Open trail"
   tab.click("Open trail to Fig")
-  expect text_of(tab, "#fig span, #fig button") == "Wholesome"
+  expect tag_text(tab, "fig") == "Wholesome"
 }
 
 test "a trail can be opened before the verdict, which frees the other Sample buttons" {
   tab = new_game()
   tab.click("Sample Lemon")
   tab.click("Open trail to Lemon")
-  expect text_of(tab, "#lemon span, #lemon button") == "On trial"
+  expect tag_text(tab, "lemon") == "On trial"
   expect tab.count(css(".sample:enabled")) == 3
 }
 
@@ -104,7 +109,7 @@ test "a double click near any edge of Sample takes the sample, and opens no trai
       wait(100ms)
     }
 
-    expect text_of(tab, "#fig span, #fig button") == "Sample: 0 of 3 in | Open trail"
+    expect tag_text(tab, "fig") == "Sample: 0 of 3 in | Open trail"
     expect not tab.bounding_box("Open trail to Fig").overlaps(button)
     tab.click("Title screen")
     tab.click("Start a new colony")
@@ -129,7 +134,7 @@ test "nor does a double tap that strays onto Open trail, or a second press of En
   }
 
   wait(500ms)
-  expect text_of(tab, "#fig span, #fig button") == "Sample: 0 of 3 in | Open trail"
+  expect tag_text(tab, "fig") == "Sample: 0 of 3 in | Open trail"
 }
 
 fn expect_no_overlap(tab: BrowserTab) {
@@ -145,28 +150,29 @@ fn expect_no_overlap(tab: BrowserTab) {
 // The widths are on either side of each change in the layout.
 test "whatever the tags say, they cover neither each other nor the zoom buttons" {
   set_time_limit(120s)
-  wholesome = [Turn { hour: 0, move: :sample(:fig) }, Turn { hour: 391, move: :sample(:guava) }]
-  bitter = [Turn { hour: 0, move: :sample(:lemon) }, Turn { hour: 343, move: :sample(:cecropia) }]
-  opened = [
-    Turn { hour: 0, move: :open_trail(:lemon) },
-    Turn { hour: 1440, move: :open_trail(:fig) },
-  ]
+  fig_opened_later = lemon_opened + [at(60 * 24, :open_trail(:fig))]
   (save, shown) = each(
     (
-      save_at(343, turns: bitter),
+      save_at(lemon_strikes, turns: both_bitter_sampled),
       "Sample: 0 of 3 in + | Sample + | Harmful: −24 | Give up | Sample +",
     ),
     (
-      save_at(703, turns: bitter),
+      save_at(cecropia_strikes, turns: both_bitter_sampled),
       "Harmful: −15 | Give up | Must be wholesome + | Harmful: −36 | Give up | Must be wholesome +",
     ),
     (
-      save_at(960, turns: bitter),
+      save_at(40 * 24, turns: both_bitter_sampled),
       "Rejected: −45 | Must be wholesome + | Harmful: −36 | Give up | Must be wholesome +",
     ),
-    (save_at(725, turns: wholesome), "Must be bitter | Wholesome + | Must be bitter | Wholesome +"),
-    (save_at(343, turns: opened[..1]), "Sample + | Sample + | Harmful: −24 | Give up | Sample +"),
-    (save_at(1440, turns: opened), "Sample + | Sample + | Rejected: −288 | On trial"),
+    (
+      save_at(guava_proves_wholesome, turns: both_wholesome_sampled),
+      "Must be bitter | Wholesome + | Must be bitter | Wholesome +",
+    ),
+    (
+      save_at(lemon_strikes, turns: lemon_opened),
+      "Sample + | Sample + | Harmful: −24 | Give up | Sample +",
+    ),
+    (save_at(60 * 24, turns: fig_opened_later), "Sample + | Sample + | Rejected: −288 | On trial"),
   )
   tab = continue_game(save)
   expect text_of(tab, ".strange span, .strange button") == shown.replace("+", "| Open trail")
@@ -178,12 +184,8 @@ test "whatever the tags say, they cover neither each other nor the zoom buttons"
 }
 
 test "a save from before there were samples continues as it did, and can take one" {
-  tab = open_tab("/")
-  tab.set_frame_rate(4)
-  tab.store(
-    :local,
-    "progress",
-    `{"season":{"version":1,"seed":1,"turns":[{"hour":0,"move":{"open_trail":"lemon"}}],"hour":1440},"best_flight":0}`,
+  tab = open_with(
+    `{"season":{"version":1,"seed":1,"turns":[{"hour":0,"move":{"open_trail":"lemon"}}],"hour":1440},"best_flight":0}`
   )
   bring_up_colony(tab, "Continue from day 60")
   expect text_of(tab, "#fungus, #lemon span") == "149 | Rejected: −288"

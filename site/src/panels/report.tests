@@ -1,17 +1,13 @@
 import test_tabs { css, wait }
 
-import ../helpers { continue_game, save_at, stewards_save, text_of }
-import ../rules/plants { Plant }
-import ../rules/season { Save, Turn }
+import ../helpers { game_at, stewards_save, text_of }
+import ../rules/games { both_bitter_opened, four_cutters, savers_turns }
 
 with test_tabs
 
 test "a season stops for the last call, skips to its report, and can be tried again" {
   set_time_limit(120s)
-
-  // This player has raised no queens, and has saved all that the garden grew since day 76.
-  save = Save { ..stewards_save(1, 76 * 24), hour: 110 * 24 + 5 }
-  tab = continue_game(save)
+  tab = game_at(110 * 24 + 5, turns: savers_turns(1))
   tab.click("8×")
   wait(3s)
   expect text_of(tab, "#day") == "112 of 140"
@@ -37,8 +33,7 @@ test "a season stops for the last call, skips to its report, and can be tried ag
 }
 
 test "a colony that has died out needn't wait, and its accounts add up" {
-  turns = List.filled(4, Turn { hour: 0, move: :order(:cutter) })
-  tab = continue_game(save_at(105 * 24, turns: turns))
+  tab = game_at(105 * 24, turns: four_cutters)
   expect text_of(tab, "#advice").starts_with("The last worker has died")
   tab.click("Skip to the flight")
   expect text_of(tab, "#verdict") == "The sky stays empty" and tab.is_disabled("Open trail to Fig")
@@ -53,8 +48,7 @@ test "the report's blight is the sum of what the plants' tags say" {
   set_time_limit(120s)
 
   // The steward would never open these.
-  rash = [Plant.lemon, :cecropia].map(plant => Turn { hour: 0, move: :open_trail(plant) })
-  tab = continue_game(save_at(130 * 24, turns: rash + stewards_save(1, 130 * 24).turns))
+  tab = game_at(130 * 24, turns: both_bitter_opened + stewards_save(1, 130 * 24).turns)
   tab.click("Skip to the flight")
   losses =
     tab.texts(css(".rejected span")).filter_map(tag => tag.replace("Rejected: −", "").to_int())
@@ -62,8 +56,7 @@ test "the report's blight is the sum of what the plants' tags say" {
 }
 
 test "a season that ends with blight to come reports only what it ate, and still adds up" {
-  turns = [Plant.lemon, :cecropia].map(plant => Turn { hour: 0, move: :open_trail(plant) })
-  tab = continue_game(save_at(139 * 24, turns: turns))
+  tab = game_at(139 * 24, turns: both_bitter_opened)
   tab.click("Skip to the flight")
   losses =
     tab.texts(css(".rejected span")).filter_map(tag => tag.replace("Rejected: −", "").to_int())

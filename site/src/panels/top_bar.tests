@@ -2,7 +2,7 @@ import test_tabs { BrowserTab, css, wait }
 
 import ../helpers { continue_game, text_of }
 import ../rules/calendar { Hour }
-import ../rules/games { spendthrifts_season }
+import ../rules/games { lemon_strikes, lemon_strikes_again, spendthrifts_season }
 
 with test_tabs
 
@@ -11,10 +11,11 @@ fn spendthrifts_game(hour: Hour) -> BrowserTab { continue_game(spendthrifts_seas
 test "the blight to come is shown beside the fungus, for just as long as there is any" {
   set_time_limit(120s)
   (hour, shown) = each(
-    (342, "3 | On trial"),
-    (343, "0 | Blight will eat the next 21 | Harmful: −24"),
+    (lemon_strikes - 1, "3 | On trial"),
+    (lemon_strikes, "0 | Blight will eat the next 21 | Harmful: −24"),
+    // A leaf goes in here, and the blight eats the 8 that it grows.
     (361, "0 | Blight will eat the next 13 | Harmful: −24"),
-    (365, "0 | Blight will eat the next 29 | Rejected: −48"),
+    (lemon_strikes_again, "0 | Blight will eat the next 29 | Rejected: −48"),
   )
   expect text_of(spendthrifts_game(hour), ".fungus dd, #lemon span") == shown
 }
@@ -25,7 +26,7 @@ test "once the blight has eaten its fill, only the plant's tag remembers it" {
 }
 
 test "blight that strikes a running game is in the news, stops every order, and is saved" {
-  tab = spendthrifts_game(342)
+  tab = spendthrifts_game(lemon_strikes - 1)
   tab.click("Play")
   wait(500ms)
   tab.click("Pause")
@@ -39,8 +40,8 @@ test "blight that strikes a running game is in the news, stops every order, and 
 
 test "the blight to come fits a phone or a laptop, covers no control, and moves none" {
   set_time_limit(120s)
-  before = spendthrifts_game(342)
-  after = continue_game(spendthrifts_season(343).save(), browser: "other")
+  before = spendthrifts_game(lemon_strikes - 1)
+  after = continue_game(spendthrifts_season(lemon_strikes).save(), browser: "other")
   for width in [360, 700, 860, 1200, 1366] {
     before.resize(width, 740)
     after.resize(width, 740)
@@ -55,7 +56,7 @@ test "the blight to come fits a phone or a laptop, covers no control, and moves 
 }
 
 test "the help explains the blight to come" {
-  tab = spendthrifts_game(343)
+  tab = spendthrifts_game(lemon_strikes)
   tab.click("How to play")
   expect tab.has_text(css(".help"), "blight eats the rest as new fungus grows")
 }

@@ -42,6 +42,8 @@ pub const lemon_strikes_again = 365
 // have one.
 pub const harmful_lemon_opened = lemon_sampled + [at(days(20), :open_trail(:lemon))]
 
+pub const both_bitter_opened = lemon_opened + [at(0, :open_trail(:cecropia))]
+
 pub const both_bitter_sampled = lemon_sampled + [at(lemon_strikes, :sample(:cecropia))]
 
 pub const lemon_given_up_for_cecropia =
@@ -60,6 +62,13 @@ pub const fig_sampled_and_guava_opened = fig_sampled + [at(0, :open_trail(:guava
 
 // By this hour the fig has had its verdict, and the guava hasn't.
 pub const between_the_verdicts = 400
+
+// The guava then proves wholesome before any of this sample is in, which leaves no doubt about it.
+pub const lemon_sampled_late =
+  fig_sampled_and_guava_opened + [at(between_the_verdicts, :sample(:lemon))]
+
+pub const lemon_must_be_bitter = 461
+pub const late_lemon_strikes = 773
 
 // The sample's third leaf is still in the store after the verdict, and wilts there.
 pub const guava_sampled_late =

@@ -1,5 +1,5 @@
 import ../rules/calendar { days }
-import ../rules/forest { Floods, Forest }
+import ../rules/forest { Floods }
 import ../rules/line { Line }
 import ../rules/steward
 

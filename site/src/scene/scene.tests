@@ -1,12 +1,13 @@
 import test_tabs { BrowserTab, TestColor, css, wait }
 
-import ../helpers { continue_game, new_game, save_at, stewards_save, text_of }
+import ../helpers { continue_game, game_at, new_game, stewards_save, text_of }
 import ../rules/castes { Backlogs }
+import ../rules/games { fig_sampled, four_cutters, guava_sampled_late, season_at, two_queens }
 import ../rules/line { Chore }
-import ../rules/season { Save, Season, Turn }
-import ./pose { load_spot, pose_of }
+import ../rules/season { Season }
 import ./geometry { Point }
 import ./layout { hollow_of, leaf_of, perch, place_in_heap, spot }
+import ./pose { load_spot, pose_of }
 
 with test_tabs
 
@@ -22,7 +23,7 @@ fn is_water(color: TestColor) -> Bool { color.a == 255 and color.b > color.r + 6
 fn is_leaf(color: TestColor) -> Bool { color.a == 255 and color.g > color.b + 40 }
 
 test "a puddle is drawn on just the side that's flooded" {
-  tab = continue_game(save_at(30 * 24))
+  tab = game_at(30 * 24)
   expect is_water(color_at(tab, hollow_of(:east).moved(0.0, 11.0)))
   expect not is_water(color_at(tab, hollow_of(:west).moved(0.0, 11.0)))
 }
@@ -36,8 +37,7 @@ test "an order lays an egg in the nursery" {
 }
 
 test "the gallery holds one egg for each queen that has been ordered" {
-  turns = List.filled(2, Turn { hour: 40 * 24, move: :order(:queen) })
-  tab = continue_game(save_at(40 * 24, turns: turns))
+  tab = game_at(40 * 24, turns: two_queens)
   expect text_of(tab, "#queen .figure") == "2 of 8"
   expect color_at(tab, perch(1).moved(0.0, -7.0)).a == 255
   expect color_at(tab, perch(2).moved(0.0, -7.0)).a == 0
@@ -45,10 +45,9 @@ test "the gallery holds one egg for each queen that has been ordered" {
 
 // The workers are all dead by now, so none walks in front of the heaps.
 test "the heaps of leaves and waste are as big as their backlogs" {
-  turns = List.filled(4, Turn { hour: 0, move: :order(:cutter) })
-  save = save_at(100 * 24, turns: turns)
-  Backlogs { tend, haul, .. } = Season.restore(save).colony.line.backlogs()
-  tab = continue_game(save)
+  season = season_at(100 * 24, turns: four_cutters)
+  Backlogs { tend, haul, .. } = season.colony.line.backlogs()
+  tab = continue_game(season.save())
   expect text_of(tab, "#gardener .figure, #hauler .figure") == "{tend} waiting | {haul} waiting"
   expect is_leaf(color_at(tab, place_in_heap(layout.store_heap, tend - 1, 7.0)))
   expect color_at(tab, place_in_heap(layout.store_heap, tend + 20, 7.0)).a == 0
@@ -77,8 +76,7 @@ test "a plant loses its outermost leaves as they're cut" {
 
 test "the queens that were raised leave the gallery for the sky" {
   set_time_limit(120s)
-  turns = List.filled(2, Turn { hour: 40 * 24, move: :order(:queen) })
-  tab = continue_game(save_at(139 * 24, turns: turns))
+  tab = game_at(139 * 24, turns: two_queens)
   (second_queen, sky) = (perch(1).moved(-6.0, -8.0), Point { x: 600.0, y: 10.0 })
   expect color_at(tab, sky).a == 0
   tab.click("Skip to the flight")
@@ -88,10 +86,6 @@ test "the queens that were raised leave the gallery for the sky" {
 }
 
 fn is_gold(color: TestColor) -> Bool { color.r > 230 and 170 < color.g < 215 and color.b < 40 }
-
-fn fig_sample_at(hour: Int) -> Save {
-  save_at(hour, turns: [Turn { hour: 0, move: :sample(:fig) }])
-}
 
 test "a sample's leaves are marked on their plant, until its trail is opened" {
   tab = new_game()
@@ -104,14 +98,14 @@ test "a sample's leaves are marked on their plant, until its trail is opened" {
 }
 
 test "a sample's leaf is marked while its carrier is on the way to it" {
-  tab = continue_game(fig_sample_at(100))
+  tab = game_at(100, turns: fig_sampled)
   expect is_gold(color_at(tab, load_spot(:carry(:fig), 0).moved(0.0, -5.0)))
 }
 
 test "a sample's leaf is marked as a carrier takes it home, and as a gardener puts it in" {
   (hour, chore, grip) =
     each((140, Chore.carry(:fig), point(6.0, -19.0)), (230, Chore.tend(:fig), point(13.0, -12.0)))
-  colony = Season.restore(fig_sample_at(hour)).colony
+  colony = season_at(hour, turns: fig_sampled).colony
   index = colony.ants.find_where(ant => ant.task?.chore == chore) else panic("no ant has the leaf")
   Pose { at, ahead, .. } = pose_of(colony.ants[index], index, F64(hour))
 
@@ -120,15 +114,13 @@ test "a sample's leaf is marked as a carrier takes it home, and as a gardener pu
   (dx, dy) = ((ahead.x - at.x) * size, (ahead.y - at.y) * size)
   up = if dx < 0.0 { -grip.y } else { grip.y }
   leaf = at.moved(grip.x * dx - up * dy, grip.x * dy + up * dx)
-  expect is_gold(color_at(continue_game(fig_sample_at(hour)), leaf))
+  expect is_gold(color_at(game_at(hour, turns: fig_sampled), leaf))
 }
 
 test "in the store, just the sample's leaf is marked, even after the verdict" {
-  turns = [Turn { hour: 672, move: :sample(:guava) }]
-    + List.filled(6, Turn { hour: 720, move: :order(:gardener) })
-  save = save_at(1050, turns: turns)
-  store = Season.restore(save).colony.line.store
-  tab = continue_game(save)
+  season = season_at(1050, turns: guava_sampled_late)
+  store = season.colony.line.store
+  tab = continue_game(season.save())
   guava = store.find(:guava) else panic("the third leaf has yet to wilt")
   expect is_gold(color_at(tab, place_in_heap(layout.store_heap, guava, 7.0)))
   other = color_at(tab, place_in_heap(layout.store_heap, store.size - 1, 7.0))
