@@ -1,35 +1,11 @@
+// The page as a whole. Each panel has its own tests, beside it.
 import test_tabs { becomes_true, css, open_tab, wait }
 
-import ./helpers { Screen, continue_game, game_at, new_game, open_at, text_of }
+import ./helpers { Screen, continue_game, new_game, open_at, stewards_save, text_of }
 import ./rules/castes { Backlogs }
 import ./rules/steward
 
 with test_tabs
-
-test "a colony can't be started in a forest that doesn't exist" {
-  tab = open_tab("/")
-  expect not tab.is_disabled("Start a new colony")
-  for number in ["", "0", "10000", "oak"] {
-    tab.type("Forest number", number)
-    expect tab.is_disabled("Start a new colony")
-  }
-}
-
-test "a forest number that's too big is explained" {
-  tab = open_tab("/")
-  tab.type("Forest number", "12345")
-  tab.press("enter")
-  expect tab.is_visible("Choose a number from 1 to 9999.")
-}
-
-test "whatever is typed for a forest, either a colony can be started or the page says why not" {
-  tab = open_tab("/")
-  for typed in ["", "1", "0", "9999", "10000", " 7 ", "-3", "2.5", "oak", "99999999999999999999"] {
-    tab.type("Forest number", typed)
-    expect tab.is_disabled("Start a new colony")
-      == tab.is_visible("Choose a number from 1 to 9999.")
-  }
-}
 
 test "a new colony waits, with its founders and its first backlog" {
   tab = new_game()
@@ -37,17 +13,6 @@ test "a new colony waits, with its founders and its first backlog" {
   expect text_of(tab, "header dd") == "120 | 0 | 16 | 0 of 140"
   expect text_of(tab, "aside h2") == "2 cutters | 5 carriers | 6 gardeners | 3 haulers | 0 queens"
   expect text_of(tab, ".figure") == "14 waiting | 0 waiting | 0 waiting | 0 waiting | 0 of 8"
-}
-
-test "an order costs what its card says, and one that can't be paid for is disabled" {
-  tab = new_game()
-  expect text_of(tab, "#carrier .terms") == "11 fungus · hatches in 18 days · lives 56"
-  expect tab.is_disabled("Order 5 cutters") and tab.is_disabled("Order 1 queen")
-  tab.click("Order 5 carriers")
-  tab.double_click("Order 1 cutter")
-  expect text_of(tab, "#fungus") == "9"
-  expect text_of(tab, ".brood") == "2 brood, next in 21d | 5 brood, next in 18d"
-  expect tab.is_disabled("Order 1 carrier") and not tab.is_disabled("Order 1 hauler")
 }
 
 test "a second click on Start orders nothing, though two quick clicks on a card order two" {
@@ -66,40 +31,6 @@ test "a second click on Start orders nothing, though two quick clicks on a card 
   wait(900ms)
   tab.double_click("Order 1 hauler")
   expect text_of(tab, "#fungus, .brood") == "104 | 2 brood, next in 14d"
-}
-
-test "each card states its caste's price, delay and life" {
-  expect new_game().texts(css(".terms")) == [
-    "28 fungus · hatches in 21 days · lives 63",
-    "11 fungus · hatches in 18 days · lives 56",
-    "5 fungus · hatches in 14 days · lives 42",
-    "8 fungus · hatches in 14 days · lives 49",
-    "200 fungus · hatches in 28 days",
-  ]
-}
-
-test "a day takes four seconds, less at a higher speed, and none pass in a pause" {
-  tab = new_game()
-  tab.click("Play")
-  wait(9s)
-  expect text_of(tab, "#day") == "2 of 140"
-  tab.click("8×")
-  wait(2s)
-  tab.click("Pause")
-  wait(3s)
-  expect text_of(tab, "#day") == "6 of 140"
-}
-
-test "brood hatches on the day that its card gave" {
-  tab = new_game()
-  tab.click("Order 5 gardeners")
-  tab.click("8×")
-  wait(6750ms)
-  expect text_of(tab, "#day, #gardener h2") == "13 of 140 | 6 gardeners"
-  expect text_of(tab, ".brood") == "5 brood, next in 1d"
-  wait(250ms)
-  expect text_of(tab, "#workers, #day, #gardener h2") == "21 | 14 of 140 | 11 gardeners"
-  expect tab.count(css(".brood")) == 0
 }
 
 test "a neglected colony is warned of old age, rain and mold" {
@@ -133,18 +64,6 @@ test "the cards and the top bar agree with a count of the colony's own ants and 
   expect hauling > 0 and tab.texts(css("#carrier li")).has("{hauling} hauling")
 }
 
-test "a card's bar is as long as its backlog, and its notes count the idle" {
-  // By hour 50 each cutter has dropped one leaf, which has given work to two of the five carriers.
-  tab = game_at(50)
-  expect text_of(tab, "#cutter li, #carrier li") == "No brood | No brood | 3 idle"
-
-  // Four of the 14 leaves have been claimed, and two have ripened since. A full bar is 30.
-  expect text_of(tab, "#cutter .figure") == "12 waiting"
-  (track, bar) =
-    (tab.bounding_box(css("#cutter .track")), tab.bounding_box(css("#cutter .track div")))
-  expect (bar.width / track.width * 30.0).round() == 12.0
-}
-
 // The browser shows a `title` only under a mouse.
 test "no screen keeps a hint for the mouse alone" {
   set_time_limit(120s)
@@ -152,12 +71,17 @@ test "no screen keeps a hint for the mouse alone" {
   expect tab.count(css("[title]")) == 0
 }
 
-test "each icon in the top bar says what it does when it has the focus" {
+test "the game fits a phone, and the orders fit a small laptop" {
+  tab = continue_game(stewards_save(1, 72 * 24))
+  tab.resize(360, 740)
+  expect not tab.overflows_horizontally(css("html"))
+  tab.resize(1366, 680)
+  queen = tab.bounding_box(css("#queen"))
+  expect queen.y + queen.height <= 680.0
+}
+
+test "random clicks and keys break nothing" {
+  set_time_limit(120s)
   tab = new_game()
-  tab.focus("8×")
-  for _ in 0..tab.count(css("header button.icon")) {
-    tab.press("tab")
-    wait(500ms)
-    expect text_of(tab, "[role=tooltip]") == tab.name_of(css("button.icon:focus"))
-  }
+  tab.run_random_steps(40)
 }

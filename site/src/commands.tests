@@ -102,9 +102,3 @@ test "on every screen, the help's key works, and the game's keys change a save o
   tab.press("?")
   expect tab.is_visible("Back to the nest")
 }
-
-test "random clicks and keys break nothing" {
-  set_time_limit(120s)
-  tab = new_game()
-  tab.run_random_steps(40)
-}

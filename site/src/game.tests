@@ -11,6 +11,18 @@ import ./rules/season { Save }
 
 with test_tabs
 
+test "a day takes four seconds, less at a higher speed, and none pass in a pause" {
+  tab = new_game()
+  tab.click("Play")
+  wait(9s)
+  expect text_of(tab, "#day") == "2 of 140"
+  tab.click("8×")
+  wait(2s)
+  tab.click("Pause")
+  wait(3s)
+  expect text_of(tab, "#day") == "6 of 140"
+}
+
 test "a reload keeps the colony, with its orders and its trails" {
   tab = new_game()
   tab.click("Order 5 haulers")
@@ -101,24 +113,6 @@ test "the last call's question goes when the game moves to another tab" {
   tab.store(:local, "progress", json.encode(Progress { season: stewards_save(3, days(5)) }))
   wait(250ms)
   expect not tab.is_visible("Go on without them") and tab.is_enabled("Continue from day 5")
-}
-
-test "the colony waits while the title screen shows, and isn't replaced without asking" {
-  set_time_limit(120s)
-  tab = new_game()
-  tab.click("8×")
-  wait(1s)
-  tab.click("Title screen")
-  wait(5s)
-  tab.click("Start a new colony")
-  tab.click("Cancel")
-  tab.click("Continue from day 2")
-  expect text_of(tab, "#day") == "2 of 140"
-
-  tab.click("Title screen")
-  tab.click("Start a new colony")
-  tab.click("Abandon it")
-  expect text_of(tab, "#day") == "0 of 140"
 }
 
 test "a tab gives way when the game is played in another" {

@@ -1,11 +1,10 @@
-// The Give up button, in forest 1, where the lemon and the cecropia are bitter.
-import test_tabs { BrowserTab, becomes_true, css, open_tab, wait }
+// The Give up button on a plant's tag.
+import test_tabs { BrowserTab, becomes_true, css, wait }
 
 import ../helpers { bring_up_colony, game_at, open_with, tag_text, text_of }
 import ../rules/games {
-  at, between_the_verdicts, both_wholesome_sampled, cecropia_strikes, fig_sampled_and_guava_opened,
-  guava_proves_wholesome, late_lemon_strikes, lemon_given_up_for_cecropia, lemon_must_be_bitter,
-  lemon_opened, lemon_sampled, lemon_sampled_late, lemon_strikes, orders,
+  at, between_the_verdicts, cecropia_strikes, fig_sampled_and_guava_opened,
+  lemon_given_up_for_cecropia, lemon_opened, lemon_sampled, lemon_sampled_late, lemon_strikes,
 }
 
 with test_tabs
@@ -85,34 +84,6 @@ test "no plant that's wholesome, on trial or untried has Give up" {
   expect tab.count(css(".give-up")) == 0
 }
 
-test "a plant that must be bitter has no button, unless an earlier save opened it and it did harm" {
-  set_time_limit(120s)
-
-  // The founders would die before a leaf of the lemon went in.
-  turns = both_wholesome_sampled
-    + [at(guava_proves_wholesome, :open_trail(:lemon))]
-    + orders(6, :carrier, hour: guava_proves_wholesome)
-    + orders(6, :gardener, hour: guava_proves_wholesome)
-  (hour, lemon) = each((guava_proves_wholesome, "On trial"), (68 * 24, "Harmful: −24 | Give up"))
-  tab = game_at(hour, turns: turns)
-  expect tag_text(tab, "cecropia") == "Must be bitter" and tag_text(tab, "lemon") == lemon
-}
-
-test "a sampled plant that must be bitter has no button, until its sample does harm" {
-  set_time_limit(120s)
-  (hour, lemon, cecropia) = each(
-    (lemon_must_be_bitter - 1, "Sample: 0 of 3 in | Open trail", "Sample | Open trail"),
-    (lemon_must_be_bitter, "Must be bitter", "Must be bitter"),
-    (late_lemon_strikes - 1, "Must be bitter", "Must be bitter"),
-    (late_lemon_strikes, "Harmful: −12 | Give up", "Must be bitter"),
-    (60 * 24, "Harmful: −36 | Give up", "Must be bitter"),
-  )
-  tab = game_at(hour, turns: lemon_sampled_late)
-  expect tag_text(tab, "lemon") == lemon and tag_text(tab, "cecropia") == cecropia
-  if hour == late_lemon_strikes { expect text_of(tab, "#fungus") == "357" }
-  if hour == 60 * 24 { expect text_of(tab, "#fungus") == "423" }
-}
-
 test "an earlier save that opened such a plant continues as it did" {
   set_time_limit(120s)
   (hour, shown) = each((20 * 24, "255 | On trial"), (60 * 24, "237 | Rejected: −216"))
@@ -146,17 +117,4 @@ test "Give up is disabled after the flight, and the report names both bitter pla
   }
 
   expect text_of(tab, "#bitter") == "The bitter plants were the lemon and the cecropia."
-}
-
-test "the help explains giving up, and still fits a laptop" {
-  tab = open_tab("/")
-  tab.click("How to play")
-  expect tab.has_text(
-    css(".help"),
-    "once it has cost 40. You can give up on it as soon as it has done harm",
-  )
-  tab.resize(1366, 768)
-  wait(500ms)
-  (button, help) = (tab.bounding_box("Back to the nest"), tab.bounding_box(css(".help")))
-  expect button.y + button.height <= help.y + help.height
 }

@@ -1,11 +1,12 @@
+// What the tags say, and where they lie. Their buttons are in samples.tests and giving_up.tests.
 import test_tabs { BrowserTab, becomes_true, css, wait }
 
 import ../helpers {
-  bring_up_colony, continue_game, new_game, open_with, save_at, tag_text, text_of,
+  bring_up_colony, continue_game, game_at, new_game, open_with, save_at, tag_text, text_of,
 }
 import ../rules/games {
   at, both_bitter_sampled, both_wholesome_sampled, cecropia_strikes, guava_proves_wholesome,
-  lemon_opened, lemon_strikes,
+  late_lemon_strikes, lemon_must_be_bitter, lemon_opened, lemon_sampled_late, lemon_strikes, orders,
 }
 
 with test_tabs
@@ -31,6 +32,34 @@ test "a bitter plant and a wholesome one look alike, until the garden has digest
   expect becomes_true(5s, () => text_of(tab, "#lemon span") == "Rejected: −48")
   expect text_of(tab, "#guava span") == "Wholesome"
   expect tab.count(css("#lemon button")) == 0
+}
+
+test "a plant that must be bitter has no button, unless an earlier save opened it and it did harm" {
+  set_time_limit(120s)
+
+  // The founders would die before a leaf of the lemon went in.
+  turns = both_wholesome_sampled
+    + [at(guava_proves_wholesome, :open_trail(:lemon))]
+    + orders(6, :carrier, hour: guava_proves_wholesome)
+    + orders(6, :gardener, hour: guava_proves_wholesome)
+  (hour, lemon) = each((guava_proves_wholesome, "On trial"), (68 * 24, "Harmful: −24 | Give up"))
+  tab = game_at(hour, turns: turns)
+  expect tag_text(tab, "cecropia") == "Must be bitter" and tag_text(tab, "lemon") == lemon
+}
+
+test "a sampled plant that must be bitter has no button, until its sample does harm" {
+  set_time_limit(120s)
+  (hour, lemon, cecropia) = each(
+    (lemon_must_be_bitter - 1, "Sample: 0 of 3 in | Open trail", "Sample | Open trail"),
+    (lemon_must_be_bitter, "Must be bitter", "Must be bitter"),
+    (late_lemon_strikes - 1, "Must be bitter", "Must be bitter"),
+    (late_lemon_strikes, "Harmful: −12 | Give up", "Must be bitter"),
+    (60 * 24, "Harmful: −36 | Give up", "Must be bitter"),
+  )
+  tab = game_at(hour, turns: lemon_sampled_late)
+  expect tag_text(tab, "lemon") == lemon and tag_text(tab, "cecropia") == cecropia
+  if hour == late_lemon_strikes { expect text_of(tab, "#fungus") == "357" }
+  if hour == 60 * 24 { expect text_of(tab, "#fungus") == "423" }
 }
 
 test "the tags make way while the picture is zoomed in" {
@@ -64,77 +93,6 @@ test "they come back when a pinch ends where it began, whatever its steps" {
     wait(1s)
     expect tab.is_visible("Open trail to Fig")
   }
-}
-
-test "a sample is counted in, holds up the others until its verdict, and is in the news" {
-  set_time_limit(120s)
-  tab = new_game()
-  tab.click("Sample Fig")
-  expect text_of(tab, "#fungus, #fig span, #cutter .figure")
-    == "120 | Sample: 0 of 3 in | 17 waiting"
-  expect tab.count(css(".sample")) == 3 and tab.count(css(".sample:disabled")) == 3
-  tab.reload()
-  tab.set_frame_rate(4)
-  bring_up_colony(tab, "Continue from day 0")
-  tab.click("8×")
-  for shown in ["Sample: 2 of 3 in", "Sample: 3 of 3 in", "Wholesome"] {
-    expect becomes_true(6s, () => text_of(tab, "#fig span") == shown)
-  }
-
-  expect tab.is_visible("The fig has proved wholesome.") and tab.count(css(".sample:enabled")) == 3
-  expect text_of(tab, "#day, #fig button") == "16 of 140 | Open trail"
-  tab.click("Open trail to Fig")
-  expect tag_text(tab, "fig") == "Wholesome"
-}
-
-test "a trail can be opened before the verdict, which frees the other Sample buttons" {
-  tab = new_game()
-  tab.click("Sample Lemon")
-  tab.click("Open trail to Lemon")
-  expect tag_text(tab, "lemon") == "On trial"
-  expect tab.count(css(".sample:enabled")) == 3
-}
-
-test "a double click near any edge of Sample takes the sample, and opens no trail" {
-  set_time_limit(120s)
-  (width, height) = each((1366, 768), (700, 740), (360, 740))
-  tab = new_game()
-  tab.resize(width, height)
-  for (across, down) in [(0.04, 0.5), (0.96, 0.5), (0.5, 0.06), (0.5, 0.94)] {
-    button = tab.bounding_box("Sample Fig")
-    tab.point_at("Sample Fig", across * button.width, down * button.height)
-    for _ in 0..2 {
-      tab.pointer_down()
-      tab.pointer_up()
-      wait(100ms)
-    }
-
-    expect tag_text(tab, "fig") == "Sample: 0 of 3 in | Open trail"
-    expect not tab.bounding_box("Open trail to Fig").overlaps(button)
-    tab.click("Title screen")
-    tab.click("Start a new colony")
-    bring_up_colony(tab, "Abandon it")
-  }
-}
-
-test "nor does a double tap that strays onto Open trail, or a second press of Enter" {
-  tab = new_game()
-  tab.resize(360, 740)
-  wait(500ms)
-  if each(true, false) {
-    tab.finger_down("Sample Fig", tab.bounding_box("Sample Fig").width - 3.0, 12.0)
-    tab.finger_up()
-    wait(100ms)
-    tab.finger_down("Open trail to Fig", 3.0, 12.0)
-    tab.finger_up()
-  } else {
-    tab.press_in("Sample Fig", "enter")
-    wait(100ms)
-    tab.press("enter")
-  }
-
-  wait(500ms)
-  expect tag_text(tab, "fig") == "Sample: 0 of 3 in | Open trail"
 }
 
 fn expect_no_overlap(tab: BrowserTab) {
@@ -192,10 +150,4 @@ test "a save from before there were samples continues as it did, and can take on
   plant = each(Plant.cecropia, Plant.guava, Plant.fig)
   tab.click("Sample {plant.title}")
   expect text_of(tab, "#{plant.name} span") == "Sample: 0 of 3 in"
-}
-
-test "the help explains samples" {
-  tab = new_game()
-  tab.click("How to play")
-  expect tab.has_text(css(".help"), "A sample is free, and fetches just 3 leaves")
 }

@@ -1,6 +1,6 @@
 import test_tabs { BrowserTab, css, wait }
 
-import ../helpers { continue_game, text_of }
+import ../helpers { continue_game, new_game, text_of }
 import ../rules/calendar { Hour }
 import ../rules/games { lemon_strikes, lemon_strikes_again, spendthrifts_season }
 
@@ -55,8 +55,12 @@ test "the blight to come fits a phone or a laptop, covers no control, and moves 
   }
 }
 
-test "the help explains the blight to come" {
-  tab = spendthrifts_game(lemon_strikes)
-  tab.click("How to play")
-  expect tab.has_text(css(".help"), "blight eats the rest as new fungus grows")
+test "each icon in the top bar says what it does when it has the focus" {
+  tab = new_game()
+  tab.focus("8×")
+  for _ in 0..tab.count(css("header button.icon")) {
+    tab.press("tab")
+    wait(500ms)
+    expect text_of(tab, "[role=tooltip]") == tab.name_of(css("button.icon:focus"))
+  }
 }

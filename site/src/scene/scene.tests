@@ -55,15 +55,6 @@ test "the heaps of leaves and waste are as big as their backlogs" {
   expect color_at(tab, last_load) == TestColor { r: 160, g: 143, b: 120, a: 255 }
 }
 
-test "the game fits a phone, and the orders fit a small laptop" {
-  tab = continue_game(stewards_save(1, 72 * 24))
-  tab.resize(360, 740)
-  expect not tab.overflows_horizontally(css("html"))
-  tab.resize(1366, 680)
-  queen = tab.bounding_box(css("#queen"))
-  expect queen.y + queen.height <= 680.0
-}
-
 test "a plant loses its outermost leaves as they're cut" {
   crown = layout.crown_of(:guava)
   last_leaf = crown.toward(leaf_of(:guava, 11), 1.2)
