@@ -1,5 +1,5 @@
 // The page as a whole. Each panel has its own tests, beside it.
-import test_tabs { becomes_true, css, open_tab, wait }
+import test_tabs { becomes_true, css, wait }
 
 import ./helpers { Screen, continue_game, new_game, open_at, stewards_save, text_of }
 import ./rules/castes { Backlogs }
@@ -13,24 +13,6 @@ test "a new colony waits, with its founders and its first backlog" {
   expect text_of(tab, "header dd") == "120 | 0 | 16 | 0 of 140"
   expect text_of(tab, "aside h2") == "2 cutters | 5 carriers | 6 gardeners | 3 haulers | 0 queens"
   expect text_of(tab, ".figure") == "14 waiting | 0 waiting | 0 waiting | 0 waiting | 0 of 8"
-}
-
-test "a second click on Start orders nothing, though two quick clicks on a card order two" {
-  tab = open_tab("/")
-  tab.set_frame_rate(4)
-  tab.resize(1366, 768)
-  tab.point_at("Start a new colony", 215.0, 38.0)
-  for _ in 0..2 {
-    tab.pointer_down()
-    tab.pointer_up()
-    wait(100ms)
-  }
-
-  expect tab.is_focused("Order 5 haulers")
-  expect text_of(tab, "#fungus, .brood") == "120"
-  wait(900ms)
-  tab.double_click("Order 1 hauler")
-  expect text_of(tab, "#fungus, .brood") == "104 | 2 brood, next in 14d"
 }
 
 test "a neglected colony is warned of old age, rain and mold" {

@@ -2,6 +2,7 @@
 import json
 import test_tabs { BrowserTab, css, open_blank_tab, open_tab, wait }
 
+import ./progress { Progress }
 import ./rules/calendar { Hour }
 import ./rules/forest { Seed }
 import ./rules/season { Save, Turn, rules_version }
@@ -27,6 +28,10 @@ pub fn text_of(tab: BrowserTab, selector: Str) -> Text { tab.texts(css(selector)
 // What a plant's tag says, and then its buttons.
 pub fn tag_text(tab: BrowserTab, plant: Str) -> Text {
   text_of(tab, "#{plant} span, #{plant} button")
+}
+
+pub fn fungus_and_leaves(tab: BrowserTab) -> Text {
+  text_of(tab, "#fungus, #cutter .figure, #carrier .figure")
 }
 
 pub fn save_at(hour: Hour, turns: List<Turn> = [], seed: Seed = 1) -> Save {
@@ -58,6 +63,10 @@ pub fn game_at(
   browser: Str = "tab",
 ) -> BrowserTab {
   continue_game(save_at(hour, turns: turns, seed: seed), browser: browser)
+}
+
+pub fn stored_season(tab: BrowserTab) -> Save? {
+  json.decode<Progress>(try tab.stored(:local, "progress")).season
 }
 
 pub type Screen = empty_title | title | paused | running | last_days | report

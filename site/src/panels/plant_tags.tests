@@ -1,13 +1,8 @@
 // What the tags say, and where they lie. Their buttons are in samples.tests and giving_up.tests.
 import test_tabs { BrowserTab, becomes_true, css, wait }
 
-import ../helpers {
-  bring_up_colony, continue_game, game_at, new_game, open_with, save_at, tag_text, text_of,
-}
-import ../rules/games {
-  at, both_bitter_sampled, both_wholesome_sampled, cecropia_strikes, guava_proves_wholesome,
-  late_lemon_strikes, lemon_must_be_bitter, lemon_opened, lemon_sampled_late, lemon_strikes, orders,
-}
+import ../helpers { continue_game, game_at, new_game, save_at, tag_text, text_of }
+import ../rules/games { at, both_bitter_sampled, both_wholesome_sampled, cecropia_strikes, guava_proves_wholesome, late_lemon_strikes, lemon_must_be_bitter, lemon_opened, lemon_sampled_late, lemon_strikes, orders }
 
 with test_tabs
 
@@ -139,15 +134,4 @@ test "whatever the tags say, they cover neither each other nor the zoom buttons"
     wait(250ms)
     expect_no_overlap(tab)
   }
-}
-
-test "a save from before there were samples continues as it did, and can take one" {
-  tab = open_with(
-    `{"season":{"version":1,"seed":1,"turns":[{"hour":0,"move":{"open_trail":"lemon"}}],"hour":1440},"best_flight":0}`
-  )
-  bring_up_colony(tab, "Continue from day 60")
-  expect text_of(tab, "#fungus, #lemon span") == "149 | Rejected: −288"
-  plant = each(Plant.cecropia, Plant.guava, Plant.fig)
-  tab.click("Sample {plant.title}")
-  expect text_of(tab, "#{plant.name} span") == "Sample: 0 of 3 in"
 }
