@@ -5,6 +5,7 @@ import { createHash } from "node:crypto";
 import { test } from "node:test";
 
 import { withPage } from "./chromium.mjs";
+import { lemonOpened, lemonStrikes } from "./games.mjs";
 
 const flags = [
   "--enable-gpu", "--use-gl=angle", "--use-angle=swiftshader", "--enable-unsafe-swiftshader",
@@ -40,7 +41,7 @@ for (const pixelRatio of [1, 2]) {
   test(`a paused game comes back by itself, at a pixel ratio of ${pixelRatio}`, () =>
     withPage({ flags }, async (page) => {
       await page.resize(1366, 768, pixelRatio);
-      await page.continueGame(343, [[0, "open_trail", "lemon"]]);
+      await page.continueGame(lemonStrikes, lemonOpened);
       await page.run(stopTime);
       const before = await looks(page);
       assert.equal(before.length, 7);

@@ -4,21 +4,24 @@ import assert from "node:assert/strict";
 import { test } from "node:test";
 
 import { withPage } from "./chromium.mjs";
+import {
+  bothBitterSampled, bothWholesomeSampled, cecropiaStrikes, guavaProvesWholesome, lemonOpened,
+  lemonStrikes, lemonStrikesAgain,
+} from "./games.mjs";
 
 const fontSizes = [16, 17, 18, 20, 22, 24];
 
-const bothBitter = [[0, "sample", "lemon"], [343, "sample", "cecropia"]];
-const bothWholesome = [[0, "sample", "fig"], [391, "sample", "guava"]];
-const spentOnGardeners = [[0, "open_trail", "lemon"], ...Array(40).fill([364, "order", "gardener"])];
+const gardeners = Array(40).fill([lemonStrikesAgain - 1, "order", "gardener"]);
+const spentOnGardeners = [...lemonOpened, ...gardeners];
 
 // Between them, these have all that a tag can say.
 const screens = {
   "title": (page) => page.load(),
   "first hour": (page) => page.continueGame(0, [[0, "open_trail", "guava"]]),
-  "sample": (page) => page.continueGame(343, bothBitter),
-  "harm": (page) => page.continueGame(703, bothBitter),
-  "verdicts": (page) => page.continueGame(725, bothWholesome),
-  "blight to come": (page) => page.continueGame(365, spentOnGardeners),
+  "sample": (page) => page.continueGame(lemonStrikes, bothBitterSampled),
+  "harm": (page) => page.continueGame(cecropiaStrikes, bothBitterSampled),
+  "verdicts": (page) => page.continueGame(guavaProvesWholesome, bothWholesomeSampled),
+  "blight to come": (page) => page.continueGame(lemonStrikesAgain, spentOnGardeners),
   "last day": (page) => page.continueGame(139 * 24, spentOnGardeners),
   "report": (page) => page.click(".adviser button"),
   "help": (page) => page.click('[aria-label="How to play"]'),
@@ -99,4 +102,19 @@ for (const [i, fontSize] of fontSizes.entries()) {
       assert.ok(textSizes.every((size, tag) => size > smaller[tag]), where);
     }
   });
+}
+
+for (const fontSize of [20, 24]) {
+  test(`the day, the help button and the tags fit across a phone, at size ${fontSize}`, () =>
+    withPage({ fontSize }, async (page) => {
+      await page.resize(390, 800);
+      await page.continueGame(cecropiaStrikes, bothBitterSampled);
+      const fits = await page.run(() => {
+        const { clientWidth, scrollWidth } = document.documentElement;
+        const parts = document.querySelectorAll('#day, [aria-label="How to play"], .picture li');
+        const ends = [...parts].map((it) => it.getBoundingClientRect().right);
+        return [scrollWidth, ...ends].map((end) => end <= clientWidth);
+      });
+      assert.deepEqual(fits, Array(9).fill(true));
+    }));
 }

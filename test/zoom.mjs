@@ -1,16 +1,42 @@
 #!/usr/bin/env node
-// Zooming by Ctrl and the wheel, which is also what a pinch on a trackpad sends.
+// Zooming by the buttons at other font sizes, and by Ctrl and the wheel, which is also what a pinch
+// on a trackpad sends.
 import assert from "node:assert/strict";
 import { test } from "node:test";
 
 import { withPage } from "./chromium.mjs";
+import { bothBitterSampled, cecropiaStrikes, lemonOpened, lemonStrikes } from "./games.mjs";
+
+async function zoomInAndShowAll(page) {
+  const widthOfPicture = () => document.querySelector(".life").getBoundingClientRect().width;
+  const whole = await page.run(widthOfPicture);
+  await page.click('[aria-label="Zoom in"]');
+  assert.equal(Math.round((await page.run(widthOfPicture)) / whole), 2);
+  await page.click('[aria-label="Show all"]');
+}
+
+test("with very large text, Zoom in opens no trail", () =>
+  withPage({ fontSize: 24 }, async (page) => {
+    await page.resize(1366, 768);
+    await page.continueGame(0, [[0, "sample", "cecropia"]]);
+    await zoomInAndShowAll(page);
+    assert.equal(await page.text("#cecropia :is(span, button)"), "Sample: 0 of 3 in | Open trail");
+  }));
+
+test("with very large text, Zoom in gives up on no plant", () =>
+  withPage({ fontSize: 24 }, async (page) => {
+    await page.resize(1280, 720);
+    await page.continueGame(cecropiaStrikes, bothBitterSampled);
+    await zoomInAndShowAll(page);
+    assert.equal(await page.text("#cecropia :is(span, button)"), "Harmful: −15 | Give up");
+  }));
 
 const lemonsTag = (page) => page.text("#lemon :is(span, button)");
 
 function withHarmfulLemon(steps) {
   return withPage({}, async (page) => {
     await page.resize(1366, 768);
-    await page.continueGame(343, [[0, "open_trail", "lemon"]]);
+    await page.continueGame(lemonStrikes, lemonOpened);
     await steps(page);
   });
 }
