@@ -7,11 +7,20 @@ import { test } from "node:test";
 import { withPage } from "./chromium.mjs";
 import { bothBitterSampled, cecropiaStrikes, lemonOpened, lemonStrikes } from "./games.mjs";
 
-async function zoomInAndShowAll(page) {
-  const widthOfPicture = () => document.querySelector(".life").getBoundingClientRect().width;
-  const whole = await page.run(widthOfPicture);
+const scaleOf = (page) =>
+  page.run(() => {
+    const widthOf = (selector) => document.querySelector(selector).getBoundingClientRect().width;
+    return Math.round(widthOf(".life") / widthOf(".picture"));
+  });
+
+async function zoomIn(page) {
+  assert.equal(await scaleOf(page), 1);
   await page.click('[aria-label="Zoom in"]');
-  assert.equal(Math.round((await page.run(widthOfPicture)) / whole), 2);
+  assert.equal(await scaleOf(page), 2);
+}
+
+async function zoomInAndShowAll(page) {
+  await zoomIn(page);
   await page.click('[aria-label="Show all"]');
 }
 
@@ -30,6 +39,19 @@ test("with very large text, Zoom in gives up on no plant", () =>
     await zoomInAndShowAll(page);
     assert.equal(await page.text("#cecropia :is(span, button)"), "Harmful: −15 | Give up");
   }));
+
+for (const [fontSize, width, height] of [[16, 390, 800], [24, 1366, 768]]) {
+  test(`tags below the picture stay, and work, while it's zoomed in, at size ${fontSize}`, () =>
+    withPage({ fontSize }, async (page) => {
+      await page.resize(width, height);
+      await page.continueGame(0, []);
+      await zoomIn(page);
+      assert.equal(await page.text(".picture li b"), "Cecropia | Guava | Hibiscus | Cassava | Lemon | Fig");
+      await page.click('[aria-label="Sample Fig"]');
+      assert.equal(await page.text("#fig span"), "Sample: 0 of 3 in");
+      assert.equal(await scaleOf(page), 2);
+    }));
+}
 
 const lemonsTag = (page) => page.text("#lemon :is(span, button)");
 

@@ -23,6 +23,17 @@ test "keys play, hurry and pause the game" {
   expect text_of(tab, "#day") == "4 of 140"
 }
 
+test "S starts the clock, and goes round the speeds" {
+  tab = new_game()
+  for speed in ["3×", "8×", "1×"] {
+    tab.press("s")
+    expect text_of(tab, ".play, .segmented [aria-pressed=true]") == "Pause | {speed}"
+  }
+
+  wait(5s)
+  expect text_of(tab, "#day") == "1 of 140"
+}
+
 fn hold(tab: BrowserTab, key: Str, repeats: Int) {
   tab.key_down(key)
   for _ in 0..repeats { tab.key_repeat(key) }

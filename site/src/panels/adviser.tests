@@ -1,7 +1,7 @@
 import test_tabs { css }
 
 import ../helpers { continue_game, game_at, stewards_save, text_of }
-import ../rules/games { orders }
+import ../rules/games { at, four_cutters, orders }
 import ../rules/season { Move, Season }
 
 with test_tabs
@@ -34,6 +34,39 @@ test "it says so of the other workers too" {
   )
   expect text_of(game_at(hour, turns: turns, seed: 5), "#advice, #gardener h2")
     == "{news} New ones take 14 days to hatch, so order them now. | {count}"
+}
+
+// A caste is named for as long as a new one could work for ten days before the last call.
+test "as the season runs out, it names each caste that's still worth replacing, and then none" {
+  set_time_limit(120s)
+  (hour, start) = each(
+    (81 * 24, "You have no cutters left."),
+    (81 * 24 + 1, "You have no carriers left."),
+    (84 * 24, "You have no carriers left."),
+    (84 * 24 + 1, "You have no gardeners left."),
+    (88 * 24, "You have no gardeners left."),
+    (
+      88 * 24 + 1,
+      "It's too late for a bigger colony to pay off. Spend on queens, until the last call on day 112.",
+    ),
+  )
+  expect text_of(game_at(hour), "#advice").starts_with(start)
+}
+
+test "it asks for more carriers while leaves pile up, until plenty are on the way" {
+  turns = four_cutters
+    + [at(0, :open_trail(:guava))]
+    + orders(5, :carrier, hour: 32 * 24)
+    + orders(4, :gardener, hour: 32 * 24)
+    + orders(2, :hauler, hour: 32 * 24)
+  tab = game_at(32 * 24, turns: turns)
+  expect text_of(tab, "#fungus, #carrier .figure") == "241 | 17 waiting"
+  expect text_of(tab, "#advice")
+    == "Cut leaves are piling up under the plants. Order more carriers."
+  tab.click("Order 1 carrier")
+  expect text_of(tab, "#fungus") == "230"
+  expect text_of(tab, "#advice")
+    == "Cut leaves are piling up under the plants. Plenty of carriers are on the way, so don't overdo it."
 }
 
 // This player grows the colony until its cutters run out of leaves, and only then samples the

@@ -48,3 +48,21 @@ test "a card's bar is as long as its backlog, and its notes count the idle" {
     (tab.bounding_box(css("#cutter .track")), tab.bounding_box(css("#cutter .track div")))
   expect (bar.width / track.width * 30.0).round() == 12.0
 }
+
+// This colony has savings, so its workers' buttons are disabled only by the date.
+test "a caste's buttons are disabled from the first hour that it couldn't hatch by the flight" {
+  set_time_limit(120s)
+  (hour, castes, buttons) = each(
+    (119 * 24, "0 queens", 1),
+    (119 * 24 + 1, "0 cutters | 0 queens", 3),
+    (122 * 24, "0 cutters | 0 queens", 3),
+    (122 * 24 + 1, "0 cutters | 0 carriers | 0 queens", 5),
+    (126 * 24, "0 cutters | 0 carriers | 0 queens", 5),
+    (126 * 24 + 1, "0 cutters | 0 carriers | 0 gardeners | 0 haulers | 0 queens", 9),
+  )
+  tab = game_at(hour, seed: 35)
+  expect text_of(tab, ".orders header:has(:disabled) h2") == castes
+  expect tab.count(css(".orders button:disabled")) == buttons
+  if hour == 119 * 24 { expect text_of(tab, "#fungus") == "252" }
+  if hour == 126 * 24 + 1 { expect text_of(tab, "#fungus") == "217" }
+}

@@ -2,7 +2,11 @@
 import test_tabs { BrowserTab, becomes_true, css, wait }
 
 import ../helpers { continue_game, game_at, new_game, save_at, tag_text, text_of }
-import ../rules/games { at, both_bitter_sampled, both_wholesome_sampled, cecropia_strikes, guava_proves_wholesome, late_lemon_strikes, lemon_must_be_bitter, lemon_opened, lemon_sampled_late, lemon_strikes, orders }
+import ../rules/games {
+  at, both_bitter_sampled, both_wholesome_sampled, cecropia_strikes, guava_proves_wholesome,
+  late_lemon_strikes, lemon_must_be_bitter, lemon_opened, lemon_sampled, lemon_sampled_late,
+  lemon_strikes, orders,
+}
 
 with test_tabs
 
@@ -55,6 +59,19 @@ test "a sampled plant that must be bitter has no button, until its sample does h
   expect tag_text(tab, "lemon") == lemon and tag_text(tab, "cecropia") == cecropia
   if hour == late_lemon_strikes { expect text_of(tab, "#fungus") == "357" }
   if hour == 60 * 24 { expect text_of(tab, "#fungus") == "423" }
+}
+
+test "a sampled plant that must be wholesome goes on counting its leaves, until its own verdict" {
+  set_time_limit(120s)
+  turns = lemon_sampled + [at(0, :open_trail(:cecropia)), at(lemon_strikes, :sample(:fig))]
+  (both_have_struck, verdict) = (441, 801)
+  tab = game_at(both_have_struck, turns: turns)
+  expect tag_text(tab, "cecropia") == "Harmful: −15 | Give up" and text_of(tab, "#fungus") == "193"
+  expect tag_text(tab, "guava") == "Must be wholesome | Open trail"
+  expect tag_text(tab, "fig") == "Sample: 0 of 3 in | Open trail"
+  for (hour, shown) in [(verdict - 1, "Sample: 3 of 3 in"), (verdict, "Wholesome")] {
+    expect tag_text(game_at(hour, turns: turns, browser: shown), "fig") == "{shown} | Open trail"
+  }
 }
 
 test "the tags make way while the picture is zoomed in" {

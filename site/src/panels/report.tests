@@ -1,6 +1,6 @@
 import test_tabs { css, wait }
 
-import ../helpers { game_at, stewards_save, text_of }
+import ../helpers { game_at, stewards_save, tag_text, text_of }
 import ../rules/games { both_bitter_opened, four_cutters, savers_turns }
 
 with test_tabs
@@ -64,4 +64,20 @@ test "a season that ends with blight to come reports only what it ate, and still
   amounts = tab.texts(css(".report dd")).filter_map(amount => amount.replace(",", "").to_int())
   expect amounts[6] == 528 - 48 and amounts[8] == 0
   expect amounts[0] == amounts[1..].sum()
+}
+
+test "the report names bitter plants that were never tried, and their tags don't learn of it" {
+  set_time_limit(120s)
+  tab = game_at(139 * 24, seed: 35)
+  tab.click("Skip to the flight")
+  amounts = tab.texts(css(".report dd"))
+  expect amounts[0] == "749" and amounts[7] == "437" and amounts[8] == "147"
+  expect text_of(tab, "#bitter") == "The bitter plants were the guava and the lemon."
+  for plant in ["cecropia", "guava", "lemon", "fig"] {
+    expect tag_text(tab, plant) == "Sample | Open trail"
+  }
+
+  expect tab.count(css(".strange button:disabled")) == 8
+  tab.click("Another forest")
+  expect text_of(tab, "aside button") == "Start a new colony | How to play"
 }
