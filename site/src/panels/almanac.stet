@@ -61,7 +61,7 @@ fn day_at(event: PointerEvent) -> Int {
 view Figure(caste: Caste, day: Int) {
   <div class="count" style.color={caste_color(caste)}>
     "{caste.title}s "
-    <b>"{game.season.colony.adults(caste, calendar.days(day))}"</b>
+    <b>"{census.adults_at(game.season.colony, caste, calendar.days(day))}"</b>
   </div>
 }
 

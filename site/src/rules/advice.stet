@@ -72,7 +72,11 @@ pub fn advise(colony: Colony) -> Advice {
     .map(job => job.specialist)
     .filter(caste => colony.now + days(caste.brood_days + payback_days) <= last_call_hour)
   if workers.first_where(caste => is_dwindling(colony, caste)) is some(caste) {
-    return if colony.adults(caste, colony.now) == 0 { :none_left(caste) } else { :replace(caste) }
+    return if census.adults_at(colony, caste, colony.now) == 0 {
+      :none_left(caste)
+    } else {
+      :replace(caste)
+    }
   }
 
   if colony.now >= days(saving_day) { return :save_for_queens }

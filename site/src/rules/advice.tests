@@ -97,7 +97,7 @@ test "it asks for more ants at the job that's behind, until plenty are on the wa
   while advise(colony) is :replace(caste) { colony.order(caste) }
 
   // Three of the five carriers are old, so it takes six brood to add half as many again.
-  while colony.brood(:carrier) < 6 {
+  while crew_of(colony, :carrier).brood < 6 {
     expect advise(colony) == :relieve(:carry)
     colony.order(:carrier)
   }

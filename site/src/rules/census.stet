@@ -45,8 +45,12 @@ pub fn headcounts(ants: [Ant], caste: Caste) -> List<Int> {
   counts
 }
 
+pub fn adults_at(colony: Colony, caste: Caste, hour: Int) -> Int {
+  colony.ants.count(ant => ant.caste == caste and ant.stage(hour) == :adult)
+}
+
 pub fn workers(colony: Colony) -> Int {
-  Job.all.sum(job => colony.adults(job.specialist, colony.now))
+  Job.all.sum(job => adults_at(colony, job.specialist, colony.now))
 }
 
 // Hatched or not, these will all fly.

@@ -1,4 +1,5 @@
 import ./calendar { flight_hour }
+import ./census { crew_of }
 import ./games { orders }
 import ./steward
 
@@ -22,7 +23,7 @@ test "a season that's saved and restored is the same season" (seed: Seed, steps:
 test "a save that orders what the garden can't pay for gets nothing for it" {
   turns = orders(9, :cutter)
   colony = Season.restore(Save { version: rules_version, seed: 1, turns, hour: 0 }).colony
-  expect colony.brood(:cutter) == 4 and colony.garden.fungus == 8
+  expect crew_of(colony, :cutter).brood == 4 and colony.garden.fungus == 8
 }
 
 test "a week's growth counts the last seven days, whatever was spent" {

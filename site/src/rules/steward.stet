@@ -4,6 +4,7 @@ import ./advice { saving_day }
 import ./ant { Ant }
 import ./calendar { Hour, days, flight_hour, hours_per_day }
 import ./castes { Caste, Job }
+import ./census
 import ./colony { Colony, last_call_hour }
 import ./forest { Seed }
 import ./line { Chore }
@@ -49,7 +50,7 @@ fn staffing(colony: Colony, job: Job) -> F64 {
   open_plants = Plant.all.filter(plant => colony.line.trail(plant) == :open)
   needed =
     open_plants.sum(plant => F64(round_hours(colony, job, plant, hour)) / F64(plant.ripen_hours))
-  F64(colony.adults(job.specialist, hour)) / needed
+  F64(census.adults_at(colony, job.specialist, hour)) / needed
 }
 
 // How long a specialist takes over one of a plant's leaves, from the end of its last task.

@@ -1,10 +1,9 @@
 import ./advice { advise }
-import ./census
 import ./forest { Forest }
 
 test "the steward raises at least 14 queens, and has a living nest to see them off" {
   colony = play(each(1..=12), flight_hour).colony
-  expect colony.adults(:queen, flight_hour) >= 14 and census.workers(colony) >= 10
+  expect census.adults_at(colony, :queen, flight_hour) >= 14 and census.workers(colony) >= 10
 }
 
 test "the steward takes samples, and opens only plants that it knows are wholesome" {
@@ -31,7 +30,7 @@ test "a colony of just one size of worker never affords a flight" {
     colony.order(if colony.now < days(40) { job.specialist } else { :queen }) catch _ { continue }
   }
 
-  expect colony.adults(:queen, flight_hour) < 3
+  expect census.adults_at(colony, :queen, flight_hour) < 3
 }
 
 // The forests differ only in which plants are bitter, and the steward runs both colonies.
