@@ -36,7 +36,7 @@ pub fn headlines(before: Situation, after: Situation) -> List<Headline> {
 
 fn about_plant(plant: Plant, standing: Standing) -> Headline? {
   text = match standing {
-    :untried | :must_be_bitter | :must_be_wholesome | :sampling | :on_trial => return none
+    :untried | :sampling | :on_trial => return none
     :wholesome => "The {plant.name} has proved wholesome."
     :harmful => "Blight! It comes from {plant.name} leaves that went in {poison_days} days ago."
     :rejected => "The foragers have rejected the {plant.name}. The leaves already in the nest will still do harm."

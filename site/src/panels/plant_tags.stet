@@ -1,43 +1,43 @@
 // A tag under each plant, which says what it yields and what the colony has learned about it.
 import ../game
 import ../rules/calendar { hours_per_day }
+import ../rules/colony { Tag }
 import ../rules/line { sample_size }
 import ../rules/plants { Plant }
 
 pub view PlantTags() {
   <ul aria-label="Plants">
-    for plant in Plant.all { <Tag plant={plant}/> }
+    for plant in Plant.all { <PlantTag plant={plant}/> }
   </ul>
 }
 
-view Tag(plant: Plant) {
-  live standing = game.season.colony.standing_of(plant)
+view PlantTag(plant: Plant) {
+  live tag = game.season.colony.tag_of(plant)
   live loss = game.season.colony.garden.lost_to(plant)
   live leaves_in = game.season.colony.garden.leaves_from(plant)
 
   leaves_per_day = F64(hours_per_day) / F64(plant.ripen_hours)
 
-  <li id={plant.name} class={@standing.name} class.strange={not plant.is_familiar()}>
+  <li id={plant.name} class={class_of(@tag)} class.strange={not plant.is_familiar()}>
     <b>{plant.title}</b>
     <small>"{leaves_per_day.to_fixed(1)} a day, worth {plant.worth}"</small>
-    match @standing {
+    match @tag.standing {
+      _ if @tag.must_be is some(taste) => <span>"Must be {taste.name}"</span>
       :untried => <button
         class="sample"
         aria-label="Sample {plant.title}"
-        disabled={game.is_over or not game.season.colony.can_sample(plant)}
+        disabled={game.is_over or not @tag.can_sample}
         on.click={if not game.is_slip(event) { game.sample(plant) }}
       >
         "Sample"
       </button>
-      :must_be_bitter => <span>"Must be bitter"</span>
-      :must_be_wholesome => <span>"Must be wholesome"</span>
       :sampling => <span>"Sample: {@leaves_in} of {sample_size} in"</span>
       :on_trial => <span>"On trial"</span>
       :wholesome => <span>"Wholesome"</span>
       :harmful => <span>"Harmful: −{@loss}"</span>
       :rejected => <span>"Rejected: −{@loss}"</span>
     }
-    if game.season.colony.can_give_up(plant) {
+    if @tag.can_give_up {
       <button
         class="give-up"
         aria-label="Give up on {plant.title}"
@@ -46,7 +46,7 @@ view Tag(plant: Plant) {
       >
         "Give up"
       </button>
-    } else if game.season.colony.offers_trail(plant) {
+    } else if @tag.can_open {
       <button
         aria-label="Open trail to {plant.title}"
         disabled={game.is_over}
@@ -56,4 +56,12 @@ view Tag(plant: Plant) {
       </button>
     }
   </li>
+}
+
+fn class_of(tag: Tag) -> Literal {
+  match tag.must_be {
+    some(:bitter) => "must_be_bitter"
+    some(:wholesome) => "must_be_wholesome"
+    none => tag.standing.name
+  }
 }

@@ -80,7 +80,7 @@ pub fn advise(colony: Colony) -> Advice {
   }
 
   if colony.now >= days(saving_day) { return :save_for_queens }
-  can_sample = Plant.all.any(plant => colony.can_sample(plant))
+  can_sample = Plant.all.any(plant => colony.tag_of(plant).can_sample)
   if colony.may_find_more_plants() and colony.line.backlogs().cut < short_backlog {
     if Plant.all.first_where(plant => colony.is_safe_to_open(plant)) is some(plant) {
       return :open_a_trail(plant)

@@ -1,10 +1,10 @@
 // The whole colony, with the rules that it always keeps, and the four moves that a player can make.
-part hour
+part hour, standing
 
 import ./ant { Ant }
 import ./calendar { Hour, days, flight_hour }
 import ./castes { Caste }
-import ./forest { Forest, bitter_plant_count, wholesome_plant_count }
+import ./forest { Forest }
 import ./garden { Garden }
 import ./line { Chore, Line }
 import ./loads { loads_at, only_samples_are_fetched }
@@ -163,32 +163,10 @@ pub fn Colony.open_trail(edit self, plant: Plant) -> Bool {
   true
 }
 
-// Whether a plant's tag has "Open trail".
-pub fn Colony.offers_trail(self, plant: Plant) -> Bool {
-  // In any forest with two bitter plants, a trail is offered just while the plant has none, and the
-  // player can't know that it's bitter.
-  claim every one: Plant {
-    every other: Plant {
-      if @garden.could_blame(one, other) {
-        result == (@line.trail(plant) == :unexplored and @garden.could_clear(plant))
-      }
-    }
-  }
-
-  @line.trail(plant) == :unexplored and @standing_of(plant) is not (:harmful | :must_be_bitter)
-}
-
-pub fn Colony.awaits_verdict(self) -> Bool {
-  Plant.all.any(plant => @standing_of(plant) == :sampling)
-}
-
-pub fn Colony.can_sample(self, plant: Plant) -> Bool {
-  @standing_of(plant) == :untried and not @awaits_verdict()
-}
-
 pub fn Colony.sample(edit self, plant: Plant) -> Bool {
   claim result
     == (old @standing_of(plant) == :untried
+      and old @tag_of(plant).must_be is none
       and every other: Plant { old @standing_of(other) != :sampling })
   claim if result {
     @line.sampled == old @line.sampled + [plant]
@@ -200,14 +178,10 @@ pub fn Colony.sample(edit self, plant: Plant) -> Bool {
   claim identical(@ants, old @ants) and identical(@garden, old @garden)
   claim every other: Plant { @line.trail(other) == old @line.trail(other) }
 
-  if not @can_sample(plant) { return false }
+  if not @tag_of(plant).can_sample { return false }
   @line.start_sample(plant)
   true
 }
-
-// A plant that merely must be bitter isn't enough, since foragers reject a plant only after the
-// garden has suffered from it.
-pub fn Colony.can_give_up(self, plant: Plant) -> Bool { @standing_of(plant) == :harmful }
 
 pub fn Colony.give_up(edit self, plant: Plant) -> Bool {
   claim result == (old @garden.harm_from(plant) > 0 and old @line.trail(plant) != :rejected)
@@ -224,105 +198,7 @@ pub fn Colony.give_up(edit self, plant: Plant) -> Bool {
   claim @line.store == old @line.store
     and every other: Plant { @line.patch(other) == old @line.patch(other) }
 
-  if not @can_give_up(plant) { return false }
+  if not @tag_of(plant).can_give_up { return false }
   @line.set_trail(plant, :rejected)
   true
-}
-
-// What the colony knows of a plant, which is all that the player is told. A plant is `sampling`
-// from its sample until its verdict. One that must be bitter or wholesome has no trail or verdict,
-// but the others have left no doubt about it. Only the bitter kind can have a sample on the way.
-pub type Standing =
-  | untried
-  | must_be_bitter
-  | must_be_wholesome
-  | sampling
-  | on_trial
-  | wholesome
-  | harmful
-  | rejected
-
-pub fn Colony.standing_of(self, plant: Plant) -> Standing {
-  claim if result is :harmful | :rejected {
-    @forest.bitter.has(plant) and @garden.harm_from(plant) > 0
-  }
-
-  // Whatever is said of a plant is true in every forest that the digested leaves allow.
-  claim every one: Plant {
-    every other: Plant {
-      if @garden.could_blame(one, other) {
-        if plant == one or plant == other {
-          result is not (:wholesome | :must_be_wholesome)
-        } else {
-          result is not (:harmful | :rejected | :must_be_bitter)
-        }
-      }
-    }
-  }
-
-  // A sample has its verdict as soon as one of its leaves is digested.
-  spec is_sampled = @line.sampled.has(plant)
-  claim (result == :sampling or (result == :must_be_bitter and is_sampled))
-    == (@line.is_sampling(plant)
-      and not plant.is_familiar()
-      and @garden.harm_from(plant) == 0
-      and not @garden.found_wholesome.has(plant))
-
-  // Harm is never kept from the player.
-  claim (result is :untried | :must_be_wholesome or (result == :must_be_bitter and not is_sampled))
-    == (@line.trail(plant) == :unexplored and not is_sampled)
-  claim (result == :rejected) == (@line.trail(plant) == :rejected)
-  claim (result == :harmful) == (@line.trail(plant) != :rejected and @garden.harm_from(plant) > 0)
-  claim if result == :wholesome { plant.is_familiar() or not @forest.bitter.has(plant) }
-
-  match @line.trail(plant) {
-    :unexplored if not @line.sampled.has(plant) => @standing_of_the_untried()
-    :rejected => :rejected
-    _ if @garden.lost_to(plant) > 0 => :harmful
-    _ if plant.is_familiar() or @garden.found_wholesome.has(plant) => :wholesome
-    :unexplored if @standing_of_the_untried() == :must_be_bitter => :must_be_bitter
-    :unexplored => :sampling
-    :open => :on_trial
-  }
-}
-
-// Two of the four strange plants are bitter, so two verdicts of one kind settle the rest.
-fn Colony.standing_of_the_untried(self) -> Standing {
-  claim every one: Plant {
-    every other: Plant {
-      every plant: Plant {
-        if result == :must_be_bitter and @garden.could_blame(one, other) {
-          plant == one
-            or plant == other
-            or plant.is_familiar()
-            or @garden.found_wholesome.has(plant)
-        }
-      }
-    }
-  }
-
-  wholesome =
-    Plant.all.count(plant => not plant.is_familiar() and @garden.found_wholesome.has(plant))
-  harmful = Plant.all.count(plant => @garden.lost_to(plant) > 0)
-  if wholesome >= wholesome_plant_count { return :must_be_bitter }
-  if harmful >= bitter_plant_count { :must_be_wholesome } else { :untried }
-}
-
-// A plant that has no trail yet, and is known to be wholesome. One that awaits its verdict can be
-// known in the same way as one that's untried.
-pub fn Colony.is_safe_to_open(self, plant: Plant) -> Bool {
-  claim if result {
-    every other: Plant { not @garden.could_blame(plant, other) }
-  }
-
-  @line.trail(plant) == :unexplored and match @standing_of(plant) {
-    :wholesome | :must_be_wholesome => true
-    :sampling => @standing_of_the_untried() == :must_be_wholesome
-    else => false
-  }
-}
-
-// Once four trails are open, any other plant must be a bitter one, or one of these is.
-pub fn Colony.may_find_more_plants(self) -> Bool {
-  Plant.all.count(plant => @line.trail(plant) == :open) < Plant.all.size - bitter_plant_count
 }

@@ -72,8 +72,11 @@ test "a sample that's given up still does its whole harm, and its plant is done 
 test "plants that were given up still show that the others must be wholesome" {
   var season = season_at(cecropia_strikes, turns: lemon_given_up_for_cecropia)
   expect standing_and_loss(season, :cecropia) == (:harmful, 15) and season.make(:give_up(:cecropia))
-  expect standing_and_loss(season, :fig) == (:must_be_wholesome, 0)
-    and standing_and_loss(season, :guava) == (:must_be_wholesome, 0)
+  for plant in [Plant.fig, :guava] {
+    expect standing_and_loss(season, plant) == (:untried, 0)
+    expect season.colony.tag_of(plant).must_be == some(:wholesome)
+  }
+
   expect refuses_to_give_up(edit season)
 
   // The sample's other two leaves strike in hours 719 and 771.
@@ -89,13 +92,13 @@ test "no plant that's wholesome, on trial or untried can be given up" {
   var season = season_at(between_the_verdicts, turns: fig_sampled_and_guava_opened)
   expect [Plant.fig, :guava, :lemon].map(plant => season.colony.standing_of(plant))
     == [:wholesome, :on_trial, :untried]
-  expect refuses_to_give_up(edit season)
+  expect season.colony.tag_of(:lemon).must_be is none and refuses_to_give_up(edit season)
 }
 
 test "nor can one that must be bitter, since the garden hasn't suffered from it" {
   var season = season_at(guava_proves_wholesome, turns: both_wholesome_sampled)
-  expect standing_and_loss(season, :lemon) == (:must_be_bitter, 0)
-    and refuses_to_give_up(edit season)
+  expect standing_and_loss(season, :lemon) == (:untried, 0)
+  expect season.colony.tag_of(:lemon).must_be == some(:bitter) and refuses_to_give_up(edit season)
 }
 
 test "a harmful plant that was opened anyway can be given up, and is otherwise rejected at 40" {

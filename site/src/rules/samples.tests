@@ -4,8 +4,7 @@ import json
 import ./calendar { Hour, days }
 import ./colony { Standing }
 import ./games {
-  at, both_bitter_sampled, both_wholesome_sampled, cecropia_strikes, fig_proves_wholesome,
-  fig_sampled, guava_proves_wholesome, guava_sampled_late, harmful_lemon_opened, lemon_sampled,
+  at, fig_proves_wholesome, fig_sampled, guava_sampled_late, harmful_lemon_opened, lemon_sampled,
   lemon_strikes, lemon_strikes_again, season_at,
 }
 import ./plants { Plant }
@@ -107,47 +106,4 @@ test "a sample's leaf that wilts is wanted again, after the verdict and after a 
   expect cutters_for(season, :guava) == 1
   expect deliveries(edit season, :guava, days(70)) == [1305]
   expect season.colony.garden.leaves_from(:guava) == 3 and season.colony.garden.fungus == 514
-}
-
-fn standings(season: Season, plants: [Plant]) -> List<Standing> {
-  plants.map(plant => season.colony.standing_of(plant))
-}
-
-test "once two strange plants have proved wholesome, the others must be bitter" {
-  var season = season_at(guava_proves_wholesome - 1, turns: both_wholesome_sampled)
-  expect standings(season, [:guava, :lemon, :cecropia]) == [:sampling, :untried, :untried]
-  season.pass_until(guava_proves_wholesome)
-  expect standings(season, [:guava, :lemon, :cecropia])
-    == [:wholesome, :must_be_bitter, :must_be_bitter]
-  expect not season.make(:sample(:lemon)) and season.make(:open_trail(:lemon))
-}
-
-test "once two plants have done harm, the others must be wholesome" {
-  var season = season_at(cecropia_strikes - 1, turns: both_bitter_sampled)
-  expect standings(season, [:fig, :guava]) == [:untried, :untried]
-  expect verdicts(edit season, :cecropia, cecropia_strikes) == [(cecropia_strikes, :harmful, 15)]
-  expect standings(season, [:fig, :guava]) == [:must_be_wholesome, :must_be_wholesome]
-  expect not season.make(:sample(:fig)) and season.make(:open_trail(:fig))
-}
-
-test "a verdict by trail counts just as one by sample does" {
-  var season = season_at(0, turns: [at(0, :open_trail(:fig)), at(0, :sample(:guava))])
-  expect season.colony.standing_of(:lemon) == :untried
-  season.pass_until(days(40))
-  expect standings(season, [:fig, :guava, :lemon]) == [:wholesome, :wholesome, :must_be_bitter]
-}
-
-test "a plant that awaits its verdict is known to be wholesome once two others have done harm" {
-  var season = season_at(lemon_strikes, turns: lemon_sampled)
-  expect season.make(:open_trail(:cecropia))
-  while season.colony.garden.leaves_from(:cecropia) == 0 {
-    season.pass_until(season.colony.now + 1)
-  }
-
-  expect season.make(:sample(:fig))
-  season.pass_until(season.colony.now + 143)
-  expect not Plant.all.any(plant => season.colony.is_safe_to_open(plant))
-  season.pass_until(season.colony.now + 1)
-  expect standings(season, [:fig, :guava]) == [:sampling, :must_be_wholesome]
-  expect Plant.all.filter(plant => season.colony.is_safe_to_open(plant)) == [:guava, :fig]
 }

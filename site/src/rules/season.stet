@@ -70,7 +70,7 @@ pub fn Season.make(edit self, move: Move) -> Bool {
       and identical(@colony.garden, old @colony.garden)
   }
 
-  claim if move is :sample(plant) { result == old @colony.can_sample(plant) }
+  claim if move is :sample(plant) { result == old @colony.tag_of(plant).can_sample }
   claim every plant: Plant {
     @colony.line.sampled.has(plant)
       == (old @colony.line.sampled.has(plant) or (result and move == :sample(plant)))

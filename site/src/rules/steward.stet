@@ -35,7 +35,7 @@ pub fn carry_on(edit season: Season, until: Hour) {
 // and then it spends what's left on keeping the nest alive.
 fn next_move(colony: Colony) -> Move? {
   if days(saving_day) < colony.now <= last_call_hour { return :order(:queen) }
-  sample = plants_to_try.first_where(plant => colony.can_sample(plant))
+  sample = plants_to_try.first_where(plant => colony.tag_of(plant).can_sample)
   if colony.now <= days(saving_day) and sample is some(plant) { return :sample(plant) }
   jobs = Job.all.filter(job => colony.refusal(job.specialist) != some(:too_late))
   neediest = try jobs.min_by(job => staffing(colony, job))

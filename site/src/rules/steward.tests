@@ -13,7 +13,8 @@ test "the steward takes samples, and opens only plants that it knows are wholeso
   for turn in play(seed, flight_hour).save().turns {
     season.pass_until(turn.hour)
     if turn.move is :open_trail(plant) {
-      expect season.colony.standing_of(plant) is :wholesome | :must_be_wholesome
+      tag = season.colony.tag_of(plant)
+      expect tag.standing == :wholesome or tag.must_be == some(:wholesome)
     }
 
     expect season.make(turn.move)
@@ -40,7 +41,7 @@ test "nothing gives a bitter plant away until the garden has digested a strange 
   var other = Colony.found(Forest { ..forest, bitter: [:cecropia, :fig] })
   var first_fed_at: Int? = none
   while first_fed_at != one.now - 144 {
-    expect Plant.all.all(plant => one.standing_of(plant) == other.standing_of(plant))
+    expect Plant.all.all(plant => one.tag_of(plant) == other.tag_of(plant))
     expect advise(one) == advise(other)
     expect one.ants == other.ants and one.line == other.line
     expect one.garden.fungus == other.garden.fungus and next_move(one) == next_move(other)

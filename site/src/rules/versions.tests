@@ -113,13 +113,7 @@ fn state_of(season: Season) -> Text {
   state.add("{line.waste} {line.store.map(leaf => leaf.name).join(" ")};")
   for plant in Plant.all {
     patch = line.patch(plant)
-
-    // What a plant must be follows from the others' standings, and is newer than version 1.
-    var standing = colony.standing_of(plant)
-    if standing is :must_be_bitter | :must_be_wholesome {
-      standing = if line.sampled.has(plant) { :sampling } else { :untried }
-    }
-
+    standing = colony.standing_of(plant)
     state.add("{standing.name} {patch.ripe} {patch.cut} {garden.lost_to(plant)};")
   }
 
