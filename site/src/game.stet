@@ -11,8 +11,7 @@ import ./rules/castes { Caste }
 import ./rules/census
 import ./rules/colony { Colony, last_call_hour }
 import ./rules/forest { Forest, Seed }
-import ./rules/plants { Plant }
-import ./rules/season { Season }
+import ./rules/season { Move, Season }
 import ./rules/steward
 
 pub table Speed | label: Str | hours_per_second: F64 {
@@ -141,17 +140,9 @@ pub fn order(caste: Caste, count: Size) {
   save()
 }
 
-pub fn open_trail(plant: Plant) {
-  if @season.make(:open_trail(plant)) { save() }
-}
-
-pub fn sample(plant: Plant) {
-  if @season.make(:sample(plant)) { save() }
-}
-
-pub fn give_up(plant: Plant) {
+pub fn make(move: Move) {
   before = news.situation_of(@season.colony)
-  if not @season.make(:give_up(plant)) { return }
+  if not @season.make(move) { return }
   show_news_since(before)
   save()
 }

@@ -6,6 +6,7 @@ import ../rules/advice { Advice, advise }
 import ../rules/calendar { day_of }
 import ../rules/castes { Caste, Job }
 import ../rules/colony { last_call_hour }
+import ./move_button { MoveButton }
 
 pub view Adviser() {
   live advice = advise(game.season.colony)
@@ -14,9 +15,9 @@ pub view Adviser() {
     <Icon name={icons.lightbulb}/>
     <p id="advice">{wording(@advice)}</p>
     if @advice is :wait_for_flight | :died_out {
-      <button class="primary small" on.click={if not game.is_slip(event) { game.skip_to_flight() }}>
+      <MoveButton class="primary small" on.press={game.skip_to_flight()}>
         "Skip to the flight"
-      </button>
+      </MoveButton>
     }
   </div>
 }

@@ -1,4 +1,3 @@
-// A click or tap just after a colony comes up is a slip of the hand, and makes no move.
 import test_tabs { BrowserTab, open_tab, wait }
 
 import ../helpers { Screen, game_at, open_at, stored_season, tag_text, text_of }

@@ -6,6 +6,7 @@ import ../rules/census { Crew, crew_of }
 import ../rules/colony { queens_needed }
 import ../rules/garden { mold_per_day }
 import ../scene/scene { Portrait }
+import ./move_button { MoveButton }
 
 // A backlog of this many loads fills its bar.
 const full_backlog = 30
@@ -51,13 +52,14 @@ view Heading(caste: Caste, count: Int, batches: List<Size>) {
     <Portrait caste={caste}/>
     <h2>{count.with_noun(noun, "{noun}s")}</h2>
     for batch in batches {
-      <button
+      <MoveButton
+        class="order"
         aria-label="Order {batch.with_noun(noun, "{noun}s")}"
         disabled={game.season.colony.refusal(caste, count: batch) is not none}
-        on.click={if not game.is_slip(event) { game.order(caste, batch) }}
+        on.press={game.order(caste, batch)}
       >
         "+{batch}"
-      </button>
+      </MoveButton>
     }
   </header>
   <p class="terms">

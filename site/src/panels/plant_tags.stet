@@ -4,6 +4,7 @@ import ../rules/calendar { hours_per_day }
 import ../rules/colony { Tag }
 import ../rules/line { sample_size }
 import ../rules/plants { Plant }
+import ./move_button { MoveButton }
 
 pub view PlantTags() {
   <ul aria-label="Plants">
@@ -23,14 +24,14 @@ view PlantTag(plant: Plant) {
     <small>"{leaves_per_day.to_fixed(1)} a day, worth {plant.worth}"</small>
     match @tag.standing {
       _ if @tag.must_be is some(taste) => <span>"Must be {taste.name}"</span>
-      :untried => <button
+      :untried => <MoveButton
         class="sample"
         aria-label="Sample {plant.title}"
         disabled={game.is_over or not @tag.can_sample}
-        on.click={if not game.is_slip(event) { game.sample(plant) }}
+        on.press={game.make(:sample(plant))}
       >
         "Sample"
-      </button>
+      </MoveButton>
       :sampling => <span>"Sample: {@leaves_in} of {sample_size} in"</span>
       :on_trial => <span>"On trial"</span>
       :wholesome => <span>"Wholesome"</span>
@@ -38,22 +39,23 @@ view PlantTag(plant: Plant) {
       :rejected => <span>"Rejected: −{@loss}"</span>
     }
     if @tag.can_give_up {
-      <button
+      <MoveButton
         class="give-up"
         aria-label="Give up on {plant.title}"
         disabled={game.is_over}
-        on.click={if not game.is_slip(event) { game.give_up(plant) }}
+        on.press={game.make(:give_up(plant))}
       >
         "Give up"
-      </button>
+      </MoveButton>
     } else if @tag.can_open {
-      <button
+      <MoveButton
+        class="open-trail"
         aria-label="Open trail to {plant.title}"
         disabled={game.is_over}
-        on.click={if not game.is_slip(event) { game.open_trail(plant) }}
+        on.press={game.make(:open_trail(plant))}
       >
         "Open trail"
-      </button>
+      </MoveButton>
     }
   </li>
 }
