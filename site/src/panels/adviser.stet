@@ -27,11 +27,11 @@ fn wording(advice: Advice) -> Text {
     :begin => "Order your first brood, and press Play. One cutter keeps about three carriers, three gardeners and two haulers busy."
     :grow_evenly => "The line is keeping up with its cutters. To grow it, order about three carriers, three gardeners and two haulers with each new cutter."
     :grow_and_sample => "The line is keeping up, so sample a strange plant. To grow, order about three carriers, three gardeners and two haulers per new cutter."
-    :replace(caste) => "You'll soon be short of {plural(caste)}. {call_to_order(caste)}"
-    :none_left(caste) => "You have no {plural(caste)} left. {call_to_order(caste)}"
-    :relieve(job) => "{trouble(job)} Order more {plural(job.specialist)}."
+    :replace(caste) => "You'll soon be short of {caste.plural()}. {call_to_order(caste)}"
+    :none_left(caste) => "You have no {caste.plural()} left. {call_to_order(caste)}"
+    :relieve(job) => "{trouble(job)} Order more {job.specialist.plural()}."
     :help_is_coming(job) =>
-      "{trouble(job)} Plenty of {plural(job.specialist)} are on the way, so don't overdo it."
+      "{trouble(job)} Plenty of {job.specialist.plural()} are on the way, so don't overdo it."
     :open_a_trail(plant) => "The cutters are running out of leaves. Open the trail to the {plant.name}, which is known to be wholesome."
     :take_a_sample => "The cutters are running out of leaves. Take a sample of a strange plant before you open its trail, since two of the four are bitter."
     :wait_for_verdict => "The cutters are running out of leaves, but wait for the sample's verdict before you open a trail."
@@ -46,8 +46,6 @@ fn wording(advice: Advice) -> Text {
 fn call_to_order(caste: Caste) -> Text {
   "New ones take {caste.brood_days} days to hatch, so order them now."
 }
-
-fn plural(caste: Caste) -> Text { "{caste.title.lower_ascii()}s" }
 
 table trouble(job: Job) -> Str {
   :cut   => "Ripe leaves are going uncut."

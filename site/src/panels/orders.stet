@@ -46,15 +46,13 @@ view QueenCard() {
 }
 
 view Heading(caste: Caste, count: Int, batches: List<Size>) {
-  noun = caste.title.lower_ascii()
-
   <header>
     <Portrait caste={caste}/>
-    <h2>{count.with_noun(noun, "{noun}s")}</h2>
+    <h2>{caste.counted(count)}</h2>
     for batch in batches {
       <MoveButton
         class="order"
-        aria-label="Order {batch.with_noun(noun, "{noun}s")}"
+        aria-label="Order {caste.counted(batch)}"
         disabled={game.season.colony.refusal(caste, count: batch) is not none}
         on.press={game.order(caste, batch)}
       >

@@ -14,7 +14,7 @@ pub view Report() {
   <section class="report">
     <h2 id="verdict" tabindex="-1" autofocus>{verdict(@queens, @par)}</h2>
     <p id="outcome">
-      "{@queens.with_noun("queen", "queens")} flew, and the colony needed {queens_needed}. "
+      "{Caste.queen.counted(@queens)} flew, and the colony needed {queens_needed}. "
       "A careful steward raises {@par} in forest {@forest.seed}."
     </p>
     <Accounts colony={game.season.colony}/>
@@ -45,8 +45,7 @@ view Accounts(colony: Colony) {
     <Entry label="All the fungus you had" amount={garden.grown}/>
     for caste in Caste.all {
       count = colony.ants.count(ant => ant.caste == caste)
-      noun = caste.title.lower_ascii()
-      <Entry label={count.with_noun(noun, "{noun}s")} amount={count * caste.cost}/>
+      <Entry label={caste.counted(count)} amount={count * caste.cost}/>
     }
     <Entry label="Lost to blight" amount={garden.lost_to_blight()}/>
     <Entry label="Lost to mold" amount={garden.lost_to_mold}/>

@@ -9,6 +9,11 @@ pub table Caste | title: Str | head: Int | cost: Int | brood_days: Int | life_da
   queen         | "Queen"    | 45        | 200       | 28              | 3650
 }
 
+pub fn Caste.plural(self) -> Text { "{@name}s" }
+
+// As in "1 cutter" or "5 cutters".
+pub fn Caste.counted(self, count: Int) -> Text { count.with_noun(@name, @plural()) }
+
 // A job needs a head that's wide enough for its load, and narrow enough for where it's done.
 pub table Job | title: Str  | narrowest: Int | widest: Int | specialist: Caste {
   cut         | "Cutting"   | 22             | 30          | :cutter

@@ -20,3 +20,8 @@ test "in a tie, an ant keeps to its own trade" {
   level = Backlogs { cut: 4, carry: 4, tend: 4, haul: 4 }
   for job in Job.all { expect choose_job(job.specialist, level) == some(job) }
 }
+
+test "a count of ants is singular only for one" {
+  expect [0, 1, 5].map(count => Caste.cutter.counted(count))
+    == ["0 cutters", "1 cutter", "5 cutters"]
+}
