@@ -9,8 +9,8 @@ import ./progress { LastSeason, Progress, read_progress }
 import ./rules/calendar { days, flight_hour, hours_per_day }
 import ./rules/castes { Caste }
 import ./rules/census
-import ./rules/colony { Colony, last_call_hour }
-import ./rules/forest { Forest, Seed }
+import ./rules/colony { last_call_hour }
+import ./rules/forest { Seed }
 import ./rules/season { Move, Season }
 import ./rules/steward
 

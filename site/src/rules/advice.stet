@@ -3,7 +3,6 @@ import ./calendar { days }
 import ./castes { Caste, Job }
 import ./census { crew_of }
 import ./colony { Colony, last_call_hour }
-import ./forest { bitter_plant_count }
 import ./plants { Plant }
 
 // From this day on, it's too late for a bigger colony to repay its cost before the last call.

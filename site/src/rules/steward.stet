@@ -3,7 +3,7 @@
 import ./advice { saving_day }
 import ./ant { Ant }
 import ./calendar { Hour, days, flight_hour, hours_per_day }
-import ./castes { Caste, Job }
+import ./castes { Job }
 import ./census
 import ./colony { Colony, last_call_hour }
 import ./forest { Seed }

@@ -7,7 +7,7 @@ import ../rules/ant { Ant }
 import ../rules/castes { Caste }
 import ../rules/colony { Colony }
 import ../rules/line { Chore, Line }
-import ./brush { Pen, dot, oval, write }
+import ./brush { Pen, dot, oval }
 import ./foliage { paint_piece }
 import ./geometry { Point, point, progress }
 import ./pose { Pose, load_spot, pose_of }

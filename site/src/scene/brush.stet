@@ -2,7 +2,7 @@
 import browser
 import math { tau }
 
-import ./geometry { Point, jitter, point }
+import ./geometry { Point, jitter }
 
 pub type Pen = CanvasRenderingContext2D
 
