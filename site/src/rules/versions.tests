@@ -1,4 +1,11 @@
 // A save is only its moves, so any edit to what they replay to needs a new version of the rules.
+// This file notices such an edit. It plays fixed seasons, and compares a fingerprint of each day of
+// them with what was recorded.
+//
+// If the test fails and you didn't mean to change the rules, mend the code. If you did, raise
+// `rules_version` in season.stet, and add the row that the failing test then shows. Never edit a
+// row. The moves are written out here, so that no change to the steward or to another test's games
+// can alter them.
 import codec
 import json
 import sha256 { Sha256 }
@@ -7,51 +14,82 @@ import ./calendar { flight_hour }
 import ./castes { Caste, Job }
 import ./forest { Forest, Seed }
 import ./plants { Plant }
-import ./season { Season, rules_version }
+import ./season { Move, Season, rules_version }
 
-// There's a row for each version. Never edit one: raise `rules_version` in season.stet, and add a
-// row with the fingerprint that the failing test shows.
-const fingerprints: List<(Int, Text)> = [(1, "fba9c45e5355827a")]
+// Each fingerprint is of the players with the same name, below. `trails` also has every forest.
+data Fingerprints { version: Int, trails: Text, samples: Text, giving_up: Text }
 
-// Samples came later in version 1, and changed no season that has none. So their seasons have rows
-// of their own, which are kept in the same way.
-const sample_fingerprints: List<(Int, Text)> = [(1, "031b60c4c7e2c309")]
-
-// So did giving up.
-const giving_up_fingerprints: List<(Int, Text)> = [(1, "7a8fbc9db1115caa")]
+const recorded: List<Fingerprints> = [
+  Fingerprints {
+    version: 1,
+    trails: "fba9c45e5355827a",
+    samples: "031b60c4c7e2c309",
+    giving_up: "7a8fbc9db1115caa",
+  },
+]
 
 test "saves replay as they did when this version of the rules was recorded" {
   set_time_limit(120s)
-  version = json.parse(json.encode(Season(1).save())).at("version").int()
-  expect fingerprints.last() == (version, fingerprint())
-  expect fingerprints.map(row => row.0) == List.filled_by(version, i => i + 1)
-}
-
-test "saves with samples replay as they did when this version of the rules was recorded" {
-  set_time_limit(120s)
-  var hash = Sha256()
-  for seed in 1..=6 { add_season(edit hash, seed, even, takes_samples: true) }
-  add_season(edit hash, 2, even + List.filled(9, Caste.carrier), takes_samples: true)
-  expect sample_fingerprints.last() == (rules_version, Text(codec.hex(hash.digest())[..16]))
-}
-
-test "saves that give up replay as they did when this version of the rules was recorded" {
-  set_time_limit(120s)
-  var hash = Sha256()
-  for seed in 1..=6 {
-    add_season(edit hash, seed, even, takes_samples: seed % 2 == 0, gives_up: true)
+  expect recorded.last() == Fingerprints {
+    version: rules_version,
+    trails: fingerprint(trail_players(), start: every_forest()),
+    samples: fingerprint(sample_players()),
+    giving_up: fingerprint(giving_up_players()),
   }
 
-  expect giving_up_fingerprints.last() == (rules_version, Text(codec.hex(hash.digest())[..16]))
+  expect recorded.map(row => row.version) == List.filled_by(rules_version, i => i + 1)
+  expect json.parse(json.encode(Season(1).save())).at("version").int() == rules_version
 }
+
+// A player keeps its habits, in their order, and then orders the castes of its mix in turn.
+data Player { seed: Seed, habits: List<Habit>, mix: List<Caste> = even }
+
+type Habit = give_up | sample | open_trails(from_day: Int)
+
+const opening: List<Habit> = [:open_trails(0)]
+const sampling: List<Habit> = [:sample, :open_trails(42)]
 
 const even: List<Caste> = [
   :cutter, :carrier, :gardener, :hauler, :carrier, :gardener, :carrier, :gardener, :hauler,
 ]
 
-// This covers every forest, and whole seasons in which each strange plant is sometimes bitter and
-// sometimes not. Their moves are fixed here, since a change to the steward changes no save.
-fn fingerprint() -> Text {
+// Each strange plant is bitter in some of these forests, and wholesome in others.
+const seeds: List<Seed> = [1, 2, 3, 4, 5, 6]
+
+fn trail_players() -> List<Player> {
+  seeds.map(seed => Player { seed, habits: opening })
+    + Job.all.map(job => Player { seed: 2, habits: opening, mix: mostly(job.specialist) })
+    + [Player { seed: 1, habits: opening, mix: [:queen] }]
+}
+
+fn sample_players() -> List<Player> {
+  seeds.map(seed => Player { seed, habits: sampling })
+    + [Player { seed: 2, habits: sampling, mix: mostly(:carrier) }]
+}
+
+fn giving_up_players() -> List<Player> {
+  seeds.map(seed => Player {
+    seed,
+    habits: [Habit.give_up] + (if seed % 2 == 0 { sampling } else { opening }),
+  })
+}
+
+fn mostly(caste: Caste) -> List<Caste> { even + List.filled(9, caste) }
+
+// A habit tries to give up on every plant every six hours, to sample one every day, or to open one
+// every two weeks. The rules refuse most of these moves.
+fn moves_of(habit: Habit, seed: Seed, hour: Int) -> List<Move> {
+  match habit {
+    :give_up if hour % 6 == 0 => Plant.all.map(plant => Move.give_up(plant))
+    :sample if hour % 24 == 0 => [:sample(Plant.all[(seed + hour / 24) % 6])]
+    :open_trails(from_day) if hour % 336 == 0 and hour >= from_day * 24 => [
+      :open_trail(Plant.all[(seed + hour / 336) % 6]),
+    ]
+    else => []
+  }
+}
+
+fn every_forest() -> Sha256 {
   var hash = Sha256()
   for seed in 1..=9999 {
     forest = Forest.grow(seed)
@@ -59,38 +97,23 @@ fn fingerprint() -> Text {
     for it in forest.puddles { hash.add("{it.side.name} {it.from_day} {it.until_day};") }
   }
 
-  for seed in 1..=6 { add_season(edit hash, seed, even) }
-  for job in Job.all {
-    add_season(edit hash, 2, even + List.filled(9, job.specialist))
-  }
+  hash
+}
 
-  add_season(edit hash, 1, [:queen])
+fn fingerprint(players: [Player], start: Sha256 = Sha256()) -> Text {
+  var hash = copy start
+  for player in players { add_season(edit hash, player) }
   codec.hex(hash.digest())[..16]
 }
 
-// The player opens a trail every two weeks. It orders the castes of `mix` in turn, as fast as it
-// can, but for a spell of saving for queens. It tries to order at the start of each late day, which
-// finds the last hour for each caste. One that takes samples asks for one every day, and opens no
-// trail for six weeks. One that gives up tries to on every plant, every six hours.
-fn add_season(
-  edit hash: Sha256,
-  seed: Seed,
-  mix: [Caste],
-  takes_samples: Bool = false,
-  gives_up: Bool = false,
-) {
+// The player orders as fast as it can up to day 80, and then saves for queens. From day 112 it
+// tries every caste at the start of each day, which finds the last hour for each.
+fn add_season(edit hash: Sha256, player: Player) {
+  Player { seed, habits, mix } = player
   var season = Season(seed), ordered = 0
   for hour in 0..flight_hour {
-    if gives_up and hour % 6 == 0 {
-      for plant in Plant.all { _ = season.make(:give_up(plant)) }
-    }
-
-    if takes_samples and hour % 24 == 0 {
-      _ = season.make(:sample(Plant.all[(seed + hour / 24) % 6]))
-    }
-
-    if hour % 336 == 0 and (hour >= 3 * 336 or not takes_samples) {
-      _ = season.make(:open_trail(Plant.all[(seed + hour / 336) % 6]))
+    for habit in habits {
+      for move in moves_of(habit, seed, hour) { _ = season.make(move) }
     }
 
     if hour < 80 * 24 and season.make(:order(mix[ordered % mix.size])) { ordered += 1 }
@@ -106,6 +129,7 @@ fn add_season(
   hash.add(state_of(Season.restore(season.save())))
 }
 
+// This has the names of castes, plants, jobs and standings, so renaming one changes a fingerprint.
 fn state_of(season: Season) -> Text {
   colony = season.colony
   (garden, line) = (colony.garden, colony.line)
