@@ -1,5 +1,16 @@
 @import "stet/look";
 
+/* Four widths are shared by several sheets. A query can't use a variable, so each is written out,
+   with its name beside it. Change all that have the same name together.
+
+   one column  A window under 860px. The orders go below the picture.
+   tall bar    A window under 860px or 53.75rem, which is the same width at font size 16. The top
+               bar wraps, and stays in view. Both numbers move with "one column".
+   cramped     A window under 22.5rem, which is 360px at font size 16. That's the least width that
+               the page supports, so only larger text gets here.
+   topsoil     A picture of at least 42.5rem, or more with very large text. The plants' tags lie in
+               it, and not below it. plant_tags.css works this out. */
+
 @palette { color: #9bdb5f; gray: warm }
 
 :root {
@@ -40,19 +51,21 @@ aside { grid-area: side; min-width: 0; max-height: max(36rem, 100dvh - 4.4rem) }
 /* The zoom buttons lie on the bare soil above the nursery, where they hide nothing. */
 .picture :has(> [aria-label="Zoom in"]) { inset: 35cqw auto auto .5rem; opacity: .75 }
 
-.toasts { --toasts-inset: 4.6rem auto auto max(.5rem, 50vw - 22.5rem) }
 .portrait { width: 3rem; height: 2rem }
 
+/* The news is 21rem wide. It's centered on the picture, some 12rem left of the window's middle. */
+.toasts { --toasts-inset: 4.6rem auto auto max(.5rem, 50vw - 12rem - 21rem / 2) }
+
 /* The news stays below the top bar, which gets taller as it gets narrower. */
-@media (width < max(860px, 53.75rem)) {
+@media (width < max(860px, 53.75rem)) { /* tall bar */
   .toasts { --toasts-inset: 6.7rem auto auto .5rem }
 }
 
-@media (width < 22.5rem) {
+@media (width < 22.5rem) { /* cramped */
   .toasts { --toasts-inset: 9.2rem auto auto .5rem }
 }
 
-@media (width < 860px) {
+@media (width < 860px) { /* one column */
   .game, .game.on-title {
     display: flex;
     flex-direction: column;
@@ -66,8 +79,9 @@ aside { grid-area: side; min-width: 0; max-height: max(36rem, 100dvh - 4.4rem) }
   .picture :has(> [aria-label="Zoom in"]) { scale: .7; transform-origin: left }
   aside { max-height: none }
 
-  /* They can go higher only while the plants' tags are below the picture. */
-  @container (width < 42.5rem) {
+  /* They can go higher only while the plants' tags are below the picture. In one column the
+     picture is too small for the topsoil's other limit to matter. */
+  @container (width < 42.5rem) { /* not topsoil */
     .picture :has(> [aria-label="Zoom in"]) { top: 27cqw }
   }
 }

@@ -1,4 +1,5 @@
 .adviser {
+  --longest-advice: 4.9rem;
   display: flex;
   align-items: center;
   gap: .6rem;
@@ -14,11 +15,12 @@
 p { flex: 1; margin: 0; font-size: .88rem; line-height: 1.25; color: var(--foreground) }
 
 /* There's room for the longest advice, so that the buttons below don't move as it changes. */
-@media (width < 860px) {
-  .adviser { min-height: 4.9rem }
+@media (width < 860px) { /* one column */
+  .adviser { min-height: var(--longest-advice) }
 }
 
-@media (width < 22.5rem) {
-  .adviser { flex-wrap: wrap; min-height: calc(13.9rem - 40vw) }
+/* Here it takes more lines, so the room grows by .4 of whatever the window lacks of this width. */
+@media (width < 22.5rem) { /* cramped */
+  .adviser { flex-wrap: wrap; min-height: calc(var(--longest-advice) + .4 * (22.5rem - 100vw)) }
   p { flex-basis: 75% }
 }

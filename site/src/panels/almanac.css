@@ -69,13 +69,13 @@ p {
 p b { color: var(--queen); white-space: nowrap }
 
 /* On a phone the almanac comes after the orders, which are needed more often. */
-@media (width < 860px) {
+@media (width < 860px) { /* one column */
   section { order: 1; grid-template-columns: 5.4rem 1fr }
   .puddles > span, .closed { padding: 0; font-size: .6rem; text-align: center }
 }
 
 /* With large text on a phone, the strip needs the whole width. */
-@media (width < 22.5rem) {
+@media (width < 22.5rem) { /* cramped */
   section { grid-template-columns: 1fr }
   .figures { grid-template: none / 1fr 1fr; column-gap: 1rem }
   #almanac-day { grid-column: span 2 }

@@ -62,7 +62,7 @@ li {
 .mold { order: -1; color: #10201d; background: #5fe0c8; font-weight: 700 }
 .aging { color: #ffb4a6 }
 
-@media (width < 860px) {
+@media (width < 860px) { /* one column */
   .orders { grid-template-columns: repeat(auto-fit, minmax(min(19rem, 100%), 1fr)) }
 }
 

@@ -35,7 +35,7 @@ dd {
   header { justify-content: space-between }
 }
 
-@media (width < max(860px, 53.75rem)) {
+@media (width < max(860px, 53.75rem)) { /* tall bar */
   header { position: sticky; top: 0; z-index: 2; padding: .4rem 0; background: var(--background) }
   dl, .controls { flex: 1; justify-content: space-between; gap: .4rem }
 
@@ -45,7 +45,7 @@ dd {
 }
 
 /* With large text on a phone, the figures take two rows, and the controls close up. */
-@media (width < 22.5rem) {
+@media (width < 22.5rem) { /* cramped */
   header { row-gap: .1rem }
   dl { display: grid; grid-template-columns: 1fr 6.8rem; gap: 0; padding-bottom: 1rem }
 
