@@ -15,6 +15,22 @@ test "a new colony waits, with its founders and its first backlog" {
   expect text_of(tab, ".figure") == "14 waiting | 0 waiting | 0 waiting | 0 waiting | 0 of 8"
 }
 
+test "the first game in README.md goes as it says" {
+  set_time_limit(120s)
+  tab = new_game(forest: "1")
+  expect text_of(tab, "#fungus, #workers, #day, .play") == "120 | 16 | 0 of 140 | Play"
+  tab.click("Order 1 cutter")
+  tab.click("Order 5 gardeners")
+  expect text_of(tab, "#fungus, .brood") == "67 | 1 brood, next in 21d | 5 brood, next in 14d"
+  tab.click("Sample Fig")
+  expect text_of(tab, "#fig span") == "Sample: 0 of 3 in"
+  tab.click("Play")
+  wait(57s)
+  expect text_of(tab, "#day, #gardener h2") == "14 of 140 | 11 gardeners"
+  expect becomes_true(12s, () => tab.is_visible("The fig has proved wholesome."))
+  expect text_of(tab, "#day") == "16 of 140" and tab.is_enabled("Open trail to Fig")
+}
+
 test "a neglected colony is warned of old age, rain and mold" {
   set_time_limit(120s)
   tab = new_game()
