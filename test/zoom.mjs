@@ -46,7 +46,8 @@ for (const [fontSize, width, height] of [[16, 390, 800], [24, 1366, 768]]) {
       await page.resize(width, height);
       await page.continueGame(0, []);
       await zoomIn(page);
-      assert.equal(await page.text(".picture li b"), "Cecropia | Guava | Hibiscus | Cassava | Lemon | Fig");
+      const tags = await page.text(".picture li b");
+      assert.equal(tags, "Cecropia | Guava | Hibiscus | Cassava | Lemon | Fig");
       await page.click('[aria-label="Sample Fig"]');
       assert.equal(await page.text("#fig span"), "Sample: 0 of 3 in");
       assert.equal(await scaleOf(page), 2);

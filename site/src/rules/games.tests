@@ -29,7 +29,7 @@ const forest_1 = Forest.grow(1)
 // This has no puddle, and no bitter plant.
 pub const calm_forest = Forest { seed: 1 }
 
-// The games below are for forest 1, and each is followed by the hours at which things happen in it.
+// A game below is followed by the hours at which things happen in it, if it's played in forest 1.
 
 pub const lemon_opened: List<Turn> = [at(0, :open_trail(:lemon))]
 pub const lemon_sampled: List<Turn> = [at(0, :sample(:lemon))]
@@ -49,7 +49,7 @@ pub const both_bitter_sampled = lemon_sampled + [at(lemon_strikes, :sample(:cecr
 pub const lemon_given_up_for_cecropia =
   lemon_sampled + [at(lemon_strikes, :give_up(:lemon)), at(lemon_strikes, :sample(:cecropia))]
 
-// This is the same in both.
+// It's the same hour in both of those games.
 pub const cecropia_strikes = 703
 
 pub const fig_sampled: List<Turn> = [at(0, :sample(:fig))]
