@@ -1,7 +1,6 @@
 #!/usr/bin/env node
 // Chromium wipes every accelerated canvas when its graphics process crashes, and then restores it.
 import assert from "node:assert/strict";
-import { createHash } from "node:crypto";
 import { test } from "node:test";
 
 import { withPage } from "./chromium.mjs";
@@ -20,10 +19,41 @@ function stopTime() {
 
 async function looks(page) {
   await page.settle();
-  const canvases = await page.run(() =>
+  return page.run(() =>
     [...document.querySelectorAll("canvas")].map((it) => [it.className, it.toDataURL()]),
   );
-  return canvases.map(([name, png]) => `${name} ${createHash("sha1").update(png).digest("hex")}`);
+}
+
+// This runs in the page. It counts the pixels that differ by more than one level in 255.
+async function countChangedPixels(...pngs) {
+  const [one, other] = await Promise.all(pngs.map(async (src) => {
+    const image = Object.assign(new Image(), { src });
+    await image.decode();
+    const canvas = new OffscreenCanvas(image.width, image.height);
+    const pen = canvas.getContext("2d", { willReadFrequently: true });
+    pen.drawImage(image, 0, 0);
+    return pen.getImageData(0, 0, image.width, image.height).data;
+  }));
+  if (one.length !== other.length) return Math.max(one.length, other.length) / 4;
+  let changed = 0;
+  for (let at = 0; at < one.length; at += 4) {
+    if ([0, 1, 2, 3].some((i) => Math.abs(one[at + i] - other[at + i]) > 1)) changed++;
+  }
+
+  return changed;
+}
+
+// Given the very same drawing calls, a busy Chromium sometimes smooths the backdrop's edges
+// differently, which changes 48 of its 3,456,000 pixels. Every other canvas has to be identical.
+async function assertLooksAs(page, before, screen) {
+  const after = await looks(page);
+  assert.deepEqual(after.map(([name]) => name), before.map(([name]) => name), screen);
+  for (const [i, [name, png]] of after.entries()) {
+    if (png === before[i][1]) continue;
+    assert.ok(name === "backdrop", `${screen}: a ${name} canvas has changed`);
+    const changed = await page.run(countChangedPixels, before[i][1], png);
+    assert.ok(changed <= 100, `${screen}: ${changed} of the backdrop's pixels have changed`);
+  }
 }
 
 async function restartGraphics(page) {
@@ -46,7 +76,7 @@ for (const pixelRatio of [1, 2]) {
       const before = await looks(page);
       assert.equal(before.length, 7);
       await restartGraphics(page);
-      assert.deepEqual(await looks(page), before);
+      await assertLooksAs(page, before, "a paused game");
       assert.equal(await page.text("#fungus, .play"), "184 | Play");
     }));
 }
@@ -64,16 +94,16 @@ test("on every screen, every canvas comes back as it was each time, and nothing 
     await page.resize(1366, 768, 2);
     await page.continueGame(139 * 24, [[960, "order", "queen"]]);
     await page.run(stopTime);
-    const seen = async () => [
-      await looks(page),
+    const words = async () => [
       await page.run(() => [document.querySelector("aside").innerText, localStorage.progress]),
       await page.text("header, .stage"),
     ];
     for (const [screen, bringUp] of screens) {
       await bringUp(page);
-      const before = await seen();
+      const [looksBefore, wordsBefore] = [await looks(page), await words()];
       await restartGraphics(page);
-      assert.deepEqual(await seen(), before, screen);
+      await assertLooksAs(page, looksBefore, screen);
+      assert.deepEqual(await words(), wordsBefore, screen);
     }
 
     assert.equal(await page.text("#verdict"), "Too few take wing");
